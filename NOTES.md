@@ -1,0 +1,21 @@
+# Notes
+
+## Open questions about the spec
+- **Is it a leak if contamination follows a member into the edge that they're walking?** It's taken
+  to be one, even if nothing else was clear yet, since the problem has slipped in behind the team.
+- **Can contamination outrun a member?** It's taken to be faster than anyone. It spreads while the
+  member is still inside the edge, so the node that they're heading for isn't guarded by them yet.
+  That never changes which move is the first to leak, only how far a leak spreads.
+- **What does the exact search make smallest?** The team, among plans that start at the entry and
+  never leak. A smaller team can sometimes succeed by letting edges be contaminated again, but the
+  spec rules that out. The number of moves is kept low, but isn't the least possible.
+
+## Rules that must always hold
+1. When a returned plan ends, every edge that can be reached from the entry is clear.
+2. A returned plan never lets contamination back into an edge that was cleared.
+3. Members start at the entry and only move along edges, so the cleared part stays connected.
+4. A plan never uses more members than the team size that it reports.
+5. The replay names the first move that leaks, and never blames a move that doesn't.
+6. When the exact search reports a team size, no smaller team could do the job.
+
+## Other rules
