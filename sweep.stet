@@ -2,3 +2,9 @@
 // any node that's left unguarded.
 
 pub module
+
+import ./src/network
+
+pub type Network = network.Network
+pub type Edge = network.Edge
+pub type NoSuchNode = network.NoSuchNode
