@@ -19,3 +19,4 @@
 6. When the exact search reports a team size, no smaller team could do the job.
 
 ## Other rules
+- An illegal move is refused before it changes anything. It isn't counted as a leak.

@@ -3,8 +3,18 @@
 
 pub module
 
-import ./src/network
+import ./src/network as networks
+import ./src/plan as plans
+import ./src/replay as replays
 
-pub type Network = network.Network
-pub type Edge = network.Edge
-pub type NoSuchNode = network.NoSuchNode
+pub type Network = networks.Network
+pub type Edge = networks.Edge
+pub type NoSuchNode = networks.NoSuchNode
+
+pub type Move = plans.Move
+pub type Plan = plans.Plan
+
+pub type Replay = replays.Replay
+pub type Leak = replays.Leak
+pub type IllegalMove = replays.IllegalMove
+pub type Fault = replays.Fault

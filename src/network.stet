@@ -3,6 +3,10 @@
 // The two nodes that an edge joins. They're the same node if the edge is a loop.
 pub data Edge { a: Size, b: Size }
 
+pub fn Edge.joins(self, from: Int, to: Int) -> Bool {
+  (@a == from and @b == to) or (@a == to and @b == from)
+}
+
 // An edge as it's seen from one of its ends.
 internal data Link { edge: Size, to: Size }
 

@@ -1,0 +1,89 @@
+// Follows any plan a move at a time, and shows where contamination returns.
+import ./contamination { Contamination }
+import ./network { Network, NoSuchNode }
+import ./plan { Move }
+import ./team { Team }
+
+// A move that left `node` empty with contamination beside it. `edges` are the ones that were lost:
+// first the one that was being walked, and then those that had been clear.
+pub data Leak { move_index: Size, node: Size, edges: List<Size> }
+
+pub table Fault    | explanation: Str {
+  no_such_member   | "the team has no such member"
+  member_elsewhere | "the member isn't at the node where the move starts"
+  no_such_edge     | "the network has no such edge"
+  not_along_edge   | "the edge doesn't join the move's two nodes"
+}
+
+// A move that can't be made at all.
+pub data IllegalMove { move_index: Size, fault: Fault }
+
+Leak is Shown {
+  fn text(self) -> Text {
+    "move {@move_index} leaks at node {@node}, into edges {@edges}"
+  }
+}
+
+IllegalMove is Shown {
+  fn text(self) -> Text { "move {@move_index} can't be made: {@fault.explanation}" }
+}
+
+// A sweep in progress.
+pub type Replay {
+  network: read Network,
+  team: Team,
+  contamination: Contamination,
+  pub readonly moves_made: Size,
+}
+
+// Starts with every edge contaminated, and the whole team at the entry.
+pub fn Replay.new(network: Network, entry: Int, team_size: Size) -> Replay fails NoSuchNode {
+  if not 0 <= entry < network.node_count() { fail NoSuchNode { node: entry } }
+
+  Replay {
+    network,
+    team: Team(team_size, entry, network.node_count()),
+    contamination: Contamination(network),
+    moves_made: 0,
+  }
+}
+
+// Where a member is standing, or none if the team has no such member.
+pub fn Replay.position(self, member: Int) -> Size? { @team.position(member) }
+
+pub fn Replay.is_clear(self, edge: Size) -> Bool {
+  require edge < @network.edges.size
+
+  @contamination.is_clear[edge]
+}
+
+// Whether someone has to stay at this node, because a clear edge meets a contaminated one there.
+pub fn Replay.needs_guard(self, node: Size) -> Bool {
+  require node < @network.node_count()
+
+  @contamination.needs_guard(node)
+}
+
+// Makes one move, and returns the leak that it causes, if any. An illegal move changes nothing.
+pub fn Replay.step(edit self, move: Move) -> Leak? fails IllegalMove {
+  move_index = @moves_made
+  if @fault_in(move) is some(fault) { fail IllegalMove { move_index, fault } }
+
+  @moves_made += 1
+  @team.walk(move.member, move.to, headcounts => {
+    if headcounts[move.from] == 0 and @contamination.threatens(move.from, move.edge) {
+      edges = @contamination.spread(move.from, move.edge, headcounts)
+      return some(Leak { move_index, node: move.from, edges })
+    }
+
+    @contamination.clear(move.edge)
+    none
+  })
+}
+
+fn Replay.fault_in(self, move: Move) -> Fault? {
+  position = @team.position(move.member) else return :no_such_member
+  if position != move.from { return :member_elsewhere }
+  edge = @network.edges.get(move.edge) else return :no_such_edge
+  if edge.joins(move.from, move.to) { none } else { :not_along_edge }
+}
