@@ -58,3 +58,14 @@ pub fn Network.reachable_nodes(self, entry: Int) -> List<Size> fails NoSuchNode 
 
   found
 }
+
+// Returns the edges that can be reached from the entry, lowest first.
+pub fn Network.reachable_edges(self, entry: Int) -> List<Size> fails NoSuchNode {
+  var is_reachable = List.filled(@node_count(), false), found = List<Size>()
+  for node in @reachable_nodes(entry) { is_reachable[node] = true }
+  for number, edge in @edges {
+    if is_reachable[edge.a] { found.push(number) }
+  }
+
+  found
+}

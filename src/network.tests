@@ -18,3 +18,10 @@ test "the reachable nodes come nearest first, whichever way their edges were wri
   expect network.reachable_nodes(5) == [5, 4]
   expect network.reachable_nodes(6) == [6]
 }
+
+test "the reachable edges leave out the other parts of the network" {
+  network = Network(6, [(3, 2), (4, 4), (2, 0), (0, 0)])
+  expect network.reachable_edges(0) == [0, 2, 3]
+  expect network.reachable_edges(4) == [1]
+  expect network.reachable_edges(5).is_empty()
+}
