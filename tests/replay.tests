@@ -1,4 +1,7 @@
-import sweep { IllegalMove, Leak, Move, Network, Plan, Report }
+import random
+import sweep { IllegalMove, Leak, Move, Network, Plan, Replay, Report }
+import ./model { World }
+import ./samples { FewNodes, few }
 
 // Node 1 is a junction, with dead ends at 0, 2 and 3. Edge 3 is out of reach.
 fn fork() -> Network { Network(6, [(0, 1), (1, 2), (1, 3), (4, 5)]) }
@@ -53,4 +56,63 @@ test "an illegal move spoils a plan that had finished" {
   report = report_on(2, [(0, 0, 0, 1), (1, 0, 0, 1), (1, 1, 1, 2), (0, 2, 1, 3), (2, 0, 0, 1)])
   expect not report.is_clean()
   expect "{report}" == "move 4 can't be made: the team has no such member"
+}
+
+// Makes a legal move for each choice, which is a member and one of the edges beside them, and
+// compares the package with the model after each move and at the end.
+fn compare_with_model(edges: [(Int, Int)], entry: Int, team_size: Size, choices: [(u8, u8)]) {
+  network = Network(few, edges)
+  var replay = Replay(network, entry, team_size), world = World(edges, entry, team_size)
+  var moves = List<Move>(), leaks = List<Leak>()
+  for (who, way) in choices {
+    member = Int(who) % team_size
+    from = world.positions[member]
+    halves = model.halves_at(edges, from)
+    if halves.is_empty() { break }
+    half = halves[Int(way) % halves.size]
+    move = Move { member, edge: half / 2, from, to: model.node_at(edges, half ^ 1) }
+
+    before = copy world
+    leaked = world.walk(edges, member, half)
+    outcome = replay.step(move)
+    expect (outcome is not none) == leaked
+    if outcome is some(leak) {
+      lost = List
+        .filled_by(edges.size, edge => edge)
+        .filter(edge => (edge == move.edge or before.is_clear(edge)) and not world.is_clear(edge))
+
+      expect leak.move_index == moves.size and leak.node == from and leak.edges.sorted() == lost
+      leaks.push(leak)
+    }
+
+    moves.push(move)
+    for edge in 0..edges.size { expect replay.is_clear(edge) == world.is_clear(edge) }
+    for other in 0..team_size { expect replay.position(other) == world.positions[other] }
+    for node in 0..few {
+      states = model.halves_at(edges, node).map(beside => world.is_dirty[beside])
+      expect replay.needs_guard(node) == (states.has(true) and states.has(false))
+    }
+  }
+
+  report = sweep.replay(network, Plan { entry, team_size, moves })
+  expect report.leaks == leaks and report.illegal_move is none
+  expect report.dirty_edges.map(edge => Int(edge)) == world.dirty_edges(edges, entry)
+}
+
+type SmallTeam = Int where 1 <= it <= 4
+
+test "the replay agrees with the model" (
+  edges: List<(FewNodes, FewNodes)>,
+  entry: FewNodes,
+  team_size: SmallTeam,
+  choices: List<(u8, u8)>,
+) {
+  compare_with_model(samples.plain(edges), entry, team_size, choices)
+}
+
+test "the replay agrees with the model on long random walks" {
+  seed = each(0..300)
+  var rng = random.new(u64(seed))
+  choices = List.filled_by(80, _ => (u8(rng.below(256)), u8(rng.below(256))))
+  compare_with_model(samples.tangle(few, 4 + seed % 6, u64(seed)), 0, 1 + seed % 5, choices)
 }
