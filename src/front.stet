@@ -1,0 +1,130 @@
+// The front of a sweep that never leaks: which edges are behind it, and how many guards hold it.
+//
+// Nobody's position matters here. A spare member can walk anywhere in the cleared part, so the
+// order in which the edges are cleared decides the size of the team.
+//
+// Two kinds of crossing can never make the rest of a sweep need more members, because they leave
+// no more guards at any later point. So the front makes them by itself:
+// - A slide is a guard's walk down the last contaminated edge at their node. It needs nobody else.
+// - A chord is an edge between two nodes that have both been reached. It needs a spare member, but
+//   when there's no slide to make, so does every other crossing.
+// That leaves a planner just one kind of choice, which is the new node to enter next.
+import ./network { Network }
+
+// The first walk along an edge, which clears it.
+internal data Crossing { edge: Size, from: Size, to: Size }
+
+// An order in which to clear every reachable edge, and the team that it takes.
+internal data Schedule { entry: Size, team_size: Size, crossings: List<Crossing> }
+
+internal type Front {
+  network: read Network,
+  entry: Size,
+  is_clear: List<Bool>,
+  // How many ends of contaminated edges meet at each node.
+  internal readonly dirty_ends: List<Int>,
+  // How many of the reached nodes still have a contaminated edge.
+  guard_count: Size,
+  internal readonly crossings: List<Crossing> = [],
+  // The team that's needed up to and including each crossing.
+  team_sizes: List<Size> = [],
+  // Work for `settle`, which may be out of date by the time that it's looked at.
+  sliding_nodes: List<Size> = [],
+  chords: List<Crossing> = [],
+}
+
+// Starts at the entry, and goes on until there's a choice to make.
+internal fn Front.new(network: Network, entry: Size) -> Front {
+  var front = Front {
+    network,
+    entry,
+    is_clear: List.filled(network.edges.size, false),
+    dirty_ends: network.links.map(links => Int(links.size)),
+    guard_count: 0,
+  }
+
+  front.guard_count = Int(front.is_guarded(entry))
+  front.note_chords(entry)
+  front.sliding_nodes.push(entry)
+  front.settle()
+  front
+}
+
+internal fn Front.has_reached(self, node: Size) -> Bool {
+  node == @entry or @dirty_ends[node] < @network.links[node].size
+}
+
+internal fn Front.is_guarded(self, node: Size) -> Bool {
+  @dirty_ends[node] > 0 and @has_reached(node)
+}
+
+internal fn Front.is_finished(self) -> Bool { @guard_count == 0 }
+
+// The team that's needed so far, including the spare member that any next choice will take.
+internal fn Front.team_size(self) -> Size {
+  so_far = @team_sizes.last() else 0
+  if @is_finished() { so_far } else { max(so_far, @guard_count + 1) }
+}
+
+// Crosses from a guarded node to a new one, and goes on until there's another choice to make.
+internal fn Front.advance(edit self, crossing: Crossing) {
+  require @is_guarded(crossing.from) and not @has_reached(crossing.to)
+
+  @cross(crossing)
+  @settle()
+}
+
+internal fn Front.schedule(self) -> Schedule {
+  require @is_finished()
+
+  Schedule { entry: @entry, team_size: @team_size(), crossings: @crossings }
+}
+
+// Slides come first, since one may free the member that a chord needs.
+fn Front.settle(edit self) {
+  loop {
+    if @sliding_nodes.pop() is some(node) {
+      if @dirty_ends[node] == 1 { @cross(@slide_from(node)) }
+    } else if @chords.pop() is some(chord) {
+      if not @is_clear[chord.edge] { @cross(chord) }
+    } else {
+      return
+    }
+  }
+}
+
+fn Front.slide_from(self, node: Size) -> Crossing {
+  link = @network.links[node].first_where(link => not @is_clear[link.edge])
+    else panic("a node with a contaminated end has a contaminated edge")
+
+  Crossing { edge: link.edge, from: node, to: link.to }
+}
+
+fn Front.cross(edit self, crossing: Crossing) {
+  is_slide = @dirty_ends[crossing.from] == 1
+  is_new_node = not @has_reached(crossing.to)
+  @team_sizes.push(max(@team_sizes.last() else 0, @guard_count + Int(not is_slide)))
+  @crossings.push(crossing)
+
+  @is_clear[crossing.edge] = true
+  for node in [crossing.from, crossing.to] {
+    @change_dirty_ends(node, -1)
+    if @dirty_ends[node] == 1 { @sliding_nodes.push(node) }
+  }
+
+  if is_new_node { @note_chords(crossing.to) }
+}
+
+fn Front.change_dirty_ends(edit self, node: Size, change: Int) {
+  was_guarded = @is_guarded(node)
+  @dirty_ends[node] += change
+  @guard_count += Int(@is_guarded(node)) - Int(was_guarded)
+}
+
+fn Front.note_chords(edit self, node: Size) {
+  for link in @network.links[node] {
+    if not @is_clear[link.edge] and @has_reached(link.to) {
+      @chords.push(Crossing { edge: link.edge, from: node, to: link.to })
+    }
+  }
+}
