@@ -1,0 +1,28 @@
+// Clears edges 0, 1, 2 and so on, each from its first node to its second.
+fn cleared(edges: [(Size, Size)]) -> Routes {
+  var routes = Routes(8)
+  for edge, (from, to) in edges { routes.add(Crossing { edge, from, to }) }
+  routes
+}
+
+fn nodes_of(route: [Crossing]) -> List<Size> { [route[0].from] + route.map(step => step.to) }
+
+test "a route along the tree turns where the two branches meet" {
+  routes = cleared([(0, 1), (1, 2), (2, 3), (1, 4), (4, 4)])
+  expect nodes_of(routes.along_tree(3, 4)) == [3, 2, 1, 4]
+  expect routes.along_tree(4, 0).map(step => step.edge) == [3, 0]
+  expect routes.along_tree(2, 2).is_empty()
+}
+
+test "the tree takes a shortcut once it's clear, whichever way it was walked" {
+  routes = cleared([(0, 1), (1, 2), (2, 3), (3, 4), each((3, 0), (0, 3))])
+  expect nodes_of(routes.along_tree(0, 4)) == [0, 3, 4]
+}
+
+test "a search finds the nearest start, unless it runs out of links" {
+  var routes = cleared([(0, 1), (1, 2), (2, 3), (3, 4), (4, 5), (5, 6)])
+  route = routes.from_nearest(2, 99, node => node == 0 or node == 6) else panic("no route")
+  expect nodes_of(route) == [0, 1, 2]
+  expect routes.from_nearest(2, 3, node => node == 6) is none
+  expect routes.from_nearest(2, 99, node => node == 7) is none
+}
