@@ -22,3 +22,4 @@
 - An illegal move is refused before it changes anything. It isn't counted as a leak.
 - The replay of a whole plan carries on after a leak, and stops at an illegal move. A plan that
   leaked isn't clean, even if it goes on to clear everything.
+- An entry that has no edges gets a plan with no moves and a team of 0.

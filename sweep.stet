@@ -3,6 +3,9 @@
 
 pub module
 
+import ./src/dispatch
+import ./src/front { Schedule }
+import ./src/greedy
 import ./src/network as networks
 import ./src/plan as plans
 import ./src/replay as replays
@@ -20,6 +23,19 @@ pub type Replay = replays.Replay
 pub type Leak = replays.Leak
 pub type IllegalMove = replays.IllegalMove
 pub type Fault = replays.Fault
+
+// Plans a sweep quickly, for a network of any size. The team may be larger than it has to be.
+pub fn plan_greedy(network: Network, entry: Int) -> Plan fails NoSuchNode {
+  checked_plan(network, greedy.schedule(network, network.reachable_nodes(entry)))
+}
+
+// Every plan is replayed before it's returned, so a bug in a planner can't send out a bad one.
+fn checked_plan(network: Network, schedule: Schedule) -> Plan {
+  proposed = dispatch.assign_moves(network, schedule)
+  report = replay(network, proposed) catch e { panic("a planner lost its entry: {e}") }
+  if not report.is_clean() { panic("a planner made a bad plan: {report}") }
+  proposed
+}
 
 // Replays a plan to its end, or up to its first illegal move. It carries on after a leak. It fails
 // only if the plan's entry isn't a node.

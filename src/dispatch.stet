@@ -20,7 +20,7 @@ type Posts {
   recent_nodes: List<Size>,
 }
 
-internal fn assign_moves(network: Network, schedule: Schedule) -> Plan {
+pub fn assign_moves(network: Network, schedule: Schedule) -> Plan {
   var posts = Posts(network, schedule), routes = Routes(network.node_count()), moves = List<Move>()
   for crossing in schedule.crossings {
     is_slide = posts.dirty_ends[crossing.from] == 1

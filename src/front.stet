@@ -12,10 +12,10 @@
 import ./network { Network }
 
 // The first walk along an edge, which clears it.
-internal data Crossing { edge: Size, from: Size, to: Size }
+pub data Crossing { edge: Size, from: Size, to: Size }
 
 // An order in which to clear every reachable edge, and the team that it takes.
-internal data Schedule { entry: Size, team_size: Size, crossings: List<Crossing> }
+pub data Schedule { entry: Size, team_size: Size, crossings: List<Crossing> }
 
 internal type Front {
   network: read Network,
@@ -72,6 +72,16 @@ internal fn Front.advance(edit self, crossing: Crossing) {
 
   @cross(crossing)
   @settle()
+}
+
+// Advances to a new node beside the front, from whichever guard is closest to being free.
+internal fn Front.enter(edit self, node: Size) {
+  link = @network.links[node]
+      .filter(link => @has_reached(link.to))
+      .min_by(link => @dirty_ends[link.to])
+    else panic("the node has to be beside the front")
+
+  @advance(Crossing { edge: link.edge, from: link.to, to: node })
 }
 
 internal fn Front.schedule(self) -> Schedule {

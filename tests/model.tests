@@ -65,3 +65,24 @@ pub fn World.dirty_edges(self, edges: [(Int, Int)], entry: Int) -> List<Int> {
   numbers = List.filled_by(edges.size, edge => Int(edge))
   numbers.filter(edge => reached.has(edges[edge].0) and not @is_clear(edge))
 }
+
+// Expects a plan to keep every rule. Each move is (member, edge, from, to).
+pub fn expect_clean(
+  edges: [(Int, Int)],
+  entry: Int,
+  team_size: Size,
+  moves: [(Int, Int, Int, Int)],
+) {
+  var world = World(edges, entry, team_size)
+  for (member, edge, from, to) in moves {
+    expect 0 <= member < team_size and world.positions[member] == from
+    expect edges[edge] == (from, to) or edges[edge] == (to, from)
+    expect not world.walk(
+      edges,
+      member,
+      if edges[edge].0 == from { 2 * edge } else { 2 * edge + 1 },
+    )
+  }
+
+  expect world.dirty_edges(edges, entry).is_empty()
+}

@@ -15,3 +15,25 @@ pub fn tangle(node_count: Size, edge_count: Size, seed: u64) -> List<(Int, Int)>
   var rng = random.new(seed)
   List.filled_by(edge_count, _ => (Int(rng.below(node_count)), Int(rng.below(node_count))))
 }
+
+// A tree on the nodes 0..node_count, in which each node hangs from an earlier one.
+pub fn tree(node_count: Size, seed: u64) -> List<(Int, Int)> {
+  var rng = random.new(seed)
+  List.filled_by(node_count - 1, at => (Int(rng.below(at + 1)), at + 1))
+}
+
+// A full binary tree whose root is node 0.
+pub fn binary_tree(depth: Size) -> List<(Int, Int)> {
+  List.filled_by((2 << depth) - 2, at => (Int(at / 2), at + 1))
+}
+
+// Node 0 is a corner, and the nodes are numbered a row at a time.
+pub fn grid(width: Size, height: Size) -> List<(Int, Int)> {
+  var edges = List<(Int, Int)>()
+  for node in 0..width * height {
+    if node % width > 0 { edges.push((node - 1, node)) }
+    if node >= width { edges.push((node - width, node)) }
+  }
+
+  edges
+}
