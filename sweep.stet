@@ -4,6 +4,7 @@
 pub module
 
 import ./src/dispatch
+import ./src/exact
 import ./src/front { Schedule }
 import ./src/greedy
 import ./src/network as networks
@@ -17,6 +18,7 @@ pub type NoSuchNode = networks.NoSuchNode
 
 pub type Move = plans.Move
 pub type Plan = plans.Plan
+pub type TooHard = exact.TooHard
 
 pub type Report = reports.Report
 pub type Replay = replays.Replay
@@ -27,6 +29,17 @@ pub type Fault = replays.Fault
 // Plans a sweep quickly, for a network of any size. The team may be larger than it has to be.
 pub fn plan_greedy(network: Network, entry: Int) -> Plan fails NoSuchNode {
   checked_plan(network, greedy.schedule(network, network.reachable_nodes(entry)))
+}
+
+// This many steps take a few seconds.
+pub const default_max_steps = 300_000_000
+
+// Plans a sweep with the smallest possible team. The work can double with each extra node, so the
+// search gives up after `max_steps` looks at an edge.
+pub fn plan_exact(network: Network, entry: Int, max_steps: Int = default_max_steps) -> Plan
+    fails NoSuchNode | TooHard {
+  known = greedy.schedule(network, network.reachable_nodes(entry))
+  checked_plan(network, exact.smallest(network, known, max_steps))
 }
 
 // Every plan is replayed before it's returned, so a bug in a planner can't send out a bad one.

@@ -17,6 +17,9 @@ pub data Crossing { edge: Size, from: Size, to: Size }
 // An order in which to clear every reachable edge, and the team that it takes.
 pub data Schedule { entry: Size, team_size: Size, crossings: List<Crossing> }
 
+// A point in a sweep, as the numbers of crossings made and of nodes reached.
+internal data Mark { crossing_count: Size = 0, node_count: Size = 0 }
+
 internal type Front {
   network: read Network,
   entry: Size,
@@ -26,11 +29,15 @@ internal type Front {
   // How many of the reached nodes still have a contaminated edge.
   guard_count: Size,
   internal readonly crossings: List<Crossing> = [],
+  // The nodes in the order that they were reached.
+  reached: List<Size> = [],
   // The team that's needed up to and including each crossing.
   team_sizes: List<Size> = [],
   // Work for `settle`, which may be out of date by the time that it's looked at.
   sliding_nodes: List<Size> = [],
   chords: List<Crossing> = [],
+  // How many links have been looked at, even in work that was later rewound.
+  internal readonly links_seen: Int = 0,
 }
 
 // Starts at the entry, and goes on until there's a choice to make.
@@ -44,7 +51,7 @@ internal fn Front.new(network: Network, entry: Size) -> Front {
   }
 
   front.guard_count = Int(front.is_guarded(entry))
-  front.note_chords(entry)
+  front.note_reached(entry)
   front.sliding_nodes.push(entry)
   front.settle()
   front
@@ -84,6 +91,25 @@ internal fn Front.enter(edit self, node: Size) {
   @advance(Crossing { edge: link.edge, from: link.to, to: node })
 }
 
+internal fn Front.mark(self) -> Mark {
+  Mark { crossing_count: @crossings.size, node_count: @reached.size }
+}
+
+internal fn Front.reached_since(self, mark: Mark) -> [Size] { @reached[mark.node_count..] }
+
+// Takes back everything that was done since the mark was made.
+internal fn Front.rewind(edit self, mark: Mark) {
+  for at in reverse mark.crossing_count..@crossings.size {
+    crossing = @crossings[at]
+    @is_clear[crossing.edge] = false
+    for node in [crossing.from, crossing.to] { @change_dirty_ends(node, 1) }
+  }
+
+  @crossings.truncate(mark.crossing_count)
+  @team_sizes.truncate(mark.crossing_count)
+  @reached.truncate(mark.node_count)
+}
+
 internal fn Front.schedule(self) -> Schedule {
   require @is_finished()
 
@@ -94,7 +120,7 @@ internal fn Front.schedule(self) -> Schedule {
 fn Front.settle(edit self) {
   loop {
     if @sliding_nodes.pop() is some(node) {
-      if @dirty_ends[node] == 1 { @cross(@slide_from(node)) }
+      if @dirty_ends[node] == 1 { @slide_from(node) }
     } else if @chords.pop() is some(chord) {
       if not @is_clear[chord.edge] { @cross(chord) }
     } else {
@@ -103,11 +129,12 @@ fn Front.settle(edit self) {
   }
 }
 
-fn Front.slide_from(self, node: Size) -> Crossing {
+fn Front.slide_from(edit self, node: Size) {
+  @links_seen += @network.links[node].size
   link = @network.links[node].first_where(link => not @is_clear[link.edge])
     else panic("a node with a contaminated end has a contaminated edge")
 
-  Crossing { edge: link.edge, from: node, to: link.to }
+  @cross(Crossing { edge: link.edge, from: node, to: link.to })
 }
 
 fn Front.cross(edit self, crossing: Crossing) {
@@ -122,7 +149,7 @@ fn Front.cross(edit self, crossing: Crossing) {
     if @dirty_ends[node] == 1 { @sliding_nodes.push(node) }
   }
 
-  if is_new_node { @note_chords(crossing.to) }
+  if is_new_node { @note_reached(crossing.to) }
 }
 
 fn Front.change_dirty_ends(edit self, node: Size, change: Int) {
@@ -131,7 +158,9 @@ fn Front.change_dirty_ends(edit self, node: Size, change: Int) {
   @guard_count += Int(@is_guarded(node)) - Int(was_guarded)
 }
 
-fn Front.note_chords(edit self, node: Size) {
+fn Front.note_reached(edit self, node: Size) {
+  @reached.push(node)
+  @links_seen += @network.links[node].size
   for link in @network.links[node] {
     if not @is_clear[link.edge] and @has_reached(link.to) {
       @chords.push(Crossing { edge: link.edge, from: node, to: link.to })

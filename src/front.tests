@@ -30,3 +30,16 @@ test "two edges between the same nodes take two members, and more take three" {
   front.advance(Crossing { edge: 0, from: 0, to: 1 })
   expect front.schedule().team_size == team_size and front.crossings.size == count
 }
+
+test "rewinding puts the front back as it was" {
+  network = Network(5, [(0, 1), (0, 2), (0, 3), (1, 2), (1, 3), (2, 3), (3, 4), (1, 1)])
+  var front = Front(network, 0)
+  before = copy front
+  front.enter(1)
+  front.enter(3)
+  expect front.reached_since(before.mark()) == [1, 3, 2, 4]
+
+  front.rewind(before.mark())
+  expect front.mark() == before.mark() and front.team_size() == before.team_size()
+  expect front.is_clear == before.is_clear and front.dirty_ends == before.dirty_ends
+}

@@ -86,3 +86,24 @@ pub fn expect_clean(
 
   expect world.dirty_edges(edges, entry).is_empty()
 }
+
+// Whether a team of this size can clear every reachable edge without a leak. It tries every move
+// of every member in every situation.
+pub fn can_sweep(edges: [(Int, Int)], entry: Int, team_size: Size) -> Bool {
+  start = World(edges, entry, team_size)
+  goal = start.dirty_edges(edges, entry)
+  var waiting: List<World> = [start], seen = Set<World>()
+  while waiting.pop() is some(world) {
+    if goal.all(edge => world.is_clear(edge)) { return true }
+    for member, node in world.positions {
+      for half in halves_at(edges, node) {
+        var next = copy world
+        if next.walk(edges, member, half) { continue }
+        next.positions.sort()  // The members are all alike.
+        if seen.add(next) { waiting.push(next) }
+      }
+    }
+  }
+
+  false
+}

@@ -1,4 +1,4 @@
-import sweep { Network, NoSuchNode, Plan }
+import sweep { Network, NoSuchNode, Plan, TooHard }
 import ./model
 import ./samples { FewNodes, few }
 
@@ -29,9 +29,53 @@ test "an entry with no edges gets an empty plan for nobody" {
 test "the entry has to be a node" {
   entry = each(-1, 2)
   expect sweep.plan_greedy(Network(2, [(0, 1)]), entry) fails NoSuchNode { node: entry }
+  expect sweep.plan_exact(Network(2, [(0, 1)]), entry) fails NoSuchNode { node: entry }
 }
 
 test "a binary tree takes one more member for each level" {
   depth = each(1..=8)
   expect sweep.plan_greedy(Network(512, samples.binary_tree(depth)), 0).team_size == depth + 1
+}
+
+fn expect_smallest(node_count: Size, edges: [(Int, Int)], entry: Int) {
+  plan = sweep.plan_exact(Network(node_count, edges), entry)
+  expect_good(edges, entry, plan)
+  expect plan.team_size == 0 or not model.can_sweep(edges, entry, plan.team_size - 1)
+}
+
+test "no smaller team can sweep any simple network of five nodes" {
+  pairs = samples.complete(5)
+  chosen = each(0..1 << 10)
+  edges = List.filled_by(10, at => at).filter(at => (chosen >> at) % 2 == 1).map(at => pairs[at])
+  expect_smallest(5, edges, 0)
+}
+
+test "no smaller team can sweep a network with loops and repeated edges" {
+  seed = each(0..200)
+  node_count = 3 + seed % 6
+  expect_smallest(node_count, samples.tangle(node_count, 6 + seed % 5, u64(seed)), 0)
+}
+
+test "a complete network takes a member for each node" {
+  node_count = each(4..=9)
+  expect sweep.plan_exact(Network(node_count, samples.complete(node_count)), 0).team_size
+    == node_count
+}
+
+test "a grid takes one more member than its shorter side has nodes" {
+  (width, height) = each((3, 3), (3, 8), (7, 4), (5, 5))
+  network = Network(width * height, samples.grid(width, height))
+  expect sweep.plan_exact(network, 0).team_size == min(width, height) + 1
+}
+
+test "on a tree, the greedy team is the smallest" {
+  seed = each(0..100)
+  network = Network(30, samples.tree(30, u64(seed)))
+  entry = seed % 30
+  expect sweep.plan_greedy(network, entry).team_size == sweep.plan_exact(network, entry).team_size
+}
+
+test "the exact search says so when it runs out of steps" {
+  network = Network(12, samples.complete(12))
+  expect sweep.plan_exact(network, 0, 1000) fails TooHard { max_steps: 1000, team_size: 12 }
 }

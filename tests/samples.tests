@@ -37,3 +37,13 @@ pub fn grid(width: Size, height: Size) -> List<(Int, Int)> {
 
   edges
 }
+
+// An edge between every two nodes.
+pub fn complete(node_count: Size) -> List<(Int, Int)> {
+  var edges = List<(Int, Int)>()
+  for b in 0..node_count {
+    for a in 0..b { edges.push((a, b)) }
+  }
+
+  edges
+}
