@@ -27,7 +27,7 @@ pub type IllegalMove = replays.IllegalMove
 pub type Fault = replays.Fault
 
 // Plans a sweep quickly, for a network of any size. The team may be larger than it has to be.
-pub fn plan_greedy(network: Network, entry: Int) -> Plan fails NoSuchNode {
+pub fn plan_greedy(network: Network, entry: Int) -> Plan fails NoSuchNode uses Log {
   checked_plan(network, greedy.schedule(network, network.reachable_nodes(entry)))
 }
 
@@ -37,7 +37,7 @@ pub const default_max_steps = 300_000_000
 // Plans a sweep with the smallest possible team. The work can double with each extra node, so the
 // search gives up after `max_steps` looks at an edge.
 pub fn plan_exact(network: Network, entry: Int, max_steps: Int = default_max_steps) -> Plan
-    fails NoSuchNode | TooHard {
+    fails NoSuchNode | TooHard uses Log {
   known = greedy.schedule(network, network.reachable_nodes(entry))
   checked_plan(network, exact.smallest(network, known, max_steps))
 }

@@ -79,3 +79,21 @@ test "the exact search says so when it runs out of steps" {
   network = Network(12, samples.complete(12))
   expect sweep.plan_exact(network, 0, 1000) fails TooHard { max_steps: 1000, team_size: 12 }
 }
+
+test "the greedy search sweeps a long corridor across its width" {
+  // From the middle, one line of guards waits while the rest sweep the other way.
+  (width, height, entry, team_size) = each((6, 200, 0, 7), (200, 6, 0, 7), (6, 200, 603, 13))
+  network = Network(1200, samples.grid(width, height))
+  expect sweep.plan_greedy(network, entry).team_size == team_size
+}
+
+test "the greedy search sweeps around the middle of a square, and not outward from it" {
+  expect sweep.plan_greedy(Network(900, samples.grid(30, 30)), 465).team_size == 31
+}
+
+test "a spare member isn't sent back and forth between the two sides of a ring" {
+  ring = List.filled_by(2000, node => (Int(node), (node + 1) % 2000))
+  dead_ends = List.filled_by(2000, node => (Int(node), node + 2000))
+  plan = sweep.plan_greedy(Network(4000, ring + dead_ends), 0)
+  expect plan.team_size == 3 and plan.moves.size < 15 * 4000
+}

@@ -1,0 +1,141 @@
+// Orders in which to visit the nodes. Each starts at the entry and has every reachable node once,
+// and each node but the entry comes after one of its neighbors.
+import graph { UnionFind }
+import ./network { Network }
+
+// Goes depth first through a tree of shortest paths, which sweeps around the entry like the hand of
+// a clock. `nodes` are the reachable ones, nearest first.
+internal fn wedge_by_wedge(network: Network, nodes: [Size]) -> List<Size> {
+  places = places_in(network, nodes)
+  var children = List.filled(nodes.size, List<Size>())
+  for place in 1..nodes.size {
+    parent = network.links[nodes[place]].map(link => places[link.to]).min()
+      else panic("a node that was reached has an edge")
+
+    children[parent].push(place)
+  }
+
+  depth_first(nodes, children)
+}
+
+// `growth` is how many more edges would lead out of the visited part if the node were visited.
+type Candidate { growth: Int, turn: Int, node: Size }
+
+// A tie goes to the longest wait. Taking the newest would run along one side of a wide corridor,
+// and leave a guard at every step.
+fn is_better(a: Candidate, b: Candidate) -> Bool { (a.growth, a.turn) < (b.growth, b.turn) }
+
+// Always takes the node that leaves the fewest edges leading out of the visited part.
+internal fn narrowest_first(network: Network, entry: Size) -> List<Size> {
+  var growths = network.links.map(links => Int(links.size))
+  var is_visited = List.filled(network.node_count(), false), order = List<Size>()
+  var candidates = Heap<Candidate>(), turn = 0
+  candidates.push(Candidate { growth: 0, turn, node: entry }, is_better)
+  while candidates.pop(is_better) is some(best) {
+    if is_visited[best.node] { continue }
+    is_visited[best.node] = true
+    order.push(best.node)
+    for link in network.links[best.node] {
+      if is_visited[link.to] { continue }
+      growths[link.to] -= 2
+      turn += 1
+      candidates.push(Candidate { growth: growths[link.to], turn, node: link.to }, is_better)
+    }
+  }
+
+  order
+}
+
+// A node, and the later nodes that it's connected to through later nodes. `doors` counts the edges
+// that lead into it from earlier ones, and `width` estimates the team that it takes.
+type Branch { doors: Int = 0, width: Int = 0 }
+
+// Wherever the unvisited nodes fall apart into branches, this finishes one branch before it starts
+// another. The hardest comes last, when the guards who held the others are free to join in. In a
+// tree, that gives the smallest team (Barrière, Flocchini, Fraigniaud and Santoro, 2002).
+internal fn easiest_branch_first(network: Network, order: [Size]) -> List<Size> {
+  places = places_in(network, order)
+  var branches = List.filled(order.size, Branch {})
+  var children = List.filled(order.size, List<Size>())
+
+  // A set's root is its smallest number, which is the place where that branch starts.
+  var joined = UnionFind()
+  for place, node in reverse order {
+    var doors = 0
+    for link in network.links[node] {
+      other = places[link.to]
+      if other < place { doors += 1 }
+      if other <= place { continue }
+      doors -= 1
+      child = joined.find(other)
+      if joined.union(place, child) {
+        children[place].push(child)
+        doors += branches[child].doors
+      }
+    }
+
+    children[place].sort_by(child => branches[child].width - branches[child].doors)
+    var width = doors
+    for at, child in children[place] {
+      guard = if at == children[place].size - 1 { 0 } else { 1 }
+      width = max(width, branches[child].width + guard)
+    }
+
+    branches[place] = Branch { doors, width }
+  }
+
+  depth_first(order, children)
+}
+
+// An area of this many nodes is left in its order. Splitting further costs time, and would save
+// only a few switches.
+const small_area = 8
+
+// Regroups an order so that it doesn't keep switching between areas that are far apart, such as the
+// two sides of a ring. Spare members would walk back and forth each time, and the number of moves
+// would grow with the square of the network's size. This splits the order into connected areas, and
+// then does the same to the first and second half of each.
+internal fn one_area_at_a_time(network: Network, order: [Size]) -> List<Size> {
+  var regrouped = copy order, places = places_in(network, order)
+  var spans: List<(Int, Int)> = [(0, order.size)]
+  while spans.pop() is some((start, end)) {
+    var joined = UnionFind()
+    for place in start..end {
+      for link in network.links[regrouped[place]] {
+        other = places[link.to]
+        if start <= other < place { _ = joined.union(place - start, other - start) }
+      }
+    }
+
+    areas = joined.labels(end - start)
+    regrouped[start..end].sort_by_int(node => areas[places[node] - start])
+    var from = start
+    for area in regrouped[start..end].chunks_by(node => areas[places[node] - start]) {
+      middle = from + area.size / 2
+      if area.size > small_area { spans.extend([(from, middle), (middle, from + area.size)]) }
+      from += area.size
+    }
+
+    for place in start..end { places[regrouped[place]] = place }
+  }
+
+  regrouped
+}
+
+// Each node's place in the order. It means nothing for a node that can't be reached.
+fn places_in(network: Network, order: [Size]) -> List<Size> {
+  var places = List<Size>.filled(network.node_count(), 0)
+  for place, node in order { places[node] = place }
+  places
+}
+
+// Lists the nodes of a tree, each before its children. The tree's numbers are places in `order`.
+fn depth_first(order: [Size], children: [List<Size>]) -> List<Size> {
+  var nodes = List<Size>(), waiting: List<Size> = [0]
+  while waiting.pop() is some(place) {
+    nodes.push(order[place])
+    for child in reverse children[place] { waiting.push(child) }
+  }
+
+  nodes
+}
