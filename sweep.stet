@@ -26,13 +26,32 @@ pub type Leak = replays.Leak
 pub type IllegalMove = replays.IllegalMove
 pub type Fault = replays.Fault
 
+// Within these limits, the exact search takes a few seconds at worst, and usually milliseconds.
+pub const max_small_nodes = 20
+pub const max_small_edges = 200
+
+// Whether `plan` uses the exact search. Only what can be reached from the entry counts.
+pub fn is_small(network: Network, entry: Int) -> Bool fails NoSuchNode {
+  network.reachable_nodes(entry).size <= max_small_nodes
+    and network.reachable_edges(entry).size <= max_small_edges
+}
+
+// Plans a sweep, with the exact search if the network is small, and the greedy one if it isn't.
+pub fn plan(network: Network, entry: Int) -> Plan fails NoSuchNode {
+  if not is_small(network, entry) { return plan_greedy(network, entry) }
+
+  plan_exact(network, entry, Int.max_value()) catch TooHard(e) {
+    panic("a small network can't take that many steps: {e}")
+  }
+}
+
 // Plans a sweep quickly, for a network of any size. The team may be larger than it has to be.
 pub fn plan_greedy(network: Network, entry: Int) -> Plan fails NoSuchNode uses Log {
   checked_plan(network, greedy.schedule(network, network.reachable_nodes(entry)))
 }
 
-// This many steps take a few seconds.
-pub const default_max_steps = 300_000_000
+// This many steps take several seconds.
+pub const default_max_steps = 1_000_000_000
 
 // Plans a sweep with the smallest possible team. The work can double with each extra node, so the
 // search gives up after `max_steps` looks at an edge.

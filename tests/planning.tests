@@ -29,6 +29,7 @@ test "an entry with no edges gets an empty plan for nobody" {
 test "the entry has to be a node" {
   entry = each(-1, 2)
   expect sweep.plan_greedy(Network(2, [(0, 1)]), entry) fails NoSuchNode { node: entry }
+  expect sweep.plan(Network(2, [(0, 1)]), entry) fails NoSuchNode { node: entry }
   expect sweep.plan_exact(Network(2, [(0, 1)]), entry) fails NoSuchNode { node: entry }
 }
 
@@ -96,4 +97,31 @@ test "a spare member isn't sent back and forth between the two sides of a ring" 
   dead_ends = List.filled_by(2000, node => (Int(node), node + 2000))
   plan = sweep.plan_greedy(Network(4000, ring + dead_ends), 0)
   expect plan.team_size == 3 and plan.moves.size < 15 * 4000
+}
+
+test "a plan keeps every rule" (edges: List<(FewNodes, FewNodes)>, entry: FewNodes) {
+  plain = samples.plain(edges)
+  expect_good(plain, entry, sweep.plan(Network(few, plain), entry))
+}
+
+test "a network is small up to both limits, whatever lies out of reach" {
+  out_of_reach = samples.complete(30).map(((a, b)) => (a + 50, b + 50))
+  expect sweep.is_small(Network(80, samples.grid(1, 20) + out_of_reach), 0)
+  expect not sweep.is_small(Network(80, samples.grid(1, 21)), 0)
+  expect sweep.is_small(Network(2, List.filled(200, (0, 1))), 0)
+  expect not sweep.is_small(Network(2, List.filled(201, (0, 1))), 0)
+}
+
+test "a small network gets the exact search, and a large one the greedy search" {
+  var improved = 0
+  for seed in 0..20 {
+    edges = samples.tree(20, u64(seed)) + samples.tangle(20, 12, u64(seed + 100))
+    small = Network(20, edges)
+    large = Network(21, edges + [(0, 20)])
+    expect sweep.plan(small, 0) == sweep.plan_exact(small, 0)
+    expect sweep.plan(large, 0) == sweep.plan_greedy(large, 0)
+    improved += Int(sweep.plan(small, 0).team_size < sweep.plan_greedy(small, 0).team_size)
+  }
+
+  expect improved > 0
 }
