@@ -1,8 +1,8 @@
 // Keeps track of which edges are clear, and of how contamination spreads back into them.
-import ./network { Link, Network }
+import ./network { Edge, Link, Network, touches }
 
 internal type Contamination {
-  network: read Network,
+  internal readonly network: read Network,
   internal readonly is_clear: List<Bool>,
   // How many ends of contaminated edges meet at each node.
   dirty_ends: List<Int>,
@@ -10,15 +10,29 @@ internal type Contamination {
   // looks only at these, so all the leaks of a plan together cost no more than its moves do.
   cleared_links: List<List<Link>>,
 }
+  claim @is_clear.size == @network.edges.size and @dirty_ends.size == @network.links.size
+  claim every node, count in @dirty_ends {
+    count == dirty_ends_at(@network.edges, @is_clear, @is_clear.size, node)
+  }
 
 // At first, every edge is contaminated.
 internal fn Contamination.new(network: Network) -> Contamination {
-  Contamination {
-    network,
-    is_clear: List.filled(network.edges.size, false),
-    dirty_ends: network.links.map(links => Int(links.size)),
-    cleared_links: List.filled(network.node_count(), List<Link>()),
+  claim identical(result.network, network) and every is_clear in result.is_clear { not is_clear }
+
+  is_clear = List.filled(network.edges.size, false)
+  var dirty_ends = List.filled(network.node_count(), 0)
+  for done, edge in network.edges {
+    invariant dirty_ends.size == network.links.size
+    invariant every node, count in dirty_ends {
+      count == dirty_ends_at(network.edges, is_clear, done, node)
+    }
+
+    dirty_ends[edge.a] += 1
+    dirty_ends[edge.b] += 1
   }
+
+  cleared_links = List.filled(network.node_count(), List<Link>())
+  Contamination { network, is_clear, dirty_ends, cleared_links }
 }
 
 // Whether a clear edge meets a contaminated one at this node.
@@ -29,49 +43,123 @@ internal fn Contamination.needs_guard(self, node: Size) -> Bool {
 // Whether contamination can reach `node` behind a member who has stepped from it into `edge`. The
 // member blocks that one end of the edge. If it's a loop, its other end is still open.
 internal fn Contamination.threatens(self, node: Size, edge: Size) -> Bool {
+  require edge < @is_clear.size, node < @dirty_ends.size
+  claim if touches(@network.edges[edge], node) {
+    result == any other, ends in @network.edges {
+      not @is_clear[other] and touches(ends, node) and (other != edge or ends.a == ends.b)
+    }
+  }
+
+  proof ends_beside_one_edge(@network.edges, @is_clear, @is_clear.size, node, edge)
   blocked_ends = if @is_clear[edge] { 0 } else { 1 }
   @dirty_ends[node] > blocked_ends
 }
 
 internal fn Contamination.clear(edit self, edge: Size) {
+  claim identical(@network, old @network) and @is_clear == (old @is_clear).with_item_at(edge, true)
+
   if @is_clear[edge] { return }
+  @set_clear(edge, true)
   ends = @network.edges[edge]
-  @is_clear[edge] = true
-  @dirty_ends[ends.a] -= 1
-  @dirty_ends[ends.b] -= 1
   @cleared_links[ends.a].push(Link { edge, to: ends.b })
   @cleared_links[ends.b].push(Link { edge, to: ends.a })
 }
 
-fn Contamination.spoil(edit self, edge: Size) {
-  if not @is_clear[edge] { return }
+fn Contamination.set_clear(edit self, edge: Size, is_clear: Bool) {
+  claim identical(@network, old @network)
+    and @is_clear == (old @is_clear).with_item_at(edge, is_clear)
+
+  spec before = @is_clear
+  change = Int(@is_clear[edge]) - Int(is_clear)
   ends = @network.edges[edge]
-  @is_clear[edge] = false
-  @dirty_ends[ends.a] += 1
-  @dirty_ends[ends.b] += 1
+  @is_clear[edge] = is_clear
+  @dirty_ends[ends.a] += change
+  @dirty_ends[ends.b] += change
+  prove every node, count in @dirty_ends {
+    count == dirty_ends_at(@network.edges, @is_clear, @is_clear.size, node)
+  } by {
+    one_edge_changes(@network.edges, before, @is_clear, before.size, node, edge)
+  }
 }
 
 // Lets contamination through `node`, while the member who left it is walking along `walked`. It
-// follows that member, and spreads until it meets a node where someone stands. Returns the edges
-// that were lost, starting with `walked`.
+// follows that member, and spreads until it meets another node where someone stands. Returns the
+// edges that were lost, starting with `walked`.
 internal fn Contamination.spread(
   edit self,
   node: Size,
   walked: Size,
   headcounts: [Int],
 ) -> List<Size> {
+  claim identical(@network, old @network)
+
   // This comes first so that the search doesn't go through the member, who is inside the edge.
-  @spoil(walked)
+  @set_clear(walked, false)
 
   var lost: List<Size> = [walked], open: List<Size> = [node]
   while open.pop() is some(at) {
     while @cleared_links[at].pop() is some(link) {
       if not @is_clear[link.edge] { continue }
-      @spoil(link.edge)
+      @set_clear(link.edge, false)
       lost.push(link.edge)
       if headcounts[link.to] == 0 { open.push(link.to) }
     }
   }
 
   lost
+}
+
+// The rest is for the proofs, and is never compiled.
+
+spec fn ends_at(edge: Edge, node: Int) -> Int { Int(edge.a == node) + Int(edge.b == node) }
+
+// How many ends of the contaminated edges among 0..count meet at the node.
+spec fn dirty_ends_at(edges: [Edge], is_clear: [Bool], count: Int, node: Int) -> Int {
+  require count <= edges.size, count <= is_clear.size
+  claim result >= 0
+  claim (result > 0) == any edge in 0..count { not is_clear[edge] and touches(edges[edge], node) }
+
+  if count <= 0 { return 0 }
+  last = if is_clear[count - 1] { 0 } else { ends_at(edges[count - 1], node) }
+  dirty_ends_at(edges, is_clear, count - 1, node) + last
+}
+
+proof fn ends_beside_one_edge(edges: [Edge], is_clear: [Bool], count: Int, node: Int, edge: Int) {
+  require 0 <= edge < count, count <= edges.size, count <= is_clear.size
+
+  spec own = if is_clear[edge] { 0 } else { ends_at(edges[edge], node) }
+  claim dirty_ends_at(edges, is_clear, count, node) >= own
+  claim (dirty_ends_at(edges, is_clear, count, node) > own) == any other in 0..count {
+    other != edge and not is_clear[other] and touches(edges[other], node)
+  }
+
+  if edge < count - 1 { ends_beside_one_edge(edges, is_clear, count - 1, node, edge) }
+}
+
+proof fn one_edge_changes(
+  edges: [Edge],
+  before: [Bool],
+  after: [Bool],
+  count: Int,
+  node: Int,
+  edge: Int,
+) {
+  require before.size == edges.size, after.size == edges.size, count <= edges.size
+  require 0 <= edge < edges.size
+  require every other in 0..edges.size { other == edge or after[other] == before[other] }
+
+  spec change = if before[edge] == after[edge] {
+    0
+  } else if after[edge] {
+    -ends_at(edges[edge], node)
+  } else {
+    ends_at(edges[edge], node)
+  }
+
+  claim dirty_ends_at(edges, after, count, node)
+    == dirty_ends_at(edges, before, count, node) + if edge < count { change } else { 0 }
+
+  if count > 0 {
+    one_edge_changes(edges, before, after, count - 1, node, edge)
+  }
 }

@@ -70,15 +70,17 @@ pub fn Replay.step(edit self, move: Move) -> Leak? fails IllegalMove {
   if @fault_in(move) is some(fault) { fail IllegalMove { move_index, fault } }
 
   @moves_made += 1
-  @team.walk(move.member, move.to, headcounts => {
-    if headcounts[move.from] == 0 and @contamination.threatens(move.from, move.edge) {
-      edges = @contamination.spread(move.from, move.edge, headcounts)
-      return some(Leak { move_index, node: move.from, edges })
-    }
-
+  var leak: Leak? = none
+  if @team.is_alone(move.member) and @contamination.threatens(move.from, move.edge) {
+    edges = @contamination.spread(move.from, move.edge, @team.headcounts)
+    leak = Leak { move_index, node: move.from, edges }
+  } else {
     @contamination.clear(move.edge)
-    none
-  })
+  }
+
+  // This comes last, since the member doesn't guard the far node until they get there.
+  @team.move(move.member, move.to)
+  leak
 }
 
 fn Replay.fault_in(self, move: Move) -> Fault? {
