@@ -7,10 +7,11 @@ import ./src/dispatch
 import ./src/exact
 import ./src/front { Schedule }
 import ./src/greedy
-import ./src/network as networks
+import ./src/network as networks { can_reach }
 import ./src/plan as plans
 import ./src/replay as replays
 import ./src/report as reports
+import ./src/rules { is_clean_sweep, is_legal, is_walked, leaks_at }
 
 pub type Network = networks.Network
 pub type Edge = networks.Edge
@@ -38,6 +39,11 @@ pub fn is_small(network: Network, entry: Int) -> Bool fails NoSuchNode {
 
 // Plans a sweep, with the exact search if the network is small, and the greedy one if it isn't.
 pub fn plan(network: Network, entry: Int) -> Plan fails NoSuchNode {
+  claim succeeds == (0 <= entry < network.node_count())
+  claim if succeeds {
+    result.entry == entry and is_clean_sweep(network.edges, result)
+  }
+
   if not is_small(network, entry) { return plan_greedy(network, entry) }
 
   plan_exact(network, entry, Int.max_value()) catch TooHard(e) {
@@ -47,7 +53,7 @@ pub fn plan(network: Network, entry: Int) -> Plan fails NoSuchNode {
 
 // Plans a sweep quickly, for a network of any size. The team may be larger than it has to be.
 pub fn plan_greedy(network: Network, entry: Int) -> Plan fails NoSuchNode uses Log {
-  checked_plan(network, greedy.schedule(network, network.reachable_nodes(entry)))
+  checked_plan(network, entry, greedy.schedule(network, network.reachable_nodes(entry)))
 }
 
 // This many steps take several seconds.
@@ -58,12 +64,15 @@ pub const default_max_steps = 1_000_000_000
 pub fn plan_exact(network: Network, entry: Int, max_steps: Int = default_max_steps) -> Plan
     fails NoSuchNode | TooHard uses Log {
   known = greedy.schedule(network, network.reachable_nodes(entry))
-  checked_plan(network, exact.smallest(network, known, max_steps))
+  checked_plan(network, entry, exact.smallest(network, known, max_steps))
 }
 
 // Every plan is replayed before it's returned, so a bug in a planner can't send out a bad one.
-fn checked_plan(network: Network, schedule: Schedule) -> Plan {
-  proposed = dispatch.assign_moves(network, schedule)
+fn checked_plan(network: Network, entry: Int, schedule: Schedule) -> Plan {
+  claim result.entry == entry and is_clean_sweep(network.edges, result)
+
+  moves = dispatch.assign_moves(network, schedule)
+  proposed = Plan { entry, team_size: schedule.team_size, moves }
   report = replay(network, proposed) catch e { panic("a planner lost its entry: {e}") }
   if not report.is_clean() { panic("a planner made a bad plan: {report}") }
   proposed
@@ -72,9 +81,25 @@ fn checked_plan(network: Network, schedule: Schedule) -> Plan {
 // Replays a plan to its end, or up to its first illegal move. It carries on after a leak. It fails
 // only if the plan's entry isn't a node.
 pub fn replay(network: Network, plan: Plan) -> Report fails NoSuchNode {
+  claim succeeds == (0 <= plan.entry < network.node_count())
+  claim if succeeds {
+    names_first_illegal_move(network.edges, plan, result.illegal_move)
+  }
+
+  claim if succeeds {
+    names_first_leak(network.edges, plan, result.leaks, legal_count(plan, result.illegal_move))
+  }
+
+  claim if succeeds and result.is_clean() { is_clean_sweep(network.edges, plan) }
+
   var sweep = Replay(network, plan.entry, plan.team_size)
   var leaks = List<Leak>(), illegal_move: IllegalMove? = none
-  for move in plan.moves {
+  for at, move in plan.moves {
+    invariant illegal_move is none and sweep.has_followed(network.edges, plan, at)
+    invariant every earlier in 0..at { is_legal(network.edges, plan, earlier) }
+    invariant names_first_leak(network.edges, plan, leaks, at)
+    invariant if leaks.is_empty() { sweep.has_lost_nothing(plan) }
+
     outcome = sweep.step(move) catch illegal {
       illegal_move = illegal
       break
@@ -85,4 +110,25 @@ pub fn replay(network: Network, plan: Plan) -> Report fails NoSuchNode {
 
   dirty_edges = network.reachable_edges(plan.entry).filter(edge => not sweep.is_clear(edge))
   Report { leaks, illegal_move, dirty_edges }
+}
+
+// The claims on `replay` are written with these definitions, which are never compiled.
+
+spec fn legal_count(plan: Plan, illegal_move: IllegalMove?) -> Int {
+  if illegal_move is some(illegal) { illegal.move_index } else { plan.moves.size }
+}
+
+spec fn names_first_illegal_move(edges: [Edge], plan: Plan, illegal_move: IllegalMove?) -> Bool {
+  count = legal_count(plan, illegal_move)
+  (every at in 0..count { is_legal(edges, plan, at) })
+    and (illegal_move is none or (count < plan.moves.size and not is_legal(edges, plan, count)))
+}
+
+// Among the first `count` moves, none leaks before the one that's named, and that one does.
+spec fn names_first_leak(edges: [Edge], plan: Plan, leaks: [Leak], count: Int) -> Bool {
+  first = leaks.first() else return every at in 0..count { not leaks_at(edges, plan, at) }
+  first.move_index < count
+    and leaks_at(edges, plan, first.move_index)
+    and first.node == plan.moves[first.move_index].from
+    and every at in 0..first.move_index { not leaks_at(edges, plan, at) }
 }

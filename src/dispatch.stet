@@ -1,7 +1,7 @@
-// Turns a schedule into a plan, by choosing who clears each edge and how they get to it.
+// Turns a schedule into moves, by choosing who clears each edge and how they get to it.
 import ./front { Crossing, Schedule }
 import ./network { Network }
-import ./plan { Move, Plan }
+import ./plan { Move }
 import ./routes { Routes }
 
 // The search for a nearby spare member may look at this many links, and then at this many for each
@@ -20,7 +20,7 @@ type Posts {
   recent_nodes: List<Size>,
 }
 
-pub fn assign_moves(network: Network, schedule: Schedule) -> Plan {
+pub fn assign_moves(network: Network, schedule: Schedule) -> List<Move> {
   var posts = Posts(network, schedule), routes = Routes(network.node_count()), moves = List<Move>()
   for crossing in schedule.crossings {
     is_slide = posts.dirty_ends[crossing.from] == 1
@@ -33,7 +33,7 @@ pub fn assign_moves(network: Network, schedule: Schedule) -> Plan {
     routes.add(crossing)
   }
 
-  Plan { entry: schedule.entry, team_size: schedule.team_size, moves }
+  moves
 }
 
 // Returns a route that brings a spare member to `goal`.

@@ -1,7 +1,8 @@
 // Follows any plan a move at a time, and shows where contamination returns.
 import ./contamination { Contamination }
-import ./network { Network, NoSuchNode }
-import ./plan { Move }
+import ./network { Edge, Network, NoSuchNode }
+import ./plan { Move, Plan }
+import ./rules { is_legal, is_walked, leaks_at, position_after }
 import ./team { Team }
 
 // A move that left `node` empty with contamination beside it. `edges` are the ones that were lost:
@@ -35,9 +36,19 @@ pub type Replay {
   contamination: Contamination,
   pub readonly moves_made: Size,
 }
+  claim identical(@contamination.network, @network)
 
 // Starts with every edge contaminated, and the whole team at the entry.
 pub fn Replay.new(network: Network, entry: Int, team_size: Size) -> Replay fails NoSuchNode {
+  claim succeeds == (0 <= entry < network.node_count())
+  claim if succeeds {
+    every plan: Plan {
+      if plan.entry == entry and plan.team_size == team_size {
+        result.has_followed(network.edges, plan, 0) and result.has_lost_nothing(plan)
+      }
+    }
+  }
+
   if not 0 <= entry < network.node_count() { fail NoSuchNode { node: entry } }
 
   Replay {
@@ -66,6 +77,8 @@ pub fn Replay.needs_guard(self, node: Size) -> Bool {
 
 // Makes one move, and returns the leak that it causes, if any. An illegal move changes nothing.
 pub fn Replay.step(edit self, move: Move) -> Leak? fails IllegalMove {
+  claim if fails { identical(self, old self) }
+
   move_index = @moves_made
   if @fault_in(move) is some(fault) { fail IllegalMove { move_index, fault } }
 
@@ -88,4 +101,21 @@ fn Replay.fault_in(self, move: Move) -> Fault? {
   if position != move.from { return :member_elsewhere }
   edge = @network.edges.get(move.edge) else return :no_such_edge
   if edge.joins(move.from, move.to) { none } else { :not_along_edge }
+}
+
+// The rest is for the proofs, and is never compiled.
+
+// The members are where the plan's first `done` moves leave them.
+pub spec fn Replay.has_followed(self, edges: [Edge], plan: Plan, done: Int) -> Bool {
+  @network.edges == edges
+    and @moves_made == done
+    and @team.size == plan.team_size
+    and every member in 0..plan.team_size {
+      @team.position(member) is some(node) and node == position_after(plan, done, member)
+    }
+}
+
+// The edges that are clear are just those that the plan has walked so far.
+pub spec fn Replay.has_lost_nothing(self, plan: Plan) -> Bool {
+  every edge, is_clear in @contamination.is_clear { is_clear == is_walked(plan, @moves_made, edge) }
 }
