@@ -56,11 +56,11 @@ pub fn plan_greedy(network: Network, entry: Int) -> Plan fails NoSuchNode uses L
   checked_plan(network, entry, greedy.schedule(network, network.reachable_nodes(entry)))
 }
 
-// This many steps take several seconds.
+// This many steps take several seconds, and less than a gigabyte of memory.
 pub const default_max_steps = 1_000_000_000
 
 // Plans a sweep with the smallest possible team. The work can double with each extra node, so the
-// search gives up after `max_steps` looks at an edge.
+// search gives up after `max_steps` steps. A step is one look at an edge, or one byte that's kept.
 pub fn plan_exact(network: Network, entry: Int, max_steps: Int = default_max_steps) -> Plan
     fails NoSuchNode | TooHard uses Log {
   known = greedy.schedule(network, network.reachable_nodes(entry))

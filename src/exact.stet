@@ -13,7 +13,7 @@ TooHard is Shown {
   }
 }
 
-// A step is one look at an edge or a node. Counting those limits memory as well as time.
+// A step is one look at an edge, or one byte that's kept, so they limit memory as well as time.
 type Budget { steps_left: Int }
 
 type OutOfSteps {}
@@ -32,6 +32,9 @@ type Fork {
   // How many of the choices are yet to be tried.
   untried: Size = 0,
 }
+
+// A generous estimate of the memory that the search needs for a fork, and to remember it afterward.
+fn Fork.bytes_kept(self) -> Size { 64 + 16 * @choices.size }
 
 // Improves on a schedule until no smaller team can do the job.
 pub fn smallest(network: Network, take known: Schedule, max_steps: Int) -> Schedule fails TooHard {
@@ -71,7 +74,10 @@ fn within(network: Network, entry: Size, limit: Int, edit budget: Budget) -> Sch
     if not front.reached_since(fork.mark).any(node => front.is_guarded(node)) { fork.untried = 0 }
 
     next = next_fork(network, front, fork, edit budget)
-    if seen.add(next.choices) { forks.push(next) }
+    if seen.add(next.choices) {
+      budget.spend(next.bytes_kept())
+      forks.push(next)
+    }
   }
 
   none
