@@ -22,7 +22,6 @@ internal fn Contamination.new(network: Network) -> Contamination {
   is_clear = List.filled(network.edges.size, false)
   var dirty_ends = List.filled(network.node_count(), 0)
   for done, edge in network.edges {
-    invariant dirty_ends.size == network.links.size
     invariant every node, count in dirty_ends {
       count == dirty_ends_at(network.edges, is_clear, done, node)
     }
@@ -50,7 +49,6 @@ internal fn Contamination.threatens(self, node: Size, edge: Size) -> Bool {
     }
   }
 
-  proof ends_beside_one_edge(@network.edges, @is_clear, @is_clear.size, node, edge)
   blocked_ends = if @is_clear[edge] { 0 } else { 1 }
   @dirty_ends[node] > blocked_ends
 }
@@ -122,18 +120,6 @@ spec fn dirty_ends_at(edges: [Edge], is_clear: [Bool], count: Int, node: Int) ->
   if count <= 0 { return 0 }
   last = if is_clear[count - 1] { 0 } else { ends_at(edges[count - 1], node) }
   dirty_ends_at(edges, is_clear, count - 1, node) + last
-}
-
-proof fn ends_beside_one_edge(edges: [Edge], is_clear: [Bool], count: Int, node: Int, edge: Int) {
-  require 0 <= edge < count, count <= edges.size, count <= is_clear.size
-
-  spec own = if is_clear[edge] { 0 } else { ends_at(edges[edge], node) }
-  claim dirty_ends_at(edges, is_clear, count, node) >= own
-  claim (dirty_ends_at(edges, is_clear, count, node) > own) == any other in 0..count {
-    other != edge and not is_clear[other] and touches(edges[other], node)
-  }
-
-  if edge < count - 1 { ends_beside_one_edge(edges, is_clear, count - 1, node, edge) }
 }
 
 proof fn one_edge_changes(

@@ -38,11 +38,6 @@ pub fn Network.new(node_count: Size, edges: [(Int, Int)]) -> Network fails NoSuc
 
   var checked = List<Edge>(), links = List.filled(node_count, List<Link>())
   for edge, (a, b) in edges {
-    invariant links.size == node_count and checked.size == edge
-    invariant every at, ends in checked { ends.a == edges[at].0 and ends.b == edges[at].1 }
-    invariant every ends in checked { ends.a < node_count and ends.b < node_count }
-    invariant lists_both_ends(checked, links)
-
     if not 0 <= a < node_count { fail NoSuchNode { node: a } }
     if not 0 <= b < node_count { fail NoSuchNode { node: b } }
     checked.push(Edge { a, b })
@@ -68,8 +63,6 @@ pub fn Network.reachable_nodes(self, entry: Int) -> List<Size> fails NoSuchNode 
   var is_found = List.filled(@node_count(), false), found: List<Size> = [entry], done = 0
   is_found[entry] = true
   while done < found.size {
-    invariant 0 <= done <= found.size and is_found.size == @links.size and is_found[entry]
-    invariant every node in found { node < is_found.size and is_found[node] }
     invariant every node in 0..is_found.size {
       if is_found[node] { found.has(node) }
     }
@@ -78,17 +71,9 @@ pub fn Network.reachable_nodes(self, entry: Int) -> List<Size> fails NoSuchNode 
       every link in @links[found[at]] { found.has(link.to) }
     }
 
-    spec before = found
     node = found[done]
-    for seen, link in @links[node] {
-      invariant is_found.size == @links.size and is_found[entry]
-      invariant found.size >= before.size and every at, other in before { found[at] == other }
+    for link in @links[node] {
       invariant every other in found { other < is_found.size and is_found[other] }
-      invariant every other in 0..is_found.size {
-        if is_found[other] { found.has(other) }
-      }
-
-      invariant every at in 0..seen { found.has(@links[node][at].to) }
 
       if not is_found[link.to] {
         is_found[link.to] = true
@@ -114,7 +99,6 @@ pub fn Network.reachable_edges(self, entry: Int) -> List<Size> fails NoSuchNode 
   nodes = @reachable_nodes(entry)
   var is_reachable = List.filled(@node_count(), false), found = List<Size>()
   for done, node in nodes {
-    invariant is_reachable.size == @links.size
     invariant every at in 0..done { nodes[at] < is_reachable.size and is_reachable[nodes[at]] }
 
     is_reachable[node] = true

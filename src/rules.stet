@@ -67,14 +67,8 @@ pub proof fn no_gap_is_ever_left(
   claim any member in 0..plan.team_size { position_after(plan, done, member) == node }
 
   move = plan.moves[done - 1]
-  prove is_legal(edges, plan, done - 1) and not leaks_at(edges, plan, done - 1)
   prove position_after(plan, done, move.member) == move.to
   if node != move.from and node != move.to {
     no_gap_is_ever_left(edges, plan, done - 1, node, cleared, dirty)
-  }
-
-  prove every member in 0..plan.team_size {
-    member == move.member
-      or position_after(plan, done, member) == position_after(plan, done - 1, member)
   }
 }

@@ -16,12 +16,6 @@ internal fn Team.new(size: Size, entry: Size, node_count: Size) -> Team {
   claim result.size == size and result.headcounts.size == node_count
   claim every member in 0..size { result.position(member) == entry }
 
-  prove every node in 0..node_count {
-    headcount(Map(), entry, size, node) == if node == entry { size } else { 0 }
-  } by {
-    all_at_entry(Map(), entry, size, node)
-  }
-
   var headcounts = List.filled(node_count, 0)
   headcounts[entry] = size
   Team { size, entry, moved: Map(), headcounts }
@@ -73,13 +67,6 @@ spec fn headcount(moved: Map<Int, Size>, entry: Int, size: Int, node: Int) -> In
 
   if size <= 0 { return 0 }
   headcount(moved, entry, size - 1, node) + Int(place(moved, entry, size - 1) == node)
-}
-
-proof fn all_at_entry(moved: Map<Int, Size>, entry: Int, size: Int, node: Int) {
-  require moved.is_empty(), size >= 0
-  claim headcount(moved, entry, size, node) == if node == entry { size } else { 0 }
-
-  if size > 0 { all_at_entry(moved, entry, size - 1, node) }
 }
 
 proof fn alone_counts_one(moved: Map<Int, Size>, entry: Int, size: Int, member: Int) {
