@@ -11,7 +11,7 @@ import ./src/network as networks { can_reach }
 import ./src/plan as plans
 import ./src/replay as replays
 import ./src/report as reports
-import ./src/rules { is_clean_sweep, is_legal, is_walked, leaks_at }
+import ./src/rules { is_clean_sweep, is_legal, leaks_at }
 
 pub type Network = networks.Network
 pub type Edge = networks.Edge
@@ -52,7 +52,12 @@ pub fn plan(network: Network, entry: Int) -> Plan fails NoSuchNode {
 }
 
 // Plans a sweep quickly, for a network of any size. The team may be larger than it has to be.
-pub fn plan_greedy(network: Network, entry: Int) -> Plan fails NoSuchNode uses Log {
+pub fn plan_greedy(network: Network, entry: Int) -> Plan fails NoSuchNode {
+  claim succeeds == (0 <= entry < network.node_count())
+  claim if succeeds {
+    result.entry == entry and is_clean_sweep(network.edges, result)
+  }
+
   checked_plan(network, entry, greedy.schedule(network, network.reachable_nodes(entry)))
 }
 
@@ -62,7 +67,11 @@ pub const default_max_steps = 1_000_000_000
 // Plans a sweep with the smallest possible team. The work can double with each extra node, so the
 // search gives up after `max_steps` steps. A step is one look at an edge, or one byte that's kept.
 pub fn plan_exact(network: Network, entry: Int, max_steps: Int = default_max_steps) -> Plan
-    fails NoSuchNode | TooHard uses Log {
+    fails NoSuchNode | TooHard {
+  claim if succeeds {
+    result.entry == entry and is_clean_sweep(network.edges, result)
+  }
+
   known = greedy.schedule(network, network.reachable_nodes(entry))
   checked_plan(network, entry, exact.smallest(network, known, max_steps))
 }
