@@ -27,8 +27,9 @@ fn Budget.spend(edit self, steps: Size) fails OutOfSteps {
 type Fork {
   mark: Mark = Mark {},
   // The new nodes that are beside the front, lowest first. They wall in the cleared part, so two
-  // forks with the same choices have cleared the same edges.
-  choices: List<Size> = [],
+  // forks with the same choices have cleared the same edges. The search remembers them by sharing
+  // this list, since a second copy would take more memory than `bytes_kept` allows.
+  choices: Frozen<List<Size>> = Frozen.of([]),
   // How many of the choices are yet to be tried.
   untried: Size = 0,
 }
@@ -55,7 +56,7 @@ fn within(network: Network, entry: Size, limit: Int, edit budget: Budget) -> Sch
   if front.is_finished() { return front.schedule() }
 
   var forks: List<Fork> = [next_fork(network, front, Fork {}, edit budget)]
-  var seen = Set<List<Size>>()
+  var seen = Set<Frozen<List<Size>>>()
   while edit forks.last() is some(fork) {
     if fork.untried == 0 {
       _ = forks.pop()
@@ -108,7 +109,7 @@ fn try_entering(
 
 // Returns the fork that the front has come to since it was at `previous`.
 fn next_fork(network: Network, front: Front, previous: Fork, edit budget: Budget) -> Fork {
-  var choices = copy previous.choices
+  var choices = copy previous.choices[..]
   for node in front.reached_since(previous.mark) {
     for link in network.links[node] { choices.push(link.to) }
   }
@@ -117,5 +118,6 @@ fn next_fork(network: Network, front: Front, previous: Fork, edit budget: Budget
   choices.retain(node => not front.has_reached(node))
   choices.sort()
   choices.dedup()
-  Fork { mark: front.mark(), untried: choices.size, choices }
+  choices.shrink_to_fit()
+  Fork { mark: front.mark(), untried: choices.size, choices: Frozen.of(choices) }
 }

@@ -1,0 +1,49 @@
+// Runs the exact search until it gives up, and checks that it took at most a byte for each step.
+import sweep { Network, TooHard }
+import unix
+
+const node_count = 20_000
+
+// An edge between every two of the `size` nodes that start at `first`.
+fn knot(first: Int, size: Int) -> List<(Int, Int)> {
+  var edges = List<(Int, Int)>()
+  for b in first..first + size {
+    for a in first..b { edges.push((a, b)) }
+  }
+
+  edges
+}
+
+fn peak_bytes() -> Int {
+  :ok(_, _, bytes) = Process.resource_usage() else panic("the peak memory can't be read")
+  bytes
+}
+
+// The peak never falls, so the calls have to come in the order of their limits.
+fn check(shape: Str, network: Network, max_steps: Int, baseline: Int) {
+  _ = sweep.plan_exact(network, 0, max_steps) catch TooHard(_) {
+    used = peak_bytes() - baseline
+    Console.print("{shape}: {used.with_commas()} bytes for {max_steps.with_commas()} steps")
+    if used > max_steps {
+      panic("{shape}: the search took more memory than its steps allow")
+    }
+
+    return
+  }
+
+  panic("{shape}: the search finished, so this check needs a harder network")
+}
+
+fn main() {
+  // The search remembers a great many forks, each with a few choices.
+  around = List.filled_by(node_count, node => (Int(node), (node + 1) % node_count))
+  ring = Network(node_count, around + around + knot(node_count / 2, 6))
+
+  // It's inside thousands of forks at once, each with thousands of choices.
+  star = Network(node_count, List.filled_by(node_count - 1, at => (0, at + 1)) + knot(1, 3))
+
+  baseline = peak_bytes()
+  check("ring", ring, 100_000_000, baseline)
+  check("star", star, 100_000_000, baseline)
+  check("star", star, sweep.default_max_steps, baseline)
+}
