@@ -7,11 +7,11 @@ import ./src/dispatch
 import ./src/exact
 import ./src/front { Schedule }
 import ./src/greedy
-import ./src/network as networks { can_reach }
+import ./src/network as networks { can_reach, is_rising }
 import ./src/plan as plans
 import ./src/replay as replays
 import ./src/report as reports
-import ./src/rules { is_clean_sweep, is_legal, leaks_at }
+import ./src/rules { is_clean_sweep, is_legal, is_walked, leaks_at }
 
 pub type Network = networks.Network
 pub type Edge = networks.Edge
@@ -99,7 +99,20 @@ pub fn replay(network: Network, plan: Plan) -> Report fails NoSuchNode {
     names_first_leak(network.edges, plan, result.leaks, legal_count(plan, result.illegal_move))
   }
 
-  claim if succeeds and result.is_clean() { is_clean_sweep(network.edges, plan) }
+  claim if succeeds { result.is_clean() == is_clean_sweep(network.edges, plan) }
+  claim if succeeds {
+    lists_reachable_edges(network.edges, plan.entry, result.dirty_edges)
+  }
+
+  // Unless something leaked, what's left is just the reachable edges that no legal move walked.
+  claim if succeeds and result.leaks.is_empty() {
+    lists_unwalked_edges(
+      network.edges,
+      plan,
+      legal_count(plan, result.illegal_move),
+      result.dirty_edges,
+    )
+  }
 
   var sweep = Replay(network, plan.entry, plan.team_size)
   var leaks = List<Leak>(), illegal_move: IllegalMove? = none
@@ -140,4 +153,18 @@ spec fn names_first_leak(edges: [Edge], plan: Plan, leaks: [Leak], count: Int) -
     and leaks_at(edges, plan, first.move_index)
     and first.node == plan.moves[first.move_index].from
     and every at in 0..first.move_index { not leaks_at(edges, plan, at) }
+}
+
+// Each is an edge that can be reached, and they come lowest first, with none twice.
+spec fn lists_reachable_edges(edges: [Edge], entry: Int, numbers: [Size]) -> Bool {
+  is_rising(numbers) and every number in numbers {
+    number < edges.size and can_reach(edges, entry, edges[number])
+  }
+}
+
+spec fn lists_unwalked_edges(edges: [Edge], plan: Plan, count: Int, numbers: [Size]) -> Bool {
+  every number, edge in edges {
+    numbers.has(number)
+      == (can_reach(edges, plan.entry, edge) and not is_walked(plan, count, number))
+  }
 }

@@ -1,4 +1,5 @@
 // The network that's to be swept: an undirected graph whose nodes and edges are numbered from 0.
+part proofs/network
 
 // The two nodes that an edge joins. They're the same node if the edge is a loop.
 pub data Edge { a: Size, b: Size }
@@ -17,6 +18,7 @@ pub type Network {
 }
   claim every edge in @edges { edge.a < @links.size and edge.b < @links.size }
   claim lists_both_ends(@edges, @links)
+  claim lists_only_edges(@edges, @links)
 
 pub data NoSuchNode { node: Int }
 
@@ -38,6 +40,9 @@ pub fn Network.new(node_count: Size, edges: [(Int, Int)]) -> Network fails NoSuc
 
   var checked = List<Edge>(), links = List.filled(node_count, List<Link>())
   for edge, (a, b) in edges {
+    invariant checked.size == edge and links.size == node_count
+    invariant lists_both_ends(checked, links) and lists_only_edges(checked, links)
+
     if not 0 <= a < node_count { fail NoSuchNode { node: a } }
     if not 0 <= b < node_count { fail NoSuchNode { node: b } }
     checked.push(Edge { a, b })
@@ -53,29 +58,29 @@ pub fn Network.node_count(self) -> Size { @links.size }
 // Returns the nodes that can be reached from the entry, nearest first, starting with the entry.
 pub fn Network.reachable_nodes(self, entry: Int) -> List<Size> fails NoSuchNode {
   claim succeeds == (0 <= entry < @node_count())
-  claim if succeeds { result.has(entry) }
-  claim if succeeds {
-    every edge in @edges { result.has(edge.a) == result.has(edge.b) }
-  }
+  claim if succeeds { @is_order(result) and result[0] == entry }
 
   if not 0 <= entry < @node_count() { fail NoSuchNode { node: entry } }
 
   var is_found = List.filled(@node_count(), false), found: List<Size> = [entry], done = 0
   is_found[entry] = true
   while done < found.size {
-    invariant every node in 0..is_found.size {
-      if is_found[node] { found.has(node) }
-    }
-
+    invariant @is_growing(found) and found[0] == entry and marks_just(is_found, found)
     invariant every at in 0..done {
-      every link in @links[found[at]] { found.has(link.to) }
+      every link in @links[found[at]] { is_found[link.to] }
     }
 
     node = found[done]
-    for link in @links[node] {
-      invariant every other in found { other < is_found.size and is_found[other] }
+    for seen, link in @links[node] {
+      invariant @is_growing(found) and found[0] == entry and marks_just(is_found, found)
+      invariant done < found.size and found[done] == node
+      invariant every at in 0..seen { is_found[@links[node][at].to] }
+      invariant every at in 0..done {
+        every other in @links[found[at]] { is_found[other.to] }
+      }
 
       if not is_found[link.to] {
+        proof grows_by_a_neighbor(self, found, done, link.to)
         is_found[link.to] = true
         found.push(link.to)
       }
@@ -91,33 +96,30 @@ pub fn Network.reachable_nodes(self, entry: Int) -> List<Size> fails NoSuchNode 
 pub fn Network.reachable_edges(self, entry: Int) -> List<Size> fails NoSuchNode {
   claim succeeds == (0 <= entry < @node_count())
   claim if succeeds {
-    every number, edge in @edges {
-      if can_reach(@edges, entry, edge) { result.has(number) }
-    }
+    every number, edge in @edges { result.has(number) == can_reach(@edges, entry, edge) }
+  }
+
+  claim if succeeds {
+    is_rising(result) and every number in result { number < @edges.size }
   }
 
   nodes = @reachable_nodes(entry)
   var is_reachable = List.filled(@node_count(), false), found = List<Size>()
   for done, node in nodes {
-    invariant every at in 0..done { nodes[at] < is_reachable.size and is_reachable[nodes[at]] }
+    invariant marks_just(is_reachable, nodes[..done])
 
     is_reachable[node] = true
   }
 
   for number, edge in @edges {
-    invariant every at in 0..number {
-      if nodes.has(@edges[at].a) { found.has(at) }
-    }
+    invariant is_rising(found) and every earlier in found { earlier < number }
+    invariant every at in 0..number { found.has(at) == is_reachable[@edges[at].a] }
 
     if is_reachable[edge.a] { found.push(number) }
   }
 
-  prove every path: List<Int> {
-    if is_path(@edges, entry, path) {
-      any node in nodes { node == path[path.size - 1] }
-    }
-  } by {
-    paths_stay_inside(@edges, entry, path, nodes)
+  prove every edge in @edges { can_reach(@edges, entry, edge) == nodes.has(edge.a) } by {
+    order_is_what_is_reachable(self, nodes, edge)
   }
 
   found
@@ -126,11 +128,19 @@ pub fn Network.reachable_edges(self, entry: Int) -> List<Size> fails NoSuchNode 
 // The claims are written in terms of these definitions, which are never compiled.
 
 spec fn lists_both_ends(edges: [Edge], links: [List<Link>]) -> Bool {
-  every edge in edges {
+  every number, edge in edges {
     edge.a < links.size
       and edge.b < links.size
-      and (any link in links[edge.a] { link.to == edge.b })
-      and (any link in links[edge.b] { link.to == edge.a })
+      and (any link in links[edge.a] { link.edge == number and link.to == edge.b })
+      and (any link in links[edge.b] { link.edge == number and link.to == edge.a })
+  }
+}
+
+spec fn lists_only_edges(edges: [Edge], links: [List<Link>]) -> Bool {
+  every node in 0..links.size {
+    every link in links[node] {
+      link.edge < edges.size and link.to < links.size and has_ends(edges[link.edge], node, link.to)
+    }
   }
 }
 
@@ -153,15 +163,45 @@ pub spec fn can_reach(edges: [Edge], entry: Int, edge: Edge) -> Bool {
   }
 }
 
-// No path leaves a set of nodes that has the entry, and has both ends of any edge or neither.
-proof fn paths_stay_inside(edges: [Edge], entry: Int, path: [Int], nodes: [Size]) {
-  require any node in nodes { node == entry }
-  require every edge in edges { nodes.has(edge.a) == nodes.has(edge.b) }
-  claim if is_path(edges, entry, path) {
-    any node in nodes { node == path[path.size - 1] }
-  }
+internal spec fn Network.are_neighbors(self, one: Int, other: Int) -> Bool {
+  0 <= one < @links.size and any link in @links[one] { link.to == other }
+}
 
-  if path.size > 1 {
-    paths_stay_inside(edges, entry, path[..path.size - 1], nodes)
+// Whether these are distinct nodes, and each but the first is a neighbor of an earlier one.
+internal spec fn Network.is_growing(self, nodes: [Size]) -> Bool {
+  nodes.size > 0
+    and (every node in nodes { node < @links.size })
+    and is_distinct(nodes)
+    and every place in 1..nodes.size {
+      any earlier in 0..place { @are_neighbors(nodes[place], nodes[earlier]) }
+    }
+}
+
+// Whether these nodes grow from the first until they have every node that it can reach.
+internal spec fn Network.is_order(self, nodes: [Size]) -> Bool {
+  @is_growing(nodes) and every node in nodes {
+    every link in @links[node] { nodes.has(link.to) }
   }
+}
+
+internal spec fn is_distinct(numbers: [Size]) -> Bool {
+  every j in 0..numbers.size {
+    every i in 0..j { numbers[i] != numbers[j] }
+  }
+}
+
+pub spec fn is_rising(numbers: [Size]) -> Bool {
+  every j in 0..numbers.size {
+    every i in 0..j { numbers[i] < numbers[j] }
+  }
+}
+
+// Whether the flags that are set are those of these numbers.
+internal spec fn marks_just(flags: [Bool], numbers: [Size]) -> Bool {
+  (every number in numbers { number < flags.size and flags[number] })
+    and every at in 0..flags.size {
+      if flags[at] {
+        any number in numbers { number == at }
+      }
+    }
 }
