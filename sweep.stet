@@ -33,6 +33,9 @@ pub const max_small_edges = 200
 
 // Whether `plan` uses the exact search. Only what can be reached from the entry counts.
 pub fn is_small(network: Network, entry: Int) -> Bool fails NoSuchNode {
+  claim never panics
+  claim terminates
+
   network.reachable_nodes(entry).size <= max_small_nodes
     and network.reachable_edges(entry).size <= max_small_edges
 }
@@ -90,6 +93,8 @@ fn checked_plan(network: Network, entry: Int, schedule: Schedule) -> Plan {
 // Replays a plan to its end, or up to its first illegal move. It carries on after a leak. It fails
 // only if the plan's entry isn't a node.
 pub fn replay(network: Network, plan: Plan) -> Report fails NoSuchNode {
+  claim never panics
+  claim terminates
   claim succeeds == (0 <= plan.entry < network.node_count())
   claim if succeeds {
     names_first_illegal_move(network.edges, plan, result.illegal_move)

@@ -14,6 +14,11 @@ internal type Contamination {
   claim every node, count in @dirty_ends {
     count == dirty_ends_at(@network.edges, @is_clear, @is_clear.size, node)
   }
+  claim @cleared_links.size == @network.links.size and every links in @cleared_links {
+    every link in links {
+      link.edge < @network.edges.size and link.to < @network.links.size
+    }
+  }
 
 // At first, every edge is contaminated.
 internal fn Contamination.new(network: Network) -> Contamination {
@@ -54,6 +59,7 @@ internal fn Contamination.threatens(self, node: Size, edge: Size) -> Bool {
 }
 
 internal fn Contamination.clear(edit self, edge: Size) {
+  proved require edge < @is_clear.size
   claim identical(@network, old @network) and @is_clear == (old @is_clear).with_item_at(edge, true)
 
   if @is_clear[edge] { return }
@@ -64,6 +70,8 @@ internal fn Contamination.clear(edit self, edge: Size) {
 }
 
 fn Contamination.set_clear(edit self, edge: Size, is_clear: Bool) {
+  proved require edge < @is_clear.size
+  claim never panics
   claim identical(@network, old @network)
     and @is_clear == (old @is_clear).with_item_at(edge, is_clear)
 
@@ -89,6 +97,10 @@ internal fn Contamination.spread(
   walked: Size,
   headcounts: [Int],
 ) -> List<Size> {
+  proved require node < @dirty_ends.size, walked < @is_clear.size
+  proved require headcounts.size == @dirty_ends.size
+  claim never panics
+  claim terminates
   claim identical(@network, old @network)
 
   // This comes first so that the search doesn't go through the member, who is inside the edge.
@@ -96,7 +108,15 @@ internal fn Contamination.spread(
 
   var lost: List<Size> = [walked], open: List<Size> = [node]
   while open.pop() is some(at) {
+    invariant every waiting in open { waiting < @dirty_ends.size }
+    decreases open.size + @is_clear.count_of(true)
+
+    spec work_left = open.size + @is_clear.count_of(true)
     while @cleared_links[at].pop() is some(link) {
+      invariant every waiting in open { waiting < @dirty_ends.size }
+      invariant open.size + @is_clear.count_of(true) <= work_left
+      decreases @cleared_links[at].size
+
       if not @is_clear[link.edge] { continue }
       @set_clear(link.edge, false)
       lost.push(link.edge)

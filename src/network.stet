@@ -29,6 +29,8 @@ NoSuchNode is Shown {
 // Builds a network whose nodes are 0..node_count. An edge's number is its position in `edges`.
 // Loops are allowed, and so are several edges between the same two nodes.
 pub fn Network.new(node_count: Size, edges: [(Int, Int)]) -> Network fails NoSuchNode {
+  claim never panics
+  claim terminates
   claim succeeds == every ends in edges { 0 <= ends.0 < node_count and 0 <= ends.1 < node_count }
   claim if succeeds {
     result.node_count() == node_count and result.edges.size == edges.size
@@ -57,6 +59,8 @@ pub fn Network.node_count(self) -> Size { @links.size }
 
 // Returns the nodes that can be reached from the entry, nearest first, starting with the entry.
 pub fn Network.reachable_nodes(self, entry: Int) -> List<Size> fails NoSuchNode {
+  claim never panics
+  claim terminates
   claim succeeds == (0 <= entry < @node_count())
   claim if succeeds { @is_order(result) and result[0] == entry }
 
@@ -70,6 +74,9 @@ pub fn Network.reachable_nodes(self, entry: Int) -> List<Size> fails NoSuchNode 
       every link in @links[found[at]] { is_found[link.to] }
     }
 
+    decreases @node_count() - done
+
+    proof distinct_numbers_are_few(found, @node_count())
     node = found[done]
     for seen, link in @links[node] {
       invariant @is_growing(found) and found[0] == entry and marks_just(is_found, found)

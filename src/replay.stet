@@ -36,7 +36,7 @@ pub type Replay {
   contamination: Contamination,
   pub readonly moves_made: Size,
 }
-  claim identical(@contamination.network, @network)
+  claim identical(@contamination.network, @network) and @team.headcounts.size == @network.links.size
 
 // Starts with every edge contaminated, and the whole team at the entry.
 pub fn Replay.new(network: Network, entry: Int, team_size: Size) -> Replay fails NoSuchNode {

@@ -1,6 +1,13 @@
 // Lemmas about what can be reached in a network.
 part of network
 
+internal proof fn distinct_numbers_are_few(numbers: [Size], limit: Int) {
+  require is_distinct(numbers), limit >= 0, every number in numbers { number < limit }
+  claim numbers.size <= limit
+
+  pigeonhole_in_range(numbers, number => Int(number), 0, limit)
+}
+
 internal proof fn neighbors_are_mutual(network: Network, one: Int, other: Int) {
   require network.are_neighbors(one, other)
   claim network.are_neighbors(other, one)
