@@ -1,5 +1,6 @@
 // Keeps track of which edges are clear, and of how contamination spreads back into them.
-import ./network { Edge, Link, Network, touches }
+import ./ends { dirty_ends_at, one_edge_changes }
+import ./network { Link, Network, touches }
 
 internal type Contamination {
   internal readonly network: read Network,
@@ -125,47 +126,4 @@ internal fn Contamination.spread(
   }
 
   lost
-}
-
-// The rest is for the proofs, and is never compiled.
-
-spec fn ends_at(edge: Edge, node: Int) -> Int { Int(edge.a == node) + Int(edge.b == node) }
-
-// How many ends of the contaminated edges among 0..count meet at the node.
-spec fn dirty_ends_at(edges: [Edge], is_clear: [Bool], count: Int, node: Int) -> Int {
-  require count <= edges.size, count <= is_clear.size
-  claim result >= 0
-  claim (result > 0) == any edge in 0..count { not is_clear[edge] and touches(edges[edge], node) }
-
-  if count <= 0 { return 0 }
-  last = if is_clear[count - 1] { 0 } else { ends_at(edges[count - 1], node) }
-  dirty_ends_at(edges, is_clear, count - 1, node) + last
-}
-
-proof fn one_edge_changes(
-  edges: [Edge],
-  before: [Bool],
-  after: [Bool],
-  count: Int,
-  node: Int,
-  edge: Int,
-) {
-  require before.size == edges.size, after.size == edges.size, count <= edges.size
-  require 0 <= edge < edges.size
-  require every other in 0..edges.size { other == edge or after[other] == before[other] }
-
-  spec change = if before[edge] == after[edge] {
-    0
-  } else if after[edge] {
-    -ends_at(edges[edge], node)
-  } else {
-    ends_at(edges[edge], node)
-  }
-
-  claim dirty_ends_at(edges, after, count, node)
-    == dirty_ends_at(edges, before, count, node) + if edge < count { change } else { 0 }
-
-  if count > 0 {
-    one_edge_changes(edges, before, after, count - 1, node, edge)
-  }
 }

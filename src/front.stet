@@ -9,7 +9,14 @@
 // - A chord is an edge between two nodes that have both been reached. It needs a spare member, but
 //   when there's no slide to make, so does every other crossing.
 // That leaves a planner just one kind of choice, which is the new node to enter next.
+part proofs/front
+
+import ./limits { add_counts, too_large }
 import ./network { Network }
+import ./stage {
+  Stage, can_cross_all, crossing_changes, first_crossings, is_along_edge, is_workable,
+  one_more_crossing, reached_by_count, stage_after, team_for_all,
+}
 
 // The first walk along an edge, which clears it.
 pub data Crossing { edge: Size, from: Size, to: Size }
@@ -21,8 +28,8 @@ pub data Schedule { entry: Size, team_size: Size, crossings: List<Crossing> }
 internal data Mark { crossing_count: Size = 0, node_count: Size = 0 }
 
 internal type Front {
-  network: read Network,
-  entry: Size,
+  internal readonly network: read Network,
+  internal readonly entry: Size,
   is_clear: List<Bool>,
   // How many ends of contaminated edges meet at each node.
   internal readonly dirty_ends: List<Int>,
@@ -30,7 +37,7 @@ internal type Front {
   guard_count: Size,
   internal readonly crossings: List<Crossing> = [],
   // The nodes in the order that they were reached.
-  reached: List<Size> = [],
+  internal readonly reached: List<Size> = [],
   // The team that's needed up to and including each crossing.
   team_sizes: List<Size> = [],
   // Work for `settle`, which may be out of date by the time that it's looked at.
@@ -42,6 +49,11 @@ internal type Front {
 
 // Starts at the entry, and goes on until there's a choice to make.
 internal fn Front.new(network: Network, entry: Size) -> Front {
+  proved require entry < network.links.size
+  claim never panics except [too_large]
+  claim terminates
+  claim result.is_at_rest() and identical(result.network, network) and result.entry == entry
+
   var front = Front {
     network,
     entry,
@@ -50,6 +62,9 @@ internal fn Front.new(network: Network, entry: Size) -> Front {
     guard_count: 0,
   }
 
+  prove identical(front.stage(), stage_after(network, entry, []))
+  proof reached_by_count(front.stage())
+  proof only_the_entry_is_guarded(network, entry, front.dirty_ends)
   front.guard_count = Int(front.is_guarded(entry))
   front.note_reached(entry)
   front.sliding_nodes.push(entry)
@@ -69,6 +84,14 @@ internal fn Front.is_finished(self) -> Bool { @guard_count == 0 }
 
 // The team that's needed so far, including the spare member that any next choice will take.
 internal fn Front.team_size(self) -> Size {
+  proved require @is_valid()
+  claim never panics
+  claim result == max(
+    team_for_all(@network, @entry, @crossings),
+    if @is_finished() { 0 } else { @stage().guard_count() + 1 },
+  )
+
+  proof counts_agree(self)
   so_far = @team_sizes.last() else 0
   if @is_finished() { so_far } else { max(so_far, @guard_count + 1) }
 }
@@ -76,13 +99,25 @@ internal fn Front.team_size(self) -> Size {
 // Crosses from a guarded node to a new one, and goes on until there's another choice to make.
 internal fn Front.advance(edit self, crossing: Crossing) {
   require @is_guarded(crossing.from) and not @has_reached(crossing.to)
+  proved require @is_at_rest(), is_along_edge(@network, crossing)
+  claim never panics except [too_large]
+  claim terminates
+  claim @is_at_rest() and @continues(old self) and @stage().has_reached(crossing.to)
 
+  proof counts_agree(self)
   @cross(crossing)
   @settle()
 }
 
 // Advances to a new node beside the front, from whichever guard is closest to being free.
 internal fn Front.enter(edit self, node: Size) {
+  proved require @is_at_rest(), node < @network.links.size, not @stage().has_reached(node)
+  proved require any link in @network.links[node] { @stage().has_reached(link.to) }
+  claim never panics except [too_large]
+  claim terminates
+  claim @is_at_rest() and @continues(old self) and @stage().has_reached(node)
+
+  proof counts_agree(self)
   link = @network.links[node]
       .filter(link => @has_reached(link.to))
       .min_by(link => @dirty_ends[link.to])
@@ -99,12 +134,35 @@ internal fn Front.reached_since(self, mark: Mark) -> [Size] { @reached[mark.node
 
 // Takes back everything that was done since the mark was made.
 internal fn Front.rewind(edit self, mark: Mark) {
+  proved require @is_at_rest(),
+    mark.crossing_count <= @crossings.size,
+    mark.node_count <= @reached.size
+  claim never panics
+  claim terminates
+  claim @is_at_rest() and identical(@network, old @network) and @entry == old @entry
+  claim @crossings == (old @crossings)[..mark.crossing_count]
+    and @reached == (old @reached)[..mark.node_count]
+
   for at in reverse mark.crossing_count..@crossings.size {
+    invariant identical(self, Front {
+      ..old self,
+      is_clear: @is_clear,
+      dirty_ends: @dirty_ends,
+      guard_count: @guard_count,
+    })
+
+    invariant identical(@stage(), stage_after(@network, @entry, @crossings[..at]))
+      and @has_right_counts()
+
+    proof one_more_crossing(@network, @entry, @crossings, at)
+    proof crossing_changes(stage_after(@network, @entry, @crossings[..at]), @crossings[at])
+    proof reached_by_count(@stage())
     crossing = @crossings[at]
     @is_clear[crossing.edge] = false
     for node in [crossing.from, crossing.to] { @change_dirty_ends(node, 1) }
   }
 
+  proof first_crossings(@network, @entry, @crossings, mark.crossing_count)
   @crossings.truncate(mark.crossing_count)
   @team_sizes.truncate(mark.crossing_count)
   @reached.truncate(mark.node_count)
@@ -112,13 +170,27 @@ internal fn Front.rewind(edit self, mark: Mark) {
 
 internal fn Front.schedule(self) -> Schedule {
   require @is_finished()
+  proved require @is_valid()
+  claim never panics
+  claim is_workable(@network, result)
+    and result.entry == @entry
+    and result.team_size == @team_size()
 
+  proof counts_agree(self)
   Schedule { entry: @entry, team_size: @team_size(), crossings: @crossings }
 }
 
 // Slides come first, since one may free the member that a chord needs.
 fn Front.settle(edit self) {
+  proved require @is_valid()
+  claim never panics except [too_large]
+  claim terminates
+  claim @is_at_rest() and @continues(old self)
+
   loop {
+    invariant @is_valid() and @continues(old self)
+    decreases (@is_clear.count_of(false), @sliding_nodes.size + @chords.size)
+
     if @sliding_nodes.pop() is some(node) {
       if @dirty_ends[node] == 1 { @slide_from(node) }
     } else if @chords.pop() is some(chord) {
@@ -130,7 +202,17 @@ fn Front.settle(edit self) {
 }
 
 fn Front.slide_from(edit self, node: Size) {
-  @links_seen += @network.links[node].size
+  proved require @is_valid(),
+    node < @network.links.size,
+    @stage().has_reached(node),
+    @dirty_ends[node] == 1
+  claim never panics except [too_large]
+  claim terminates
+  claim @is_valid()
+    and @continues(old self)
+    and @is_clear.count_of(false) < (old @is_clear).count_of(false)
+
+  @links_seen = add_counts(@links_seen, @network.links[node].size)
   link = @network.links[node].first_where(link => not @is_clear[link.edge])
     else panic("a node with a contaminated end has a contaminated edge")
 
@@ -138,6 +220,15 @@ fn Front.slide_from(edit self, node: Size) {
 }
 
 fn Front.cross(edit self, crossing: Crossing) {
+  proved require @is_valid(), @stage().can_cross(crossing)
+  claim never panics except [too_large]
+  claim terminates
+  claim @is_valid() and @continues(old self)
+  claim @crossings == old @crossings + [crossing]
+    and @is_clear == (old @is_clear).with_item_at(crossing.edge, true)
+
+  proof counts_agree(self)
+  proof crossing_changes(@stage(), crossing)
   is_slide = @dirty_ends[crossing.from] == 1
   is_new_node = not @has_reached(crossing.to)
   @team_sizes.push(max(@team_sizes.last() else 0, @guard_count + Int(not is_slide)))
@@ -153,15 +244,39 @@ fn Front.cross(edit self, crossing: Crossing) {
 }
 
 fn Front.change_dirty_ends(edit self, node: Size, change: Int) {
+  proved require @has_right_guard_count(), node < @dirty_ends.size
+  proved require -1 <= change <= 1, 0 <= @dirty_ends[node] <= 1 << 57
+  claim never panics
+  claim identical(self, Front { ..old self, dirty_ends: @dirty_ends, guard_count: @guard_count })
+  claim @dirty_ends == (old @dirty_ends).with_item_at(node, (old @dirty_ends)[node] + change)
+  claim @has_right_guard_count()
+
+  proof one_count_changes(@network, @entry, @dirty_ends, node, change)
   was_guarded = @is_guarded(node)
   @dirty_ends[node] += change
   @guard_count += Int(@is_guarded(node)) - Int(was_guarded)
 }
 
 fn Front.note_reached(edit self, node: Size) {
+  proved require @is_valid(), node < @network.links.size, @stage().has_reached(node)
+  claim never panics except [too_large]
+  claim terminates
+  claim identical(self, Front {
+    ..old self,
+    reached: @reached,
+    links_seen: @links_seen,
+    chords: @chords,
+  })
+
+  claim @is_valid() and @reached == old @reached + [node] and @links_seen >= old @links_seen
+
   @reached.push(node)
-  @links_seen += @network.links[node].size
+  @links_seen = add_counts(@links_seen, @network.links[node].size)
   for link in @network.links[node] {
+    invariant every chord in @chords {
+      is_along_edge(@network, chord) and @stage().has_reached(chord.from)
+    }
+
     if not @is_clear[link.edge] and @has_reached(link.to) {
       @chords.push(Crossing { edge: link.edge, from: node, to: link.to })
     }

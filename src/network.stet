@@ -19,6 +19,7 @@ pub type Network {
   claim every edge in @edges { edge.a < @links.size and edge.b < @links.size }
   claim lists_both_ends(@edges, @links)
   claim lists_only_edges(@edges, @links)
+  claim every node, links in @links { links.size == degree(@edges, node) }
 
 pub data NoSuchNode { node: Int }
 
@@ -44,6 +45,7 @@ pub fn Network.new(node_count: Size, edges: [(Int, Int)]) -> Network fails NoSuc
   for edge, (a, b) in edges {
     invariant checked.size == edge and links.size == node_count
     invariant lists_both_ends(checked, links) and lists_only_edges(checked, links)
+    invariant every node in 0..node_count { links[node].size == degree(checked, node) }
 
     if not 0 <= a < node_count { fail NoSuchNode { node: a } }
     if not 0 <= b < node_count { fail NoSuchNode { node: b } }
@@ -150,6 +152,10 @@ spec fn lists_only_edges(edges: [Edge], links: [List<Link>]) -> Bool {
     }
   }
 }
+
+internal spec fn ends_at(edge: Edge, node: Int) -> Int { Int(edge.a == node) + Int(edge.b == node) }
+
+internal spec fn degree(edges: [Edge], node: Int) -> Int { edges.sum(edge => ends_at(edge, node)) }
 
 pub spec fn touches(edge: Edge, node: Int) -> Bool { edge.a == node or edge.b == node }
 

@@ -1,0 +1,120 @@
+// What's always true of a front.
+part of front
+
+internal spec fn Front.stage(self) -> Stage {
+  Stage { network: @network, entry: @entry, is_clear: @is_clear }
+}
+
+// Whether a node needs a guard, by the counts alone. That still has a meaning halfway through a
+// crossing, when only one of its ends has been counted.
+spec fn counts_as_guarded(network: Network, entry: Int, dirty_ends: [Int], node: Int) -> Bool {
+  0 <= node < min(dirty_ends.size, network.links.size)
+    and dirty_ends[node] > 0
+    and (node == entry or dirty_ends[node] < network.links[node].size)
+}
+
+spec fn count_guards(network: Network, entry: Int, dirty_ends: [Int]) -> Int {
+  claim 0 <= result <= network.links.size
+
+  range_list(0, network.links.size)
+    .count(node => counts_as_guarded(network, entry, dirty_ends, node))
+}
+
+spec fn Front.has_right_guard_count(self) -> Bool {
+  @dirty_ends.size == @network.links.size
+    and @guard_count == count_guards(@network, @entry, @dirty_ends)
+}
+
+spec fn Front.has_right_counts(self) -> Bool {
+  @stage().is_valid()
+    and @has_right_guard_count()
+    and every node, count in @dirty_ends { count == @stage().dirty_ends(node) }
+}
+
+spec fn has_right_team_sizes(
+  network: Network,
+  entry: Int,
+  crossings: [Crossing],
+  sizes: [Size],
+) -> Bool {
+  sizes.size == crossings.size
+    and every at, size in sizes { size == team_for_all(network, entry, crossings[..at + 1]) }
+}
+
+internal spec fn Front.is_valid(self) -> Bool {
+  @has_right_counts()
+    and can_cross_all(@network, @entry, @crossings)
+    and identical(@stage(), stage_after(@network, @entry, @crossings))
+    and has_right_team_sizes(@network, @entry, @crossings, @team_sizes)
+    and @links_seen >= 0
+    and (every node in @reached { node < @network.links.size })
+    and (every node in @sliding_nodes { node < @network.links.size and @stage().has_reached(node) })
+    and every chord in @chords {
+      is_along_edge(@network, chord) and @stage().has_reached(chord.from)
+    }
+}
+
+// It's between two calls from outside, so `settle` has nothing to do.
+internal spec fn Front.is_at_rest(self) -> Bool {
+  @is_valid() and @sliding_nodes.is_empty() and @chords.is_empty()
+}
+
+// It's the earlier front, with more done.
+internal spec fn Front.continues(self, earlier: Front) -> Bool {
+  identical(@network, earlier.network)
+    and @entry == earlier.entry
+    and earlier.crossings.is_prefix_of(@crossings)
+    and earlier.reached.is_prefix_of(@reached)
+    and @links_seen >= earlier.links_seen
+    and @is_clear.size == earlier.is_clear.size
+    and every edge, was_clear in earlier.is_clear {
+      if was_clear { @is_clear[edge] }
+    }
+}
+
+// What the front reads from its counts is true of its stage.
+internal proof fn counts_agree(front: Front) {
+  require front.has_right_counts()
+  claim front.guard_count == front.stage().guard_count()
+  claim every node, links in front.network.links {
+    0 <= front.dirty_ends[node] <= links.size
+      and front.stage().has_reached(node)
+        == (node == front.entry or front.dirty_ends[node] < links.size)
+  }
+
+  reached_by_count(front.stage())
+  count_same(
+    range_list(0, front.network.links.size),
+    node => counts_as_guarded(front.network, front.entry, front.dirty_ends, node),
+    node => front.stage().is_guarded(node),
+  )
+}
+
+proof fn one_count_changes(network: Network, entry: Int, before: [Int], changed: Int, change: Int) {
+  require before.size == network.links.size, 0 <= changed < before.size
+
+  spec after = before.with_item_at(changed, before[changed] + change)
+  claim count_guards(network, entry, after) - Int(counts_as_guarded(network, entry, after, changed))
+    == count_guards(network, entry, before)
+      - Int(counts_as_guarded(network, entry, before, changed))
+
+  count_differs_at(
+    range_list(0, network.links.size),
+    changed,
+    node => counts_as_guarded(network, entry, after, node),
+    node => counts_as_guarded(network, entry, before, node),
+  )
+}
+
+proof fn only_the_entry_is_guarded(network: Network, entry: Int, dirty_ends: [Int]) {
+  require 0 <= entry < network.links.size, dirty_ends.size == network.links.size
+  require every node, count in dirty_ends { count == network.links[node].size }
+  claim count_guards(network, entry, dirty_ends) == Int(dirty_ends[entry] > 0)
+
+  count_differs_at(
+    range_list(0, network.links.size),
+    entry,
+    node => counts_as_guarded(network, entry, dirty_ends, node),
+    _ => false,
+  )
+}
