@@ -1,6 +1,10 @@
 // Finds a schedule with the smallest team, by trying every choice that could beat a known one.
-import ./front { Crossing, Front, Mark, Schedule }
+part proofs/exact
+
+import ./front { Crossing, Front, Mark, Schedule, counts_agree }
+import ./limits { too_large }
 import ./network { Network }
+import ./stage { is_workable, stage_after }
 
 // The exact search used up its steps. It had found a way to sweep with `team_size` members, but
 // couldn't tell whether fewer would do.
@@ -18,7 +22,9 @@ type Budget { steps_left: Int }
 
 type OutOfSteps {}
 
-fn Budget.spend(edit self, steps: Size) fails OutOfSteps {
+fn Budget.spend(edit self, steps: Int) fails OutOfSteps {
+  proved require steps >= 0
+
   if steps > @steps_left { fail OutOfSteps {} }
   @steps_left -= steps
 }
@@ -39,8 +45,22 @@ fn Fork.bytes_kept(self) -> Size { 64 + 16 * @choices.size }
 
 // Improves on a schedule until no smaller team can do the job.
 pub fn smallest(network: Network, take known: Schedule, max_steps: Int) -> Schedule fails TooHard {
+  proved require is_workable(network, known)
+  claim never panics except [too_large]
+  claim terminates
+  claim if succeeds {
+    is_workable(network, result)
+      and result.entry == known.entry
+      and result.team_size <= known.team_size
+  }
+
   var best = known, budget = Budget { steps_left: max_steps }
   loop {
+    invariant is_workable(network, best)
+      and best.entry == old known.entry
+      and best.team_size <= old known.team_size
+    decreases best.team_size
+
     better = within(network, best.entry, best.team_size - 1, edit budget) catch _ {
       fail TooHard { max_steps, team_size: best.team_size }
     }
@@ -51,6 +71,13 @@ pub fn smallest(network: Network, take known: Schedule, max_steps: Int) -> Sched
 
 // Returns a schedule for a team of at most `limit`, or none if there isn't one.
 fn within(network: Network, entry: Size, limit: Int, edit budget: Budget) -> Schedule? {
+  proved require entry < network.links.size
+  claim never panics except [too_large]
+  claim terminates
+  claim if succeeds and result is some(found) {
+    is_workable(network, found) and found.entry == entry and found.team_size <= limit
+  }
+
   var front = Front(network, entry)
   if front.team_size() > limit { return none }
   if front.is_finished() { return front.schedule() }
@@ -58,6 +85,10 @@ fn within(network: Network, entry: Size, limit: Int, edit budget: Budget) -> Sch
   var forks: List<Fork> = [next_fork(network, front, Fork {}, edit budget)]
   var seen = Set<Frozen<List<Size>>>()
   while edit forks.last() is some(fork) {
+    invariant front.is_at_rest() and identical(front.network, network) and front.entry == entry
+    invariant lie_behind(forks, front)
+    decreases (max(budget.steps_left, 0), forks.size, forks.last()?.untried else 0)
+
     if fork.untried == 0 {
       _ = forks.pop()
       continue
@@ -93,9 +124,21 @@ fn try_entering(
   limit: Int,
   edit budget: Budget,
 ) -> Bool {
+  proved require front.is_at_rest(), identical(front.network, network)
+  proved require node < network.links.size, not front.stage().has_reached(node)
+  claim never panics except [too_large]
+  claim terminates
+  claim budget.steps_left <= old budget.steps_left
+  claim if succeeds { front.is_at_rest() and front.continues(old front) }
+  claim if succeeds and result { front.team_size() <= limit }
+
   mark = front.mark()
   budget.spend(network.links[node].size)
   for link in network.links[node] {
+    invariant front.is_at_rest() and front.continues(old front) and front.mark() == mark
+    invariant front.crossings == old front.crossings and budget.steps_left <= old budget.steps_left
+
+    proof counts_agree(front)
     if not front.has_reached(link.to) { continue }
     links_seen = front.links_seen
     front.advance(Crossing { edge: link.edge, from: link.to, to: node })
@@ -109,8 +152,19 @@ fn try_entering(
 
 // Returns the fork that the front has come to since it was at `previous`.
 fn next_fork(network: Network, front: Front, previous: Fork, edit budget: Budget) -> Fork {
+  proved require front.is_at_rest(), identical(front.network, network)
+  proved require previous.mark.node_count <= front.reached.size
+  proved require every node in previous.choices { node < network.links.size }
+  claim never panics
+  claim terminates
+  claim budget.steps_left <= old budget.steps_left
+  claim if succeeds { result.mark == front.mark() and result.lies_behind(front) }
+
+  proof counts_agree(front)
   var choices = copy previous.choices[..]
   for node in front.reached_since(previous.mark) {
+    invariant every choice in choices { choice < network.links.size }
+
     for link in network.links[node] { choices.push(link.to) }
   }
 
