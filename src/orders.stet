@@ -1,21 +1,42 @@
 // Orders in which to visit the nodes. Each starts at the entry and has every reachable node once,
 // and each node but the entry comes after one of its neighbors.
+part proofs/orders
+
 import graph { UnionFind }
-import ./network { Network }
+import ./limits { add_counts, too_large }
+import ./network {
+  Network, distinct_numbers_are_few, grows_by_a_neighbor, is_distinct, marks_just,
+  neighbors_are_mutual,
+}
 
 // Goes depth first through a tree of shortest paths, which sweeps around the entry like the hand of
 // a clock. `nodes` are the reachable ones, nearest first.
 internal fn wedge_by_wedge(network: Network, nodes: [Size]) -> List<Size> {
+  proved require network.is_order(nodes)
+  claim never panics
+  claim terminates
+  claim network.is_order(result) and result[0] == nodes[0]
+
   places = places_in(network, nodes)
   var children = List.filled(nodes.size, List<Size>())
   for place in 1..nodes.size {
+    invariant children.size == nodes.size and is_forest(children)
+    invariant every other in 0..nodes.size { has_parent(children, other) == (0 < other < place) }
+    invariant every above in 0..nodes.size {
+      every child in children[above] { network.are_neighbors(nodes[child], nodes[above]) }
+    }
+
     parent = network.links[nodes[place]].map(link => places[link.to]).min()
       else panic("a node that was reached has an edge")
 
+    prove parent < place and network.are_neighbors(nodes[place], nodes[parent])
+    proof one_more_child(children, parent, place)
     children[parent].push(place)
   }
 
-  depth_first(nodes, children)
+  reordered = depth_first(nodes, children)
+  proof is_still_an_order(network, nodes, reordered)
+  reordered
 }
 
 // `growth` is how many more edges would lead out of the visited part if the node were visited.
@@ -27,18 +48,57 @@ fn is_better(a: Candidate, b: Candidate) -> Bool { (a.growth, a.turn) < (b.growt
 
 // Always takes the node that leaves the fewest edges leading out of the visited part.
 internal fn narrowest_first(network: Network, entry: Size) -> List<Size> {
+  proved require entry < network.links.size
+  claim never panics except [too_large]
+  claim terminates
+  claim network.is_order(result) and result[0] == entry
+
   var growths = network.links.map(links => Int(links.size))
   var is_visited = List.filled(network.node_count(), false), order = List<Size>()
   var candidates = Heap<Candidate>(), turn = 0
   candidates.push(Candidate { growth: 0, turn, node: entry }, is_better)
   while candidates.pop(is_better) is some(best) {
+    invariant marks_just(is_visited, order)
+    invariant if order.is_empty() {
+      candidates.items().size == 1 and candidates.items()[0].node == entry
+    } else {
+      network.is_growing(order)
+        and order[0] == entry
+        and are_beside(network, order, candidates.items())
+    }
+
+    invariant every node in order {
+      every link in network.links[node] {
+        is_visited[link.to] or is_waiting(candidates.items(), link.to)
+      }
+    }
+
+    decreases (is_visited.count_of(false), candidates.items().size)
+
     if is_visited[best.node] { continue }
+    prove network.is_growing(order + [best.node]) by {
+      if order.find_where(node => network.are_neighbors(node, best.node)) is some(place) {
+        grows_by_a_neighbor(network, order, place, best.node)
+      }
+    }
+
     is_visited[best.node] = true
     order.push(best.node)
-    for link in network.links[best.node] {
+    for seen, link in network.links[best.node] {
+      invariant are_beside(network, order, candidates.items())
+      invariant every node in order[..order.size - 1] {
+        every other in network.links[node] {
+          is_visited[other.to] or is_waiting(candidates.items(), other.to)
+        }
+      }
+
+      invariant every other in network.links[best.node][..seen] {
+        is_visited[other.to] or is_waiting(candidates.items(), other.to)
+      }
+
       if is_visited[link.to] { continue }
-      growths[link.to] -= 2
-      turn += 1
+      growths[link.to] = add_counts(growths[link.to], -2)
+      turn = add_counts(turn, 1)
       candidates.push(Candidate { growth: growths[link.to], turn, node: link.to }, is_better)
     }
   }
@@ -124,18 +184,42 @@ internal fn one_area_at_a_time(network: Network, order: [Size]) -> List<Size> {
 
 // Each node's place in the order. It means nothing for a node that can't be reached.
 fn places_in(network: Network, order: [Size]) -> List<Size> {
+  proved require network.is_order(order)
+  claim never panics
+  claim result.size == network.links.size and lists_places(order, result)
+
   var places = List<Size>.filled(network.node_count(), 0)
-  for place, node in order { places[node] = place }
+  for place, node in order {
+    invariant every earlier in 0..place { places[order[earlier]] == earlier }
+
+    places[node] = place
+  }
+
   places
 }
 
 // Lists the nodes of a tree, each before its children. The tree's numbers are places in `order`.
 fn depth_first(order: [Size], children: [List<Size>]) -> List<Size> {
+  proved require is_distinct(order), children.size == order.size, is_tree(children)
+  claim never panics
+  claim terminates
+  claim is_rearranged(order, result) and keeps_parents_first(order, children, result)
+
   var nodes = List<Size>(), waiting: List<Size> = [0]
   while waiting.pop() is some(place) {
+    invariant is_partway_down(order, children, nodes, waiting)
+    decreases order.size - nodes.size
+
+    spec rest = waiting
+    proof one_step_down(order, children, nodes, rest, place)
     nodes.push(order[place])
-    for child in reverse children[place] { waiting.push(child) }
+    for at, child in reverse children[place] {
+      invariant waiting == rest + children[place][at..].reversed()
+
+      waiting.push(child)
+    }
   }
 
+  proof reaches_the_bottom(order, children, nodes, order.size)
   nodes
 }
