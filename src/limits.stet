@@ -4,3 +4,5 @@
 internal fn too_large() -> never { panic("the network is too large for the planner's counts") }
 
 internal inline fn add_counts(a: Int, b: Int) -> Int { a.checked_add(b) else too_large() }
+
+internal inline fn subtract_counts(a: Int, b: Int) -> Int { a.checked_sub(b) else too_large() }

@@ -3,11 +3,14 @@
 part proofs/orders
 
 import graph { UnionFind }
-import ./limits { add_counts, too_large }
+import ./limits { add_counts, subtract_counts, too_large }
 import ./network {
-  Network, distinct_numbers_are_few, grows_by_a_neighbor, is_distinct, marks_just,
+  Link, Network, distinct_numbers_are_few, grows_by_a_neighbor, is_distinct, marks_just,
   neighbors_are_mutual,
 }
+
+// A UnionFind holds no more numbers than this.
+const max_joined = 1 << 32
 
 // Goes depth first through a tree of shortest paths, which sweeps around the entry like the hand of
 // a clock. `nodes` are the reachable ones, nearest first.
@@ -114,6 +117,12 @@ type Branch { doors: Int = 0, width: Int = 0 }
 // another. The hardest comes last, when the guards who held the others are free to join in. In a
 // tree, that gives the smallest team (Barrière, Flocchini, Fraigniaud and Santoro, 2002).
 internal fn easiest_branch_first(network: Network, order: [Size]) -> List<Size> {
+  proved require network.is_order(order)
+  claim never panics except [too_large]
+  claim terminates
+  claim network.is_order(result) and result[0] == order[0]
+
+  if order.size > max_joined { too_large() }
   places = places_in(network, order)
   var branches = List.filled(order.size, Branch {})
   var children = List.filled(order.size, List<Size>())
@@ -121,30 +130,63 @@ internal fn easiest_branch_first(network: Network, order: [Size]) -> List<Size> 
   // A set's root is its smallest number, which is the place where that branch starts.
   var joined = UnionFind()
   for place, node in reverse order {
-    var doors = 0
-    for link in network.links[node] {
-      other = places[link.to]
-      if other < place { doors += 1 }
-      if other <= place { continue }
-      doors -= 1
-      child = joined.find(other)
-      if joined.union(place, child) {
-        children[place].push(child)
-        doors += branches[child].doors
-      }
+    invariant branches.size == order.size
+      and are_branches(order, children, roots(joined, order.size), place)
+    invariant every done in place..order.size {
+      hangs_above(order, children, done, places, network.links[order[done]])
     }
 
-    children[place].sort_by(child => branches[child].width - branches[child].doors)
+    var doors = 0
+    for seen, link in network.links[node] {
+      invariant are_branches(order, children, roots(joined, order.size), place)
+      invariant every done in place + 1..order.size {
+        hangs_above(order, children, done, places, network.links[order[done]])
+      }
+
+      invariant hangs_above(order, children, place, places, network.links[node][..seen])
+
+      other = places[link.to]
+      if other < place { doors = add_counts(doors, 1) }
+      if other <= place { continue }
+      doors = add_counts(doors, -1)
+      spec roots_before = roots(joined, order.size)
+      spec children_before = children
+      child = joined.find(other)
+      prove other < order.size and child == roots_before[other]
+      prove roots(joined, order.size) == roots_before
+      if joined.union(place, child) {
+        children[place].push(child)
+        doors = add_counts(doors, branches[child].doors)
+        proof joins_a_branch(
+          order,
+          children_before,
+          roots_before,
+          place,
+          child,
+          children,
+          roots(joined, order.size),
+        )
+      }
+
+      prove roots(joined, order.size)[other] == place
+    }
+
+    spec unsorted = children
+    children[place].sort_by(child => subtract_counts(branches[child].width, branches[child].doors))
+    proof siblings_may_swap(order, unsorted, roots(joined, order.size), place, children)
     var width = doors
     for at, child in children[place] {
       guard = if at == children[place].size - 1 { 0 } else { 1 }
-      width = max(width, branches[child].width + guard)
+      width = max(width, add_counts(branches[child].width, guard))
     }
 
     branches[place] = Branch { doors, width }
   }
 
-  depth_first(order, children)
+  proof branches_make_a_tree(network, order, places, children, roots(joined, order.size))
+  reordered = depth_first(order, children)
+  proof branches_keep_the_order(network, order, children, reordered)
+  reordered
 }
 
 // An area of this many nodes is left in its order. Splitting further costs time, and would save
@@ -156,30 +198,131 @@ const small_area = 8
 // would grow with the square of the network's size. This splits the order into connected areas, and
 // then does the same to the first and second half of each.
 internal fn one_area_at_a_time(network: Network, order: [Size]) -> List<Size> {
+  proved require network.is_order(order)
+  claim never panics except [too_large]
+  claim terminates
+  claim network.is_order(result) and result[0] == order[0]
+
+  if order.size > max_joined { too_large() }
   var regrouped = copy order, places = places_in(network, order)
   var spans: List<(Int, Int)> = [(0, order.size)]
   while spans.pop() is some((start, end)) {
-    var joined = UnionFind()
+    invariant network.is_order(regrouped)
+      and regrouped.size == order.size
+      and regrouped[0] == order[0]
+    invariant places.size == network.links.size and lists_places(regrouped, places)
+    invariant every span in spans { 0 <= span.0 < span.1 <= order.size }
+    decreases splits_left(spans)
+
+    spec before = regrouped
+    areas = areas_in(network, regrouped, places, start, end)
+    sort_by_area(edit regrouped[start..end], areas, places, start)
+    proof areas_may_swap(network, before, places, start, end, areas, regrouped)
+    add_halves(regrouped[start..end], areas, places, start, edit spans)
     for place in start..end {
-      for link in network.links[regrouped[place]] {
-        other = places[link.to]
-        if start <= other < place { _ = joined.union(place - start, other - start) }
-      }
-    }
+      invariant places.size == network.links.size
+      invariant every other, node in regrouped { place <= other < end or places[node] == other }
 
-    areas = joined.labels(end - start)
-    regrouped[start..end].sort_by_int(node => areas[places[node] - start])
-    var from = start
-    for area in regrouped[start..end].chunks_by(node => areas[places[node] - start]) {
-      middle = from + area.size / 2
-      if area.size > small_area { spans.extend([(from, middle), (middle, from + area.size)]) }
-      from += area.size
+      places[regrouped[place]] = place
     }
-
-    for place in start..end { places[regrouped[place]] = place }
   }
 
   regrouped
+}
+
+// For each place in start..end, where its connected area begins. Both are counted from `start`.
+fn areas_in(network: Network, order: [Size], places: [Size], start: Int, end: Int) -> List<Size> {
+  proved require network.is_order(order),
+    places.size == network.links.size,
+    lists_places(order, places)
+  proved require 0 <= start < end <= order.size <= max_joined
+  claim never panics
+  claim terminates
+  claim result.size == end - start and result[0] == 0
+  claim every place in start..end {
+    shares_area(result, places, start, place, network.links[order[place]])
+  }
+
+  var joined = UnionFind()
+  for place in start..end {
+    invariant joined.smallest_in_set(0) == 0
+    invariant every done in start..place {
+      shares_area(roots(joined, end - start), places, start, done, network.links[order[done]])
+    }
+
+    for seen, link in network.links[order[place]] {
+      invariant joined.smallest_in_set(0) == 0
+      invariant every done in start..place {
+        shares_area(roots(joined, end - start), places, start, done, network.links[order[done]])
+      }
+
+      invariant shares_area(
+        roots(joined, end - start),
+        places,
+        start,
+        place,
+        network.links[order[place]][..seen],
+      )
+
+      other = places[link.to]
+      if start <= other < place { _ = joined.union(place - start, other - start) }
+    }
+  }
+
+  joined.labels(end - start)
+}
+
+// The span's nodes had the places from `start` on.
+fn sort_by_area(edit span: [Size], areas: [Size], places: [Size], start: Size) {
+  proved require areas.size == span.size
+  proved require every at, node in span { places.get(node) == start + at }
+  claim never panics
+  claim terminates
+  claim is_permutation(span, old span)
+  claim every j in 0..span.size {
+    every i in 0..j {
+      (areas[places[span[i]] - start], places[span[i]])
+        < (areas[places[span[j]] - start], places[span[j]])
+    }
+  }
+
+  span.sort_by_int(node => areas[places[node] - start])
+}
+
+// Adds the two halves of each area that isn't small, in a span that's sorted by area.
+fn add_halves(
+  span: [Size],
+  areas: [Size],
+  places: [Size],
+  start: Size,
+  edit halves: List<(Int, Int)>,
+) {
+  proved require span.size > 0,
+    every node in span {
+      node < places.size and 0 <= places[node] - start < areas.size
+    }
+
+  claim never panics
+  claim terminates
+  claim every half in halves {
+    (old halves).has(half) or start <= half.0 < half.1 <= start + span.size
+  }
+
+  claim splits_left(halves) < splits_left(old halves) + 2 * span.size - 1
+
+  proof chunks_cover(span, areas, places, start)
+  var from = Int(start)
+  chunks = span.chunks_by(node => areas[places[node] - start])
+  for at, area in chunks {
+    invariant from == start + chunks[..at].sum(chunk => chunk.size)
+      and start <= from <= start + span.size
+    invariant every half in halves { (old halves).has(half) or start <= half.0 < half.1 <= from }
+    invariant splits_left(halves) <= splits_left(old halves) + max(2 * (from - start) - 2, 0)
+
+    middle = from + area.size / 2
+    if area.size > small_area { halves.extend([(from, middle), (middle, from + area.size)]) }
+    from += area.size
+  }
 }
 
 // Each node's place in the order. It means nothing for a node that can't be reached.

@@ -9,8 +9,7 @@ internal proof fn distinct_numbers_are_few(numbers: [Size], limit: Int) {
 }
 
 internal proof fn neighbors_are_mutual(network: Network, one: Int, other: Int) {
-  require network.are_neighbors(one, other)
-  claim network.are_neighbors(other, one)
+  claim if network.are_neighbors(one, other) { network.are_neighbors(other, one) }
 }
 
 internal proof fn grows_by_a_neighbor(network: Network, nodes: [Size], place: Int, next: Size) {

@@ -161,6 +161,283 @@ proof fn reaches_the_bottom(order: [Size], children: [List<Size>], nodes: [Size]
   if count > 1 { prove has_parent(children, count - 1) }
 }
 
+// The branches of `easiest_branch_first`.
+
+spec fn roots(joined: UnionFind, count: Int) -> [Int] {
+  require count >= 0
+  claim result.size == count and every at, root in result { root == joined.smallest_in_set(at) }
+
+  range_list(0, count).map(place => joined.smallest_in_set(place))
+}
+
+// Any list that has parents before their children has `upper` no later than `lower`.
+spec fn is_above(order: [Size], children: [List<Size>], upper: Int, lower: Int) -> Bool {
+  0 <= upper < order.size and 0 <= lower < order.size and every nodes: List<Size> {
+    if keeps_parents_first(order, children, nodes) {
+      position(nodes, order[upper]) <= position(nodes, order[lower])
+    }
+  }
+}
+
+// The places from `start` on are joined into trees, and `roots` has the top of each one's tree.
+spec fn are_branches(order: [Size], children: [List<Size>], roots: [Int], start: Int) -> Bool {
+  children.size == order.size
+    and roots.size == order.size
+    and is_forest(children)
+    and every place, root in roots {
+      0 <= root <= place
+        and (root == place or root >= start)
+        and roots[root] == root
+        and has_parent(children, place) == (root != place)
+        and is_above(order, children, root, place)
+    }
+}
+
+// Where these links lead to a later place, that's below `place` in its tree.
+spec fn hangs_above(
+  order: [Size],
+  children: [List<Size>],
+  place: Int,
+  places: [Size],
+  links: [Link],
+) -> Bool {
+  every link in links {
+    places.get(link.to) is some(other)
+      and (other <= place
+        or (has_parent(children, other) and is_above(order, children, place, other)))
+  }
+}
+
+proof fn joins_a_branch(
+  order: [Size],
+  before: [List<Size>],
+  old_roots: [Int],
+  place: Int,
+  child: Size,
+  after: [List<Size>],
+  new_roots: [Int],
+) {
+  require are_branches(order, before, old_roots, place),
+    0 <= place < child < order.size,
+    old_roots[child] == child
+  require after == before.with_item_at(place, before[place] + [child])
+  require new_roots.size == order.size,
+    every at, root in old_roots {
+      new_roots[at] == if root == child { place } else { root }
+    }
+
+  claim are_branches(order, after, new_roots, place)
+  claim every other in 0..order.size {
+    if has_parent(before, other) { has_parent(after, other) }
+  }
+
+  claim every upper in 0..order.size {
+    every lower in 0..order.size {
+      if is_above(order, before, upper, lower) { is_above(order, after, upper, lower) }
+    }
+  }
+
+  one_more_child(before, place, child)
+  prove after[place][before[place].size] == child
+  prove every above in 0..before.size {
+    every at in 0..before[above].size { after[above][at] == before[above][at] }
+  }
+
+  prove every nodes: List<Size> {
+    if keeps_parents_first(order, after, nodes) { keeps_parents_first(order, before, nodes) }
+  }
+
+  prove is_above(order, after, place, child)
+  prove every at, root in new_roots { is_above(order, after, root, at) }
+}
+
+proof fn siblings_may_swap(
+  order: [Size],
+  before: [List<Size>],
+  roots: [Int],
+  place: Int,
+  after: [List<Size>],
+) {
+  require are_branches(order, before, roots, place),
+    0 <= place < order.size,
+    after.size == before.size
+  require is_permutation(after[place], before[place]), is_distinct(after[place])
+  require every other in 0..order.size { other == place or after[other] == before[other] }
+  claim are_branches(order, after, roots, place)
+  claim every other in 0..order.size { has_parent(after, other) == has_parent(before, other) }
+  claim every upper in 0..order.size {
+    every lower in 0..order.size {
+      if is_above(order, before, upper, lower) { is_above(order, after, upper, lower) }
+    }
+  }
+
+  prove every parent in 0..order.size {
+    every child in before[parent] { after[parent].has(child) }
+  }
+
+  prove every parent in 0..order.size {
+    every child in after[parent] { before[parent].has(child) }
+  }
+
+  prove is_forest(after)
+  prove every other in 0..order.size { has_parent(after, other) == has_parent(before, other) }
+  prove every nodes: List<Size> {
+    if keeps_parents_first(order, after, nodes) { keeps_parents_first(order, before, nodes) }
+  }
+}
+
+proof fn branches_make_a_tree(
+  network: Network,
+  order: [Size],
+  places: [Size],
+  children: [List<Size>],
+  roots: [Int],
+) {
+  require network.is_order(order),
+    lists_places(order, places),
+    are_branches(order, children, roots, 0)
+  require every place, node in order {
+    hangs_above(order, children, place, places, network.links[node])
+  }
+
+  claim is_tree(children)
+  claim every place in 1..order.size {
+    any earlier in 0..place {
+      network.are_neighbors(order[place], order[earlier])
+        and is_above(order, children, earlier, place)
+    }
+  }
+
+  prove every place in 1..order.size {
+    every earlier in 0..place {
+      if network.are_neighbors(order[place], order[earlier]) {
+        has_parent(children, place) and is_above(order, children, earlier, place)
+      }
+    }
+  } by {
+    neighbors_are_mutual(network, order[place], order[earlier])
+  }
+}
+
+proof fn branches_keep_the_order(
+  network: Network,
+  order: [Size],
+  children: [List<Size>],
+  nodes: List<Size>,
+) {
+  require network.is_order(order), is_rearranged(order, nodes), nodes.size <= 1 << 48
+  require keeps_parents_first(order, children, nodes)
+  require every place in 1..order.size {
+    any earlier in 0..place {
+      network.are_neighbors(order[place], order[earlier])
+        and is_above(order, children, earlier, place)
+    }
+  }
+
+  claim network.is_order(nodes)
+
+  prove every node in order {
+    position(nodes, node) < nodes.size and nodes[position(nodes, node)] == node
+  }
+
+  is_still_an_order(network, order, nodes)
+}
+
+// The areas of `one_area_at_a_time`.
+
+// Where these links lead to an earlier place from `start` on, that's in the same area as `place`.
+spec fn shares_area<T: Exact + Equal>(
+  areas: [T],
+  places: [Size],
+  start: Int,
+  place: Int,
+  links: [Link],
+) -> Bool {
+  0 <= place - start < areas.size and every link in links {
+    places.get(link.to) is some(other)
+      and (not start <= other < place or areas[other - start] == areas[place - start])
+  }
+}
+
+// Splitting a span leaves less to do, even if its two halves together are as long.
+spec fn splits_left(spans: [(Int, Int)]) -> Int { spans.sum(span => 2 * (span.1 - span.0) - 1) }
+
+proof fn chunks_cover(nodes: [Size], areas: [Size], places: [Size], start: Int) {
+  require every node in nodes {
+    node < places.size and 0 <= places[node] - start < areas.size
+  }
+
+  spec chunks = nodes.chunks_by(node => areas[places[node] - start])
+  claim chunks.sum(chunk => chunk.size) == nodes.size
+
+  decreases nodes.size
+
+  if nodes.size > 0 { chunks_cover(nodes[chunks[0].size..], areas, places, start) }
+}
+
+// A stable sort by area keeps each node after the neighbor that it came after.
+proof fn areas_may_swap(
+  network: Network,
+  before: [Size],
+  places: [Size],
+  start: Int,
+  end: Int,
+  areas: [Size],
+  after: [Size],
+) {
+  require network.is_order(before), lists_places(before, places), places.size == network.links.size
+  require 0 <= start < end <= before.size,
+    after.size == before.size,
+    areas.size == end - start,
+    areas[0] == 0
+  require every place in start..end {
+    shares_area(areas, places, start, place, network.links[before[place]])
+  }
+
+  require every place, node in before { start <= place < end or after[place] == node }
+  require every place in start..end {
+    after[place] < places.size
+      and start <= places[after[place]] < end
+      and before[places[after[place]]] == after[place]
+  }
+
+  require every place in start..end {
+    any other in start..end { after[other] == before[place] }
+  }
+
+  require every j in start..end {
+    every i in start..j {
+      (areas[places[after[i]] - start], places[after[i]])
+        < (areas[places[after[j]] - start], places[after[j]])
+    }
+  }
+
+  claim network.is_order(after) and after[0] == before[0]
+
+  prove is_distinct(after)
+  prove after[0] == before[0]
+  prove every node in before { after.has(node) }
+  prove is_rearranged(before, after)
+  prove every at, node in after { position(after, node) == at }
+  prove every place, node in before {
+    if start <= place < end {
+      start <= position(after, node) < end and after[position(after, node)] == node
+    } else {
+      position(after, node) == place
+    }
+  }
+
+  prove every place in 1..before.size {
+    every earlier in 0..place {
+      if network.are_neighbors(before[place], before[earlier]) {
+        position(after, before[earlier]) < position(after, before[place])
+      }
+    }
+  }
+
+  is_still_an_order(network, before, after)
+}
+
 // The heap of `narrowest_first`.
 
 spec fn is_waiting(candidates: [Candidate], node: Int) -> Bool {
