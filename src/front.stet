@@ -53,6 +53,7 @@ internal fn Front.new(network: Network, entry: Size) -> Front {
   claim never panics except [too_large]
   claim terminates
   claim result.is_at_rest() and identical(result.network, network) and result.entry == entry
+  claim result.stage().is_settled()
 
   var front = Front {
     network,
@@ -103,6 +104,7 @@ internal fn Front.advance(edit self, crossing: Crossing) {
   claim never panics except [too_large]
   claim terminates
   claim @is_at_rest() and @continues(old self) and @stage().has_reached(crossing.to)
+  claim if (old self).stage().is_settled() { @stage().is_settled() }
 
   proof counts_agree(self)
   @cross(crossing)
@@ -116,6 +118,7 @@ internal fn Front.enter(edit self, node: Size) {
   claim never panics except [too_large]
   claim terminates
   claim @is_at_rest() and @continues(old self) and @stage().has_reached(node)
+  claim if (old self).stage().is_settled() { @stage().is_settled() }
 
   proof counts_agree(self)
   link = @network.links[node]
@@ -186,9 +189,11 @@ fn Front.settle(edit self) {
   claim never panics except [too_large]
   claim terminates
   claim @is_at_rest() and @continues(old self)
+  claim if (old self).lists_all_work() { @stage().is_settled() }
 
   loop {
     invariant @is_valid() and @continues(old self)
+    invariant if (old self).lists_all_work() { @lists_all_work() }
     decreases (@is_clear.count_of(false), @sliding_nodes.size + @chords.size)
 
     if @sliding_nodes.pop() is some(node) {
@@ -211,6 +216,7 @@ fn Front.slide_from(edit self, node: Size) {
   claim @is_valid()
     and @continues(old self)
     and @is_clear.count_of(false) < (old @is_clear).count_of(false)
+  claim if (old self).lists_work_except(node, -1) { @lists_all_work() }
 
   @links_seen = add_counts(@links_seen, @network.links[node].size)
   link = @network.links[node].first_where(link => not @is_clear[link.edge])
@@ -226,6 +232,7 @@ fn Front.cross(edit self, crossing: Crossing) {
   claim @is_valid() and @continues(old self)
   claim @crossings == old @crossings + [crossing]
     and @is_clear == (old @is_clear).with_item_at(crossing.edge, true)
+  claim if (old self).lists_work_except(crossing.from, crossing.edge) { @lists_all_work() }
 
   proof counts_agree(self)
   proof crossing_changes(@stage(), crossing)
@@ -269,10 +276,20 @@ fn Front.note_reached(edit self, node: Size) {
   })
 
   claim @is_valid() and @reached == old @reached + [node] and @links_seen >= old @links_seen
+  claim (old @chords).is_prefix_of(@chords)
+  claim every link in @network.links[node] {
+    if @stage().is_chord(link.edge) { lists_edge(@chords, link.edge) }
+  }
 
   @reached.push(node)
   @links_seen = add_counts(@links_seen, @network.links[node].size)
-  for link in @network.links[node] {
+  proof counts_agree(self)
+  for seen, link in @network.links[node] {
+    invariant (old @chords).is_prefix_of(@chords)
+    invariant every earlier in @network.links[node][..seen] {
+      if @stage().is_chord(earlier.edge) { lists_edge(@chords, earlier.edge) }
+    }
+
     invariant every chord in @chords {
       is_along_edge(@network, chord) and @stage().has_reached(chord.from)
     }

@@ -42,6 +42,21 @@ internal spec fn Stage.team_for(self, crossing: Crossing) -> Int {
   @guard_count() + Int(@dirty_ends(crossing.from) != 1)
 }
 
+internal spec fn Stage.has_slide_at(self, node: Int) -> Bool {
+  @has_reached(node) and @dirty_ends(node) == 1
+}
+
+internal spec fn Stage.is_chord(self, edge: Int) -> Bool {
+  ends = @network.edges.get(edge) else return false
+  @is_clear.get(edge) == false and @has_reached(ends.a) and @has_reached(ends.b)
+}
+
+// There's no crossing left that needs no choice.
+internal spec fn Stage.is_settled(self) -> Bool {
+  (every node in 0..@network.links.size { not @has_slide_at(node) })
+    and every edge in 0..@network.edges.size { not @is_chord(edge) }
+}
+
 internal spec fn Stage.with_clear(self, edge: Int) -> Stage {
   if 0 <= edge < @is_clear.size {
     Stage { ..self, is_clear: @is_clear.with_item_at(edge, true) }
@@ -145,4 +160,38 @@ internal proof fn reached_by_count(stage: Stage) {
   } by {
     some_end_is_clear(stage.network.edges, stage.is_clear, stage.is_clear.size, node)
   }
+}
+
+// Crossings never lead out of an order that starts at the entry.
+proof fn stays_in_order(network: Network, order: [Size], crossings: [Crossing]) {
+  require network.is_order(order), can_cross_all(network, order[0], crossings)
+  claim every node in 0..network.links.size {
+    if stage_after(network, order[0], crossings).has_reached(node) { order.has(node) }
+  }
+
+  if crossings.last() is some(last) {
+    before = crossings[..crossings.size - 1]
+    stays_in_order(network, order, before)
+    crossing_changes(stage_after(network, order[0], before), last)
+    prove network.are_neighbors(last.from, last.to)
+  }
+}
+
+// Once a whole order has been reached, any edge that's left would be a chord.
+internal proof fn nothing_is_left_to_guard(network: Network, order: [Size], crossings: [Crossing]) {
+  require network.is_order(order), can_cross_all(network, order[0], crossings)
+
+  spec stage = stage_after(network, order[0], crossings)
+
+  require stage.is_settled(), every node in order { stage.has_reached(node) }
+
+  claim stage.guard_count() == 0
+
+  stays_in_order(network, order, crossings)
+  prove every edge in network.edges { order.has(edge.a) == order.has(edge.b) }
+  prove every number, edge in network.edges {
+    not stage.is_chord(number) and (stage.is_clear[number] or not order.has(edge.a))
+  }
+
+  prove every node in 0..network.links.size { not stage.is_guarded(node) }
 }

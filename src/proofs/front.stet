@@ -59,6 +59,22 @@ internal spec fn Front.is_at_rest(self) -> Bool {
   @is_valid() and @sliding_nodes.is_empty() and @chords.is_empty()
 }
 
+spec fn lists_edge(chords: [Crossing], edge: Int) -> Bool {
+  any chord in chords { chord.edge == edge }
+}
+
+// Every slide and chord is waiting for `settle`, but for the one that it has just taken.
+spec fn Front.lists_work_except(self, taken_node: Int, taken_edge: Int) -> Bool {
+  (every node in 0..@network.links.size {
+    if @stage().has_slide_at(node) { node == taken_node or @sliding_nodes.has(node) }
+  })
+    and every edge in 0..@network.edges.size {
+      if @stage().is_chord(edge) { edge == taken_edge or lists_edge(@chords, edge) }
+    }
+}
+
+spec fn Front.lists_all_work(self) -> Bool { @lists_work_except(-1, -1) }
+
 // It's the earlier front, with more done.
 internal spec fn Front.continues(self, earlier: Front) -> Bool {
   identical(@network, earlier.network)
