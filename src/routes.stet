@@ -1,12 +1,15 @@
 // Finds short ways through the part of a network that has been cleared.
+part proofs/routes
+
 import ./front { Crossing }
+import ./limits { add_counts, too_large }
 import ./network { Link }
 
 internal type Routes {
-  clear_links: List<List<Link>>,
+  internal readonly clear_links: List<List<Link>>,
   // A tree of clear edges. Each reached node but the entry has a link to one of smaller depth.
   uplinks: List<Link?>,
-  depths: List<Int>,
+  depths: List<Size>,
   // The latest search that found each node, which saves resetting a flag for every node each time.
   found_in: List<Int>,
   search_count: Int = 0,
@@ -16,6 +19,8 @@ internal type Routes {
 type Find { node: Size, edge: Size, earlier: Size }
 
 internal fn Routes.new(node_count: Size) -> Routes {
+  claim result.is_valid() and result.clear_links.size == node_count and result.is_empty()
+
   Routes {
     clear_links: List.filled(node_count, List<Link>()),
     uplinks: List.filled(node_count, none),
@@ -26,6 +31,14 @@ internal fn Routes.new(node_count: Size) -> Routes {
 
 // Opens an edge that has just been cleared. The first one has to start at the entry.
 internal fn Routes.add(edit self, crossing: Crossing) {
+  proved require @is_valid(), crossing.from < @clear_links.size, crossing.to < @clear_links.size
+  proved require @is_linked(crossing.from) or @is_empty()
+  claim never panics except [too_large]
+  claim @is_valid() and @clear_links.size == old @clear_links.size
+  claim every node, links in @clear_links {
+    links == (old @clear_links)[node] + links_added(crossing, node)
+  }
+
   Crossing { edge, from, to } = crossing
   if from == to { return }
 
@@ -37,12 +50,13 @@ internal fn Routes.add(edit self, crossing: Crossing) {
 
   @clear_links[from].push(Link { edge, to })
   @clear_links[to].push(Link { edge, to: from })
+  proof one_more_edge(old self, crossing, self)
 }
 
 // The nodes below keep their depths. Those may now be too large, but they still fall on the way up.
 fn Routes.hang(edit self, node: Size, uplink: Link) {
   @uplinks[node] = uplink
-  @depths[node] = @depths[uplink.to] + 1
+  @depths[node] = Size.of(@depths[uplink.to] + 1) else too_large()
 }
 
 // Returns the shortest route to `goal` from another node that passes `is_start`, or none if no such
@@ -53,18 +67,37 @@ internal fn Routes.from_nearest(
   max_links: Int,
   is_start: fn(Size) -> Bool,
 ) -> List<Crossing>? {
-  @search_count += 1
+  proved require @is_valid(), goal < @clear_links.size, max_links <= 1 << 56
+  claim terminates
+  claim @is_valid() and @clear_links == old @clear_links
+  claim if result is some(route) {
+    route.size > 0
+      and is_route(@clear_links, route, route[0].from, goal)
+      and is_start(route[0].from)
+  }
+
+  @search_count = add_counts(@search_count, 1)
   @found_in[goal] = @search_count
   var finds: List<Find> = [Find { node: goal, edge: 0, earlier: 0 }], done = 0, links_seen = 0
   while done < finds.size {
+    invariant @found_in.size == @clear_links.size and lead_back(@clear_links, finds, goal)
+    invariant done <= finds.size <= links_seen + 1 and links_seen <= max(max_links, 0)
+    decreases max(max_links, 0) + 1 - done
+
+    node = finds[done].node
+
     // The newest edges come first, since members are likeliest to be near those.
-    for link in reverse @clear_links[finds[done].node] {
+    for link in reverse @clear_links[node] {
+      invariant @found_in.size == @clear_links.size and lead_back(@clear_links, finds, goal)
+      invariant done < finds.size <= links_seen + 1 and links_seen <= max(max_links, 0)
+      invariant finds[done].node == node
+
       links_seen += 1
       if links_seen > max_links { return none }
       if @found_in[link.to] == @search_count { continue }
       @found_in[link.to] = @search_count
       finds.push(Find { node: link.to, edge: link.edge, earlier: done })
-      if is_start(link.to) { return route_back(finds) }
+      if is_start(link.to) { return route_back(finds, proof_only(@clear_links)) }
     }
 
     done += 1
@@ -74,9 +107,18 @@ internal fn Routes.from_nearest(
 }
 
 // The route from the last find to the first.
-fn route_back(finds: [Find]) -> List<Crossing> {
+fn route_back(finds: [Find], clear_links: ProofOnly<List<List<Link>>>) -> List<Crossing> {
+  proved require finds.size > 1, lead_back(clear_links, finds, finds[0].node)
+  claim never panics
+  claim terminates
+  claim result.size > 0 and is_route(clear_links, result, finds[finds.size - 1].node, finds[0].node)
+
   var route = List<Crossing>(), at = finds.size - 1
   while at > 0 {
+    invariant 0 <= at < finds.size and (route.size > 0 or at == finds.size - 1)
+    invariant is_route(clear_links, route, finds[finds.size - 1].node, finds[at].node)
+    decreases at
+
     find = finds[at]
     route.push(Crossing { edge: find.edge, from: find.node, to: finds[find.earlier].node })
     at = find.earlier
@@ -88,8 +130,18 @@ fn route_back(finds: [Find]) -> List<Crossing> {
 // Returns a route between two reached nodes. It may not be the shortest, but finding it takes no
 // longer than walking it.
 internal fn Routes.along_tree(self, start: Size, goal: Size) -> List<Crossing> {
+  proved require @is_valid(), start == goal or (@is_linked(start) and @is_linked(goal))
+  claim never panics
+  claim terminates
+  claim is_route(@clear_links, result, start, goal)
+
   var up = List<Crossing>(), down = List<Crossing>(), from = start, to = goal
   while from != to {
+    invariant from == to or (@is_linked(from) and @is_linked(to))
+    invariant is_route(@clear_links, up, start, from)
+      and is_route(@clear_links, down.reversed(), to, goal)
+    decreases (@depths.get(from) else 0) + (@depths.get(to) else 0)
+
     if @depths[from] >= @depths[to] {
       link = @uplink(from)
       up.push(Crossing { edge: link.edge, from, to: link.to })
