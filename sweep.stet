@@ -7,11 +7,13 @@ import ./src/dispatch
 import ./src/exact
 import ./src/front { Schedule }
 import ./src/greedy
+import ./src/limits { too_large }
 import ./src/network as networks { can_reach, is_rising }
 import ./src/plan as plans
 import ./src/replay as replays
 import ./src/report as reports
 import ./src/rules { is_clean_sweep, is_legal, is_walked, leaks_at }
+import ./src/stage { is_workable }
 
 pub type Network = networks.Network
 pub type Edge = networks.Edge
@@ -42,6 +44,8 @@ pub fn is_small(network: Network, entry: Int) -> Bool fails NoSuchNode {
 
 // Plans a sweep, with the exact search if the network is small, and the greedy one if it isn't.
 pub fn plan(network: Network, entry: Int) -> Plan fails NoSuchNode {
+  claim never panics except [too_large]
+  claim terminates
   claim succeeds == (0 <= entry < network.node_count())
   claim if succeeds {
     result.entry == entry and is_clean_sweep(network.edges, result)
@@ -49,13 +53,13 @@ pub fn plan(network: Network, entry: Int) -> Plan fails NoSuchNode {
 
   if not is_small(network, entry) { return plan_greedy(network, entry) }
 
-  plan_exact(network, entry, Int.max_value()) catch TooHard(e) {
-    panic("a small network can't take that many steps: {e}")
-  }
+  plan_exact(network, entry, Int.max_value()) catch TooHard(_) { too_large() }
 }
 
 // Plans a sweep quickly, for a network of any size. The team may be larger than it has to be.
 pub fn plan_greedy(network: Network, entry: Int) -> Plan fails NoSuchNode {
+  claim never panics except [too_large]
+  claim terminates
   claim succeeds == (0 <= entry < network.node_count())
   claim if succeeds {
     result.entry == entry and is_clean_sweep(network.edges, result)
@@ -71,6 +75,9 @@ pub const default_max_steps = 1_000_000_000
 // search gives up after `max_steps` steps. A step is one look at an edge, or one byte that's kept.
 pub fn plan_exact(network: Network, entry: Int, max_steps: Int = default_max_steps) -> Plan
     fails NoSuchNode | TooHard {
+  claim never panics except [too_large]
+  claim terminates
+  claim (fails NoSuchNode) == not (0 <= entry < network.node_count())
   claim if succeeds {
     result.entry == entry and is_clean_sweep(network.edges, result)
   }
@@ -81,10 +88,13 @@ pub fn plan_exact(network: Network, entry: Int, max_steps: Int = default_max_ste
 
 // Every plan is replayed before it's returned, so a bug in a planner can't send out a bad one.
 fn checked_plan(network: Network, entry: Int, schedule: Schedule) -> Plan {
+  proved require is_workable(network, schedule), schedule.entry == entry
+  claim never panics except [too_large]
+  claim terminates
   claim result.entry == entry and is_clean_sweep(network.edges, result)
+  claim result.team_size == schedule.team_size
 
-  moves = dispatch.assign_moves(network, schedule)
-  proposed = Plan { entry, team_size: schedule.team_size, moves }
+  proposed = dispatch.assign_moves(network, schedule)
   report = replay(network, proposed) catch e { panic("a planner lost its entry: {e}") }
   if not report.is_clean() { panic("a planner made a bad plan: {report}") }
   proposed

@@ -4,8 +4,8 @@ fn moves_for(edges: [(Int, Int)], team_size: Size) -> List<(Int, Int, Int)> {
     Crossing { edge, from: edges[edge].0, to: edges[edge].1 }
   })
 
-  moves = assign_moves(Network(edges.size + 1, edges), Schedule { entry: 0, team_size, crossings })
-  moves.map(move => (move.member, move.from, move.to))
+  plan = assign_moves(Network(edges.size + 1, edges), Schedule { entry: 0, team_size, crossings })
+  plan.moves.map(move => (move.member, move.from, move.to))
 }
 
 test "a spare member is fetched to a junction, and its guard takes the last branch" {

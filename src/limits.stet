@@ -1,7 +1,7 @@
 // The one way in which a planner may panic. No network that fits in today's memory gets here in a
 // lifetime, but the proofs can't know that.
 
-internal fn too_large() -> never { panic("the network is too large for the planner's counts") }
+pub fn too_large() -> never { panic("the network is too large for the planner's counts") }
 
 internal inline fn add_counts(a: Int, b: Int) -> Int { a.checked_add(b) else too_large() }
 

@@ -2,7 +2,7 @@
 // carry out any of them. This is for the proofs, and is never compiled.
 import ./ends { dirty_ends_at, one_edge_changes, some_end_is_clear }
 import ./front { Crossing, Schedule }
-import ./network { Network, has_ends, touches }
+import ./network { Network, can_reach, has_ends, is_path, touches }
 
 // How far a sweep has got.
 internal spec data Stage { network: Network, entry: Int, is_clear: List<Bool> }
@@ -99,7 +99,7 @@ internal spec fn team_for_all(network: Network, entry: Int, crossings: [Crossing
 }
 
 // The team can make the crossings in this order, and then there's nothing left to guard.
-internal spec fn is_workable(network: Network, schedule: Schedule) -> Bool {
+pub spec fn is_workable(network: Network, schedule: Schedule) -> Bool {
   Schedule { entry, team_size, crossings } = schedule
   entry < network.links.size
     and can_cross_all(network, entry, crossings)
@@ -194,4 +194,31 @@ internal proof fn nothing_is_left_to_guard(network: Network, order: [Size], cros
   }
 
   prove every node in 0..network.links.size { not stage.is_guarded(node) }
+}
+
+// With no guard left, no path gets to a contaminated edge.
+internal proof fn every_reachable_edge_is_clear(stage: Stage) {
+  require stage.is_valid(), stage.guard_count() == 0
+  claim every number, edge in stage.network.edges {
+    if can_reach(stage.network.edges, stage.entry, edge) { stage.is_clear[number] }
+  }
+
+  count_range(range_list(0, stage.network.links.size), node => stage.is_guarded(node))
+  prove every node in 0..stage.network.links.size { not stage.is_guarded(node) } by {
+    prove range_list(0, stage.network.links.size)[node] == node
+  }
+
+  prove every path: List<Int> {
+    if is_path(stage.network.edges, stage.entry, path) { stage.has_reached(path[path.size - 1]) }
+  } by {
+    path_has_been_reached(stage, path, path.size - 1)
+  }
+}
+
+proof fn path_has_been_reached(stage: Stage, path: [Int], at: Int) {
+  require stage.is_valid(), is_path(stage.network.edges, stage.entry, path), 0 <= at < path.size
+  require every node in 0..stage.network.links.size { not stage.is_guarded(node) }
+  claim stage.has_reached(path[at])
+
+  if at > 0 { path_has_been_reached(stage, path, at - 1) }
 }
