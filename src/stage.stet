@@ -1,8 +1,10 @@
 // What a schedule means. The front is proved to write only such schedules, and the dispatcher to
 // carry out any of them. This is for the proofs, and is never compiled.
+part proofs/finishing
+
 import ./ends { dirty_ends_at, one_edge_changes, some_end_is_clear }
 import ./front { Crossing, Schedule }
-import ./network { Network, can_reach, has_ends, is_path, touches }
+import ./network { Edge, Network, can_reach, has_ends, is_path, touches }
 
 // How far a sweep has got.
 internal spec data Stage { network: Network, entry: Int, is_clear: List<Bool> }
