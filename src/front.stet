@@ -14,7 +14,8 @@ part proofs/front
 import ./limits { add_counts, too_large }
 import ./network { Network }
 import ./stage {
-  Stage, can_cross_all, crossing_changes, first_crossings, is_along_edge, is_workable,
+  Stage, free_edge_only_helps, free_edge_settles_alike, settled_stays, next_crossing_takes,
+  guards_are_counted, can_cross_all, crossing_changes, first_crossings, is_along_edge, is_workable,
   one_more_crossing, reached_by_count, stage_after, team_for_all,
 }
 
@@ -54,6 +55,13 @@ internal fn Front.new(network: Network, entry: Size) -> Front {
   claim terminates
   claim result.is_at_rest() and identical(result.network, network) and result.entry == entry
   claim result.stage().is_settled()
+  claim every node in 0..network.links.size {
+    result.stage().has_reached(node) == result.reached.has(node)
+  }
+
+  claim every team: Int {
+    if team >= 0 and stage_after(network, entry, []).can_finish(team) { result.can_finish(team) }
+  }
 
   var front = Front {
     network,
@@ -87,10 +95,7 @@ internal fn Front.is_finished(self) -> Bool { @guard_count == 0 }
 internal fn Front.team_size(self) -> Size {
   proved require @is_valid()
   claim never panics
-  claim result == max(
-    team_for_all(@network, @entry, @crossings),
-    if @is_finished() { 0 } else { @stage().guard_count() + 1 },
-  )
+  claim result == max(@team_so_far(), if @is_finished() { 0 } else { @stage().guard_count() + 1 })
 
   proof counts_agree(self)
   so_far = @team_sizes.last() else 0
@@ -106,7 +111,24 @@ internal fn Front.advance(edit self, crossing: Crossing) {
   claim @is_at_rest() and @continues(old self) and @stage().has_reached(crossing.to)
   claim if (old self).stage().is_settled() { @stage().is_settled() }
 
+  spec entered = (old self).stage().with_clear(crossing.edge)
+  claim if (old self).stage().is_settled() { identical(@stage(), entered.settled()) }
+  claim every team: Int {
+    if (old self).stage().is_settled()
+        and (old self).can_finish(team)
+        and entered.can_finish(team) {
+      @can_finish(team)
+    }
+  }
+
   proof counts_agree(self)
+  prove every team: Int {
+    if @stage().is_settled() and @can_finish(team) { @stage().team_for(crossing) <= team }
+  } by {
+    guards_are_counted(@stage())
+    next_crossing_takes(@stage(), team)
+  }
+
   @cross(crossing)
   @settle()
 }
@@ -189,18 +211,33 @@ fn Front.settle(edit self) {
   claim never panics except [too_large]
   claim terminates
   claim @is_at_rest() and @continues(old self)
-  claim if (old self).lists_all_work() { @stage().is_settled() }
+  claim if (old self).lists_all_work() {
+    @stage().is_settled() and identical(@stage(), (old self).stage().settled())
+  }
+
+  claim every team: Int {
+    if (old self).lists_all_work() and (old self).can_finish(team) { @can_finish(team) }
+  }
 
   loop {
     invariant @is_valid() and @continues(old self)
     invariant if (old self).lists_all_work() { @lists_all_work() }
+    invariant identical(@stage().settled(), (old self).stage().settled())
+    invariant every team: Int {
+      if (old self).lists_all_work() and (old self).can_finish(team) { @can_finish(team) }
+    }
+
     decreases (@is_clear.count_of(false), @sliding_nodes.size + @chords.size)
 
     if @sliding_nodes.pop() is some(node) {
       if @dirty_ends[node] == 1 { @slide_from(node) }
     } else if @chords.pop() is some(chord) {
-      if not @is_clear[chord.edge] { @cross(chord) }
+      if not @is_clear[chord.edge] {
+        proof free_crossing(@stage(), chord)
+        @cross(chord)
+      }
     } else {
+      proof if (old self).lists_all_work() { settled_stays(@stage()) }
       return
     }
   }
@@ -217,12 +254,18 @@ fn Front.slide_from(edit self, node: Size) {
     and @continues(old self)
     and @is_clear.count_of(false) < (old @is_clear).count_of(false)
   claim if (old self).lists_work_except(node, -1) { @lists_all_work() }
+  claim identical(@stage().settled(), (old self).stage().settled())
+  claim every team: Int {
+    if (old self).can_finish(team) { @can_finish(team) }
+  }
 
   @links_seen = add_counts(@links_seen, @network.links[node].size)
   link = @network.links[node].first_where(link => not @is_clear[link.edge])
     else panic("a node with a contaminated end has a contaminated edge")
 
-  @cross(Crossing { edge: link.edge, from: node, to: link.to })
+  slide = Crossing { edge: link.edge, from: node, to: link.to }
+  proof free_crossing(@stage(), slide)
+  @cross(slide)
 }
 
 fn Front.cross(edit self, crossing: Crossing) {
@@ -232,6 +275,8 @@ fn Front.cross(edit self, crossing: Crossing) {
   claim @is_valid() and @continues(old self)
   claim @crossings == old @crossings + [crossing]
     and @is_clear == (old @is_clear).with_item_at(crossing.edge, true)
+  claim identical(@stage(), (old self).stage().with_clear(crossing.edge))
+  claim @team_so_far() == max((old self).team_so_far(), (old self).stage().team_for(crossing))
   claim if (old self).lists_work_except(crossing.from, crossing.edge) { @lists_all_work() }
 
   proof counts_agree(self)
@@ -291,7 +336,9 @@ fn Front.note_reached(edit self, node: Size) {
     }
 
     invariant every chord in @chords {
-      is_along_edge(@network, chord) and @stage().has_reached(chord.from)
+      is_along_edge(@network, chord)
+        and @stage().has_reached(chord.from)
+        and @stage().has_reached(chord.to)
     }
 
     if not @is_clear[link.edge] and @has_reached(link.to) {

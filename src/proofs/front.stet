@@ -50,7 +50,9 @@ internal spec fn Front.is_valid(self) -> Bool {
     and (every node in @reached { node < @network.links.size })
     and (every node in @sliding_nodes { node < @network.links.size and @stage().has_reached(node) })
     and every chord in @chords {
-      is_along_edge(@network, chord) and @stage().has_reached(chord.from)
+      is_along_edge(@network, chord)
+        and @stage().has_reached(chord.from)
+        and @stage().has_reached(chord.to)
     }
 }
 
@@ -75,6 +77,13 @@ spec fn Front.lists_work_except(self, taken_node: Int, taken_edge: Int) -> Bool 
 
 spec fn Front.lists_all_work(self) -> Bool { @lists_work_except(-1, -1) }
 
+internal spec fn Front.team_so_far(self) -> Int { team_for_all(@network, @entry, @crossings) }
+
+// This team is enough for the crossings so far, and for some order of the rest.
+internal spec fn Front.can_finish(self, team: Int) -> Bool {
+  @team_so_far() <= team and @stage().can_finish(team)
+}
+
 // It's the earlier front, with more done.
 internal spec fn Front.continues(self, earlier: Front) -> Bool {
   identical(@network, earlier.network)
@@ -82,10 +91,37 @@ internal spec fn Front.continues(self, earlier: Front) -> Bool {
     and earlier.crossings.is_prefix_of(@crossings)
     and earlier.reached.is_prefix_of(@reached)
     and @links_seen >= earlier.links_seen
-    and @is_clear.size == earlier.is_clear.size
-    and every edge, was_clear in earlier.is_clear {
-      if was_clear { @is_clear[edge] }
+    and earlier.stage().is_within(@stage())
+    and every node in 0..@network.links.size {
+      @stage().has_reached(node)
+        == (earlier.stage().has_reached(node)
+          or is_listed_since(@reached, earlier.reached.size, node))
     }
+}
+
+internal spec fn is_listed_since(nodes: [Size], start: Size, node: Int) -> Bool {
+  any at in start..nodes.size { nodes[at] == node }
+}
+
+// A slide costs no team anything, and nor does a chord when there's no slide to make.
+proof fn free_crossing(stage: Stage, crossing: Crossing) {
+  require stage.is_valid(), stage.can_cross(crossing), stage.is_free(crossing.edge)
+
+  spec next = stage.with_clear(crossing.edge)
+  spec has_no_slide = every node in 0..stage.network.links.size { not stage.has_slide_at(node) }
+  claim identical(next.settled(), stage.settled())
+  claim every team: Int {
+    if stage.can_finish(team) and (has_no_slide or stage.has_slide_at(crossing.from)) {
+      next.can_finish(team) and stage.team_for(crossing) <= team
+    }
+  } by {
+    free_edge_only_helps(stage, crossing.edge, team)
+    guards_are_counted(stage)
+    prove stage.is_guarded(crossing.from)
+    next_crossing_takes(stage, team)
+  }
+
+  free_edge_settles_alike(stage, crossing.edge)
 }
 
 // What the front reads from its counts is true of its stage.
