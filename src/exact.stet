@@ -1,10 +1,14 @@
 // Finds a schedule with the smallest team, by trying every choice that could beat a known one.
 part proofs/exact
 
-import ./front { Crossing, Front, Mark, Schedule, counts_agree }
+import ./front { Crossing, Front, Mark, Schedule, counts_agree, is_listed_since }
 import ./limits { too_large }
-import ./network { Network }
-import ./stage { is_workable, stage_after }
+import ./network { Link, Network }
+import ./stage {
+  Stage, any_way_in_settles_alike, can_cross_all, crossing_changes, guards_are_counted, is_workable,
+  next_crossing_takes, no_new_guard_only_helps, same_stage, settling_only_helps, stage_after,
+  team_for_all,
+}
 
 // The exact search used up its steps. It had found a way to sweep with `team_size` members, but
 // couldn't tell whether fewer would do.
@@ -38,6 +42,7 @@ type Fork {
   choices: Frozen<List<Size>> = Frozen.of([]),
   // How many of the choices are yet to be tried.
   untried: Size = 0,
+  crossings: ProofOnly<List<Crossing>> = proof_only([]),
 }
 
 // A generous estimate of the memory that the search needs for a fork, and to remember it afterward.
@@ -52,6 +57,10 @@ pub fn smallest(network: Network, take known: Schedule, max_steps: Int) -> Sched
     is_workable(network, result)
       and result.entry == known.entry
       and result.team_size <= known.team_size
+  }
+
+  claim if succeeds and result.team_size > 0 {
+    not stage_after(network, known.entry, []).can_finish(result.team_size - 1)
   }
 
   var best = known, budget = Budget { steps_left: max_steps }
@@ -78,24 +87,38 @@ fn within(network: Network, entry: Size, limit: Int, edit budget: Budget) -> Sch
     is_workable(network, found) and found.entry == entry and found.team_size <= limit
   }
 
+  spec has_way = limit >= 0 and stage_after(network, entry, []).can_finish(limit)
+  claim if succeeds and has_way { result is not none }
+
   var front = Front(network, entry)
+  proof counts_agree(front)
+  proof next_crossing_takes(front.stage(), limit)
   if front.team_size() > limit { return none }
   if front.is_finished() { return front.schedule() }
 
+  proof first_choices(front)
   var forks: List<Fork> = [next_fork(network, front, Fork {}, edit budget)]
+  proof has_hope_if_it_can_finish(network, entry, limit, forks[0])
   var seen = Set<Frozen<List<Size>>>()
   while edit forks.last() is some(fork) {
     invariant front.is_at_rest() and identical(front.network, network) and front.entry == entry
     invariant lie_behind(forks, front)
+      and every open in forks { open.is_sound(network, entry, limit) }
+    invariant keep_hope(network, entry, limit, forks)
+      and (not has_way or has_hope_from(network, entry, limit, forks, 0))
+    invariant every choices in seen { is_accounted_for(network, entry, limit, forks, choices) }
     decreases (max(budget.steps_left, 0), forks.size, forks.last()?.untried else 0)
 
     if fork.untried == 0 {
+      proof dead_end(network, entry, limit, fork)
       _ = forks.pop()
       continue
     }
 
     fork.untried -= 1
     front.rewind(fork.mark)
+    spec at_fork = front
+    prove front.crossings == fork.crossings
     if not try_entering(network, edit front, fork.choices[fork.untried], limit, edit budget) {
       continue
     }
@@ -103,9 +126,19 @@ fn within(network: Network, entry: Size, limit: Int, edit budget: Budget) -> Sch
     if front.is_finished() { return front.schedule() }
 
     // Clearing a pocket without leaving a guard in it can only help, so no other choice is better.
-    if not front.reached_since(fork.mark).any(node => front.is_guarded(node)) { fork.untried = 0 }
+    proof counts_agree(front)
+    if not front.reached_since(fork.mark).any(node => front.is_guarded(node)) {
+      proof no_new_guard_only_helps(at_fork.stage(), front.stage(), limit)
+      fork.untried = 0
+    }
 
+    proof next_choices(at_fork, fork.choices, front)
     next = next_fork(network, front, fork, edit budget)
+    proof has_hope_if_it_can_finish(network, entry, limit, next)
+    prove every earlier in forks { earlier.choices != next.choices } by {
+      choices_differ(network, entry, limit, earlier, at_fork.crossings, next)
+    }
+
     if seen.add(next.choices) {
       budget.spend(next.bytes_kept())
       forks.push(next)
@@ -125,16 +158,30 @@ fn try_entering(
   edit budget: Budget,
 ) -> Bool {
   proved require front.is_at_rest(), identical(front.network, network)
-  proved require node < network.links.size, not front.stage().has_reached(node)
+  proved require node < network.links.size,
+    not front.stage().has_reached(node),
+    front.stage().is_settled()
   claim never panics except [too_large]
   claim terminates
   claim budget.steps_left <= old budget.steps_left
   claim if succeeds { front.is_at_rest() and front.continues(old front) }
   claim if succeeds and result { front.team_size() <= limit }
 
+  spec stage = (old front).stage()
+  spec is_good = (old front).can_finish(limit) and is_good_choice(stage, node, limit)
+  claim if succeeds and result {
+    front.stage().is_settled() and front.stage().has_reached(node)
+  }
+
+  claim if succeeds and is_good { result and front.stage().can_finish(limit) }
+
   mark = front.mark()
   budget.spend(network.links[node].size)
-  for link in network.links[node] {
+  for tried, link in network.links[node] {
+    invariant if (old front).can_finish(limit) {
+      every at in 0..tried { not is_good_way_in(stage, network.links[node][at], limit) }
+    }
+
     invariant front.is_at_rest() and front.continues(old front) and front.mark() == mark
     invariant front.crossings == old front.crossings and budget.steps_left <= old budget.steps_left
 
@@ -143,6 +190,9 @@ fn try_entering(
     links_seen = front.links_seen
     front.advance(Crossing { edge: link.edge, from: link.to, to: node })
     budget.spend(front.links_seen - links_seen)
+    proof counts_agree(front)
+    proof next_crossing_takes(front.stage(), limit)
+    proof any_way_in_will_do(stage, node, link, limit)
     if front.team_size() <= limit { return true }
     front.rewind(mark)
   }
@@ -158,14 +208,40 @@ fn next_fork(network: Network, front: Front, previous: Fork, edit budget: Budget
   claim never panics
   claim terminates
   claim budget.steps_left <= old budget.steps_left
-  claim if succeeds { result.mark == front.mark() and result.lies_behind(front) }
+  claim if succeeds {
+    result.mark == front.mark()
+      and result.crossings == front.crossings
+      and result.untried == result.choices.size
+  }
+
+  claim if succeeds {
+    every node in result.choices { node < network.links.size }
+  }
+
+  claim if succeeds {
+    every node in 0..network.links.size {
+      result.choices.has(node)
+        == is_candidate(front, previous.choices, previous.mark.node_count, node)
+    }
+  }
 
   proof counts_agree(front)
   var choices = copy previous.choices[..]
-  for node in front.reached_since(previous.mark) {
+  new_nodes = front.reached_since(previous.mark)
+  for done, node in new_nodes {
     invariant every choice in choices { choice < network.links.size }
+    invariant every other in 0..network.links.size {
+      choices.has(other)
+        == (previous.choices.has(other)
+          or any at in 0..done { network.are_neighbors(new_nodes[at], other) })
+    }
 
-    for link in network.links[node] { choices.push(link.to) }
+    spec before = choices
+    for seen, link in network.links[node] {
+      invariant choices == before + network.links[node][..seen].map(earlier => earlier.to)
+
+      choices.push(link.to)
+    }
   }
 
   budget.spend(choices.size)
@@ -173,5 +249,10 @@ fn next_fork(network: Network, front: Front, previous: Fork, edit budget: Budget
   choices.sort()
   choices.dedup()
   choices.shrink_to_fit()
-  Fork { mark: front.mark(), untried: choices.size, choices: Frozen.of(choices) }
+  Fork {
+    mark: front.mark(),
+    untried: choices.size,
+    choices: Frozen.of(choices),
+    crossings: proof_only(front.crossings),
+  }
 }
