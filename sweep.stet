@@ -12,8 +12,8 @@ import ./src/network as networks { can_reach, is_rising }
 import ./src/plan as plans
 import ./src/replay as replays
 import ./src/report as reports
-import ./src/rules { is_clean_sweep, is_legal, is_walked, leaks_at }
-import ./src/stage { is_workable }
+import ./src/rules { is_clean_sweep, is_legal, is_walked, leaks_at, no_fewer_will_do }
+import ./src/stage { is_workable, no_plan_beats_the_orders }
 
 pub type Network = networks.Network
 pub type Edge = networks.Edge
@@ -37,6 +37,12 @@ pub const max_small_edges = 200
 pub fn is_small(network: Network, entry: Int) -> Bool fails NoSuchNode {
   claim never panics
   claim terminates
+  claim succeeds == (0 <= entry < network.node_count())
+  claim if succeeds
+      and network.node_count() <= max_small_nodes
+      and network.edges.size <= max_small_edges {
+    result
+  }
 
   network.reachable_nodes(entry).size <= max_small_nodes
     and network.reachable_edges(entry).size <= max_small_edges
@@ -49,6 +55,10 @@ pub fn plan(network: Network, entry: Int) -> Plan fails NoSuchNode {
   claim succeeds == (0 <= entry < network.node_count())
   claim if succeeds {
     result.entry == entry and is_clean_sweep(network.edges, result)
+  }
+
+  claim if succeeds and is_small(network, entry) {
+    no_fewer_will_do(network.edges, entry, result.team_size)
   }
 
   if not is_small(network, entry) { return plan_greedy(network, entry) }
@@ -82,8 +92,19 @@ pub fn plan_exact(network: Network, entry: Int, max_steps: Int = default_max_ste
     result.entry == entry and is_clean_sweep(network.edges, result)
   }
 
-  known = greedy.schedule(network, network.reachable_nodes(entry))
-  checked_plan(network, entry, exact.smallest(network, known, max_steps))
+  claim if succeeds { no_fewer_will_do(network.edges, entry, result.team_size) }
+
+  nodes = network.reachable_nodes(entry)
+  best = exact.smallest(network, greedy.schedule(network, nodes), max_steps)
+  prove every other: Plan {
+    if other.entry == entry and is_clean_sweep(network.edges, other) {
+      other.team_size >= best.team_size
+    }
+  } by {
+    no_plan_beats_the_orders(network, nodes, other, best.team_size - 1)
+  }
+
+  checked_plan(network, entry, best)
 }
 
 // Every plan is replayed before it's returned, so a bug in a planner can't send out a bad one.

@@ -64,7 +64,9 @@ pub fn Network.reachable_nodes(self, entry: Int) -> List<Size> fails NoSuchNode 
   claim never panics
   claim terminates
   claim succeeds == (0 <= entry < @node_count())
-  claim if succeeds { @is_order(result) and result[0] == entry }
+  claim if succeeds {
+    @is_order(result) and result[0] == entry and result.size <= @node_count()
+  }
 
   if not 0 <= entry < @node_count() { fail NoSuchNode { node: entry } }
 
@@ -98,6 +100,7 @@ pub fn Network.reachable_nodes(self, entry: Int) -> List<Size> fails NoSuchNode 
     done += 1
   }
 
+  proof distinct_numbers_are_few(found, @node_count())
   found
 }
 
@@ -109,7 +112,9 @@ pub fn Network.reachable_edges(self, entry: Int) -> List<Size> fails NoSuchNode 
   }
 
   claim if succeeds {
-    is_rising(result) and every number in result { number < @edges.size }
+    result.size <= @edges.size
+      and is_rising(result)
+      and every number in result { number < @edges.size }
   }
 
   nodes = @reachable_nodes(entry)

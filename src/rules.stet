@@ -47,6 +47,13 @@ pub spec fn is_clean_sweep(edges: [Edge], plan: Plan) -> Bool {
     }
 }
 
+// No clean sweep from this entry has a smaller team.
+pub spec fn no_fewer_will_do(edges: [Edge], entry: Int, team_size: Int) -> Bool {
+  every plan: Plan {
+    if plan.entry == entry and is_clean_sweep(edges, plan) { plan.team_size >= team_size }
+  }
+}
+
 // The harm that those rules are there to prevent: at no time does a cleared edge meet a
 // contaminated one at a node where nobody stands.
 pub proof fn no_gap_is_ever_left(

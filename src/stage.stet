@@ -1,10 +1,14 @@
 // What a schedule means. The front is proved to write only such schedules, and the dispatcher to
 // carry out any of them. This is for the proofs, and is never compiled.
-part proofs/finishing
+part proofs/finishing, proofs/plans
 
 import ./ends { dirty_ends_at, one_edge_changes, some_end_is_clear }
 import ./front { Crossing, Schedule }
-import ./network { Edge, Network, can_reach, has_ends, is_path, touches }
+import ./network {
+  Edge, Network, can_reach, has_ends, is_path, order_is_what_is_reachable, touches,
+}
+import ./plan { Move, Plan }
+import ./rules { is_clean_sweep, is_legal, is_walked, leaks_at, position_after }
 
 // How far a sweep has got.
 internal spec data Stage { network: Network, entry: Int, is_clear: List<Bool> }
