@@ -79,3 +79,22 @@ pub proof fn no_gap_is_ever_left(
     no_gap_is_ever_left(edges, plan, done - 1, node, cleared, dirty)
   }
 }
+
+// Nor does the cleared part ever come apart: each move starts at the entry, or at the end of an
+// edge that has already been walked.
+pub proof fn cleared_part_stays_connected(edges: [Edge], plan: Plan, at: Int) {
+  require is_clean_sweep(edges, plan), 0 <= at < plan.moves.size
+
+  spec from = plan.moves[at].from
+  claim from == plan.entry
+    or any number, edge in edges { is_walked(plan, at, number) and touches(edge, from) }
+
+  stands_where_a_move_ended(plan, at, plan.moves[at].member)
+}
+
+proof fn stands_where_a_move_ended(plan: Plan, done: Int, member: Int) {
+  spec node = position_after(plan, done, member)
+  claim node == plan.entry or any at, move in plan.moves { at < done and move.to == node }
+
+  if done > 0 { stands_where_a_move_ended(plan, done - 1, member) }
+}

@@ -125,3 +125,11 @@ test "a small network gets the exact search, and a large one the greedy search" 
 
   expect improved > 0
 }
+
+test "a move and each failure say what they are" {
+  plan = sweep.plan(Network(3, [(1, 0), (2, 1)]), 2)
+  expect "{plan.moves[1]}" == "member 0 walks edge 0 from node 1 to node 0"
+  expect "{NoSuchNode { node: -1 }}" == "the network has no node -1"
+  expect "{TooHard { max_steps: 50, team_size: 4 }}"
+    == "the exact search couldn't tell within max_steps (50) whether a team of 4 is the smallest"
+}
