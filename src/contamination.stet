@@ -114,7 +114,6 @@ internal fn Contamination.spread(
 
     spec work_left = open.size + @is_clear.count_of(true)
     while @cleared_links[at].pop() is some(link) {
-      invariant every waiting in open { waiting < @dirty_ends.size }
       invariant open.size + @is_clear.count_of(true) <= work_left
       decreases @cleared_links[at].size
 

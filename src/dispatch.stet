@@ -1,17 +1,17 @@
 // Turns a schedule into moves, by choosing who clears each edge and how they get to it.
 part proofs/dispatch
 
+import ./ends { one_edge_changes }
 import ./front { Crossing, Schedule }
 import ./limits { too_large }
-import ./network { Network, can_reach, has_ends, touches }
+import ./network { Network, has_ends }
 import ./plan { Move, Plan }
-import ./routes { Routes, is_route, links_added }
+import ./routes { Routes, links_added }
 import ./rules { is_clean_sweep, is_legal, is_walked, leaks_at, position_after }
 import ./stage {
   Stage, crossing_changes, every_reachable_edge_is_clear, is_along_edge, is_workable,
-  one_more_crossing, reached_by_count, stage_after,
+  one_more_crossing, stage_after,
 }
-import ./ends { dirty_ends_at, one_edge_changes }
 
 // The search for a nearby spare member may look at this many links, and then at this many for each
 // step of a route that's already known. That keeps the time in proportion to the routes' lengths.
@@ -42,12 +42,9 @@ pub fn assign_moves(network: Network, schedule: Schedule) -> Plan {
   for done, crossing in schedule.crossings {
     spec stage = stage_after(network, schedule.entry, schedule.crossings[..done])
 
-    invariant plan.entry == schedule.entry and plan.team_size == schedule.team_size
     invariant posts.hold(stage, plan) and posts.list_spares(-1) and are_open(routes, stage)
 
     proof one_more_crossing(network, schedule.entry, schedule.crossings, done)
-    proof crossing_changes(stage, crossing)
-    proof reached_by_count(stage.with_clear(crossing.edge))
     is_slide = posts.dirty_ends[crossing.from] == 1
     if not is_slide and not posts.has_spare(crossing.from) {
       proof someone_is_spare(posts, stage, plan)
@@ -101,12 +98,7 @@ fn Posts.new(network: Network, schedule: Schedule) -> Posts {
   claim are_all_at(result.members, schedule.entry, 0, schedule.team_size)
 
   var members = List.filled(network.node_count(), List<Int>())
-  for member in reverse 0..schedule.team_size {
-    invariant members.size == network.links.size
-      and are_all_at(members, schedule.entry, member, schedule.team_size)
-
-    members[schedule.entry].push(member)
-  }
+  for member in reverse 0..schedule.team_size { members[schedule.entry].push(member) }
 
   Posts {
     members,
@@ -125,8 +117,6 @@ fn Posts.latest_spare(edit self) -> Size {
   claim @spares_at(result) > 0
 
   while @recent_nodes.last() is some(node) {
-    invariant @list_spares(-1)
-
     if @has_spare(node) { return node }
     _ = @recent_nodes.pop()
   }
@@ -147,7 +137,6 @@ fn Posts.walk_route(edit self, route: [Crossing], edit plan: Plan, stage: ProofO
   for at, step in route {
     spec walker = if at == 0 { route[0].from } else { route[at - 1].to }
 
-    invariant plan.entry == old plan.entry and plan.team_size == old plan.team_size
     invariant @hold(stage, plan) and @spares_at(walker) > 0 and @list_spares(walker)
 
     @walk(step, edit plan, stage)
@@ -163,7 +152,6 @@ fn Posts.clear(edit self, crossing: Crossing, edit plan: Plan, stage: ProofOnly<
   claim @hold(stage.with_clear(crossing.edge), plan) and @list_spares(-1)
 
   proof crossing_changes(stage, crossing)
-  proof reached_by_count(stage)
   @walk(crossing, edit plan, stage)
   for node in [crossing.from, crossing.to] {
     @dirty_ends[node] -= 1

@@ -1,13 +1,12 @@
 // Finds a schedule with the smallest team, by trying every choice that could beat a known one.
 part proofs/exact
 
-import ./front { Crossing, Front, Mark, Schedule, counts_agree, is_listed_since }
+import ./front { Crossing, Front, Mark, Schedule, counts_agree }
 import ./limits { too_large }
 import ./network { Link, Network }
 import ./stage {
-  Stage, any_way_in_settles_alike, can_cross_all, crossing_changes, guards_are_counted, is_workable,
-  next_crossing_takes, no_new_guard_only_helps, same_stage, settling_only_helps, stage_after,
-  team_for_all,
+  Stage, any_way_in_settles_alike, can_cross_all, crossing_changes, is_workable,
+  next_crossing_takes, no_new_guard_only_helps, settling_only_helps, stage_after, team_for_all,
 }
 
 // The exact search used up its steps. It had found a way to sweep with `team_size` members, but
@@ -42,6 +41,7 @@ type Fork {
   choices: Frozen<List<Size>> = Frozen.of([]),
   // How many of the choices are yet to be tried.
   untried: Size = 0,
+  // The crossings that lead here, which only the proofs need.
   crossings: ProofOnly<List<Crossing>> = proof_only([]),
 }
 
@@ -65,9 +65,6 @@ pub fn smallest(network: Network, take known: Schedule, max_steps: Int) -> Sched
 
   var best = known, budget = Budget { steps_left: max_steps }
   loop {
-    invariant is_workable(network, best)
-      and best.entry == old known.entry
-      and best.team_size <= old known.team_size
     decreases best.team_size
 
     better = within(network, best.entry, best.team_size - 1, edit budget) catch _ {
@@ -104,9 +101,13 @@ fn within(network: Network, entry: Size, limit: Int, edit budget: Budget) -> Sch
     invariant front.is_at_rest() and identical(front.network, network) and front.entry == entry
     invariant lie_behind(forks, front)
       and every open in forks { open.is_sound(network, entry, limit) }
+
+    // If there's a way to finish, an untried choice leads to one, and no `seen` entry hides it.
     invariant keep_hope(network, entry, limit, forks)
       and (not has_way or has_hope_from(network, entry, limit, forks, 0))
     invariant every choices in seen { is_accounted_for(network, entry, limit, forks, choices) }
+
+    // Every new fork costs steps.
     decreases (max(budget.steps_left, 0), forks.size, forks.last()?.untried else 0)
 
     if fork.untried == 0 {

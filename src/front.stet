@@ -14,9 +14,9 @@ part proofs/front
 import ./limits { add_counts, too_large }
 import ./network { Network }
 import ./stage {
-  Stage, free_edge_only_helps, free_edge_settles_alike, settled_stays, next_crossing_takes,
-  guards_are_counted, can_cross_all, crossing_changes, first_crossings, is_along_edge, is_workable,
-  one_more_crossing, reached_by_count, stage_after, team_for_all,
+  Stage, can_cross_all, crossing_changes, first_crossings, free_edge_only_helps,
+  free_edge_settles_alike, guards_are_counted, is_along_edge, is_workable, one_more_crossing,
+  reached_by_count, settled_stays, stage_after, team_for_all,
 }
 
 // The first walk along an edge, which clears it.
@@ -126,7 +126,6 @@ internal fn Front.advance(edit self, crossing: Crossing) {
     if @stage().is_settled() and @can_finish(team) { @stage().team_for(crossing) <= team }
   } by {
     guards_are_counted(@stage())
-    next_crossing_takes(@stage(), team)
   }
 
   @cross(crossing)
@@ -169,13 +168,6 @@ internal fn Front.rewind(edit self, mark: Mark) {
     and @reached == (old @reached)[..mark.node_count]
 
   for at in reverse mark.crossing_count..@crossings.size {
-    invariant identical(self, Front {
-      ..old self,
-      is_clear: @is_clear,
-      dirty_ends: @dirty_ends,
-      guard_count: @guard_count,
-    })
-
     invariant identical(@stage(), stage_after(@network, @entry, @crossings[..at]))
       and @has_right_counts()
 
@@ -303,7 +295,6 @@ fn Front.change_dirty_ends(edit self, node: Size, change: Int) {
   claim @dirty_ends == (old @dirty_ends).with_item_at(node, (old @dirty_ends)[node] + change)
   claim @has_right_guard_count()
 
-  proof one_count_changes(@network, @entry, @dirty_ends, node, change)
   was_guarded = @is_guarded(node)
   @dirty_ends[node] += change
   @guard_count += Int(@is_guarded(node)) - Int(was_guarded)
@@ -330,7 +321,6 @@ fn Front.note_reached(edit self, node: Size) {
   @links_seen = add_counts(@links_seen, @network.links[node].size)
   proof counts_agree(self)
   for seen, link in @network.links[node] {
-    invariant (old @chords).is_prefix_of(@chords)
     invariant every earlier in @network.links[node][..seen] {
       if @stage().is_chord(earlier.edge) { lists_edge(@chords, earlier.edge) }
     }

@@ -1,5 +1,5 @@
-// The one way in which a planner may panic. No network that fits in today's memory gets here in a
-// lifetime, but the proofs can't know that.
+// The one way in which a planner may panic: the entry reaches more than 2^32 nodes, or a count of
+// the work done outgrows its type. The claims allow any call of `too_large`, so add no other use.
 
 pub fn too_large() -> never { panic("the network is too large for the planner's counts") }
 

@@ -44,8 +44,6 @@ pub fn Network.new(node_count: Size, edges: [(Int, Int)]) -> Network fails NoSuc
   var checked = List<Edge>(), links = List.filled(node_count, List<Link>())
   for edge, (a, b) in edges {
     invariant checked.size == edge and links.size == node_count
-    invariant lists_both_ends(checked, links) and lists_only_edges(checked, links)
-    invariant every node in 0..node_count { links[node].size == degree(checked, node) }
 
     if not 0 <= a < node_count { fail NoSuchNode { node: a } }
     if not 0 <= b < node_count { fail NoSuchNode { node: b } }
@@ -73,11 +71,6 @@ pub fn Network.reachable_nodes(self, entry: Int) -> List<Size> fails NoSuchNode 
   var is_found = List.filled(@node_count(), false), found: List<Size> = [entry], done = 0
   is_found[entry] = true
   while done < found.size {
-    invariant @is_growing(found) and found[0] == entry and marks_just(is_found, found)
-    invariant every at in 0..done {
-      every link in @links[found[at]] { is_found[link.to] }
-    }
-
     decreases @node_count() - done
 
     proof distinct_numbers_are_few(found, @node_count())

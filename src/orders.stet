@@ -4,10 +4,7 @@ part proofs/orders
 
 import graph { UnionFind }
 import ./limits { add_counts, subtract_counts, too_large }
-import ./network {
-  Link, Network, distinct_numbers_are_few, grows_by_a_neighbor, is_distinct, marks_just,
-  neighbors_are_mutual,
-}
+import ./network { Link, Network, grows_by_a_neighbor, is_distinct, marks_just }
 
 // A UnionFind holds no more numbers than this.
 const max_joined = 1 << 32
@@ -207,10 +204,6 @@ internal fn one_area_at_a_time(network: Network, order: [Size]) -> List<Size> {
   var regrouped = copy order, places = places_in(network, order)
   var spans: List<(Int, Int)> = [(0, order.size)]
   while spans.pop() is some((start, end)) {
-    invariant network.is_order(regrouped)
-      and regrouped.size == order.size
-      and regrouped[0] == order[0]
-    invariant places.size == network.links.size and lists_places(regrouped, places)
     invariant every span in spans { 0 <= span.0 < span.1 <= order.size }
     decreases splits_left(spans)
 
@@ -220,7 +213,6 @@ internal fn one_area_at_a_time(network: Network, order: [Size]) -> List<Size> {
     proof areas_may_swap(network, before, places, start, end, areas, regrouped)
     add_halves(regrouped[start..end], areas, places, start, edit spans)
     for place in start..end {
-      invariant places.size == network.links.size
       invariant every other, node in regrouped { place <= other < end or places[node] == other }
 
       places[regrouped[place]] = place
@@ -245,13 +237,7 @@ fn areas_in(network: Network, order: [Size], places: [Size], start: Int, end: In
 
   var joined = UnionFind()
   for place in start..end {
-    invariant joined.smallest_in_set(0) == 0
-    invariant every done in start..place {
-      shares_area(roots(joined, end - start), places, start, done, network.links[order[done]])
-    }
-
     for seen, link in network.links[order[place]] {
-      invariant joined.smallest_in_set(0) == 0
       invariant every done in start..place {
         shares_area(roots(joined, end - start), places, start, done, network.links[order[done]])
       }
@@ -332,11 +318,7 @@ fn places_in(network: Network, order: [Size]) -> List<Size> {
   claim result.size == network.links.size and lists_places(order, result)
 
   var places = List<Size>.filled(network.node_count(), 0)
-  for place, node in order {
-    invariant every earlier in 0..place { places[order[earlier]] == earlier }
-
-    places[node] = place
-  }
+  for place, node in order { places[node] = place }
 
   places
 }

@@ -2,7 +2,7 @@
 import ./contamination { Contamination }
 import ./network { Edge, Network, NoSuchNode }
 import ./plan { Move, Plan }
-import ./rules { is_legal, is_walked, leaks_at, position_after }
+import ./rules { is_walked, position_after }
 import ./team { Team }
 
 // A move that left `node` empty with contamination beside it. `edges` are the ones that were lost:

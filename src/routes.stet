@@ -50,7 +50,6 @@ internal fn Routes.add(edit self, crossing: Crossing) {
 
   @clear_links[from].push(Link { edge, to })
   @clear_links[to].push(Link { edge, to: from })
-  proof one_more_edge(old self, crossing, self)
 }
 
 // The nodes below keep their depths. Those may now be too large, but they still fall on the way up.
@@ -115,7 +114,6 @@ fn route_back(finds: [Find], clear_links: ProofOnly<List<List<Link>>>) -> List<C
 
   var route = List<Crossing>(), at = finds.size - 1
   while at > 0 {
-    invariant 0 <= at < finds.size and (route.size > 0 or at == finds.size - 1)
     invariant is_route(clear_links, route, finds[finds.size - 1].node, finds[at].node)
     decreases at
 

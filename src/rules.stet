@@ -88,13 +88,4 @@ pub proof fn cleared_part_stays_connected(edges: [Edge], plan: Plan, at: Int) {
   spec from = plan.moves[at].from
   claim from == plan.entry
     or any number, edge in edges { is_walked(plan, at, number) and touches(edge, from) }
-
-  stands_where_a_move_ended(plan, at, plan.moves[at].member)
-}
-
-proof fn stands_where_a_move_ended(plan: Plan, done: Int, member: Int) {
-  spec node = position_after(plan, done, member)
-  claim node == plan.entry or any at, move in plan.moves { at < done and move.to == node }
-
-  if done > 0 { stands_where_a_move_ended(plan, done - 1, member) }
 }

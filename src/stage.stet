@@ -133,9 +133,6 @@ internal proof fn one_more_crossing(network: Network, entry: Int, crossings: [Cr
     stage_after(network, entry, crossings[..at + 1]),
     before.with_clear(crossings[at].edge),
   )
-
-  first_crossings(network, entry, crossings, at + 1)
-  prove identical(crossings[..at + 1][..at], crossings[..at])
 }
 
 // What a crossing does to each node.
@@ -195,11 +192,6 @@ internal proof fn nothing_is_left_to_guard(network: Network, order: [Size], cros
 
   stays_in_order(network, order, crossings)
   prove every edge in network.edges { order.has(edge.a) == order.has(edge.b) }
-  prove every number, edge in network.edges {
-    not stage.is_chord(number) and (stage.is_clear[number] or not order.has(edge.a))
-  }
-
-  prove every node in 0..network.links.size { not stage.is_guarded(node) }
 }
 
 // With no guard left, no path gets to a contaminated edge.
@@ -209,10 +201,7 @@ internal proof fn every_reachable_edge_is_clear(stage: Stage) {
     if can_reach(stage.network.edges, stage.entry, edge) { stage.is_clear[number] }
   }
 
-  count_range(range_list(0, stage.network.links.size), node => stage.is_guarded(node))
-  prove every node in 0..stage.network.links.size { not stage.is_guarded(node) } by {
-    prove range_list(0, stage.network.links.size)[node] == node
-  }
+  prove every node in 0..stage.network.links.size { not stage.is_guarded(node) }
 
   prove every path: List<Int> {
     if is_path(stage.network.edges, stage.entry, path) { stage.has_reached(path[path.size - 1]) }

@@ -97,7 +97,6 @@ proof fn entry_has_its_guard(network: Network, schedule: Schedule) {
   claim if start.is_guarded(schedule.entry) { schedule.team_size > 0 }
   claim every node, links in network.links { start.dirty_ends(node) == links.size }
 
-  reached_by_count(start)
   prove range_list(0, network.links.size)[schedule.entry] == schedule.entry
   prove if start.is_guarded(schedule.entry) { start.guard_count() > 0 }
   if schedule.crossings.size > 0 {
@@ -113,26 +112,12 @@ proof fn one_more_is_open(before: Routes, stage: Stage, crossing: Crossing, afte
   }
 
   claim are_open(after, stage.with_clear(crossing.edge))
-
-  crossing_changes(stage, crossing)
 }
 
+// If nobody were spare, the team would be no larger than its guards.
 proof fn someone_is_spare(posts: Posts, stage: Stage, plan: Plan) {
   require posts.hold(stage, plan), plan.team_size > stage.guard_count()
   claim any node in 0..posts.members.size { posts.spares_at(node) > 0 }
-
-  if every node in 0..posts.members.size { posts.spares_at(node) <= 0 } {
-    guards_are_everyone(posts.members, stage, posts.members.size)
-  }
-}
-
-proof fn guards_are_everyone(members: [List<Int>], stage: Stage, count: Int) {
-  require 0 <= count <= members.size
-  require every node, group in members { group.size <= Int(stage.is_guarded(node)) }
-  claim members[..count].sum(group => group.size)
-    <= range_list(0, count).count(node => stage.is_guarded(node))
-
-  if count > 0 { guards_are_everyone(members, stage, count - 1) }
 }
 
 // A new move changes nothing about the earlier ones.
@@ -143,18 +128,7 @@ proof fn one_more_move(before: Plan, after: Plan) {
     every member in 0..before.team_size {
       position_after(after, done, member) == position_after(before, done, member)
     }
-  } by {
-    same_positions(before, after, done, member)
   }
-}
-
-proof fn same_positions(before: Plan, after: Plan, done: Int, member: Int) {
-  require after.entry == before.entry,
-    before.moves.is_prefix_of(after.moves),
-    done <= before.moves.size
-  claim position_after(after, done, member) == position_after(before, done, member)
-
-  if done > 0 { same_positions(before, after, done - 1, member) }
 }
 
 // The last member at a node may leave it if another stays, or if it has no other contaminated end.
@@ -180,19 +154,7 @@ proof fn move_keeps_the_rules(members: [List<Int>], stage: Stage, before: Plan, 
   }
 
   one_more_move(before, after)
-  prove every at, earlier in before.moves { after.moves[at] == earlier }
-  prove every done in 0..=count {
-    every edge in 0..edges.size {
-      is_walked(after, done, edge) == is_walked(before, done, edge)
-    }
-  }
 
-  prove every at in 0..count { is_legal(edges, after, at) == is_legal(edges, before, at) }
-  prove every at in 0..count {
-    not leaks_at(edges, before, at) and not leaks_at(edges, after, at)
-  }
-
-  prove is_legal(edges, after, count)
   if members[move.from].size > 1 {
     prove position_after(after, count, members[move.from][0]) == move.from
   } else {
@@ -205,8 +167,6 @@ proof fn move_keeps_the_rules(members: [List<Int>], stage: Stage, before: Plan, 
       move.edge,
     )
   }
-
-  prove not leaks_at(edges, after, count)
 }
 
 // With no guard left, no contaminated edge can be reached.

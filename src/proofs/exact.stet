@@ -169,8 +169,6 @@ proof fn has_hope_if_it_can_finish(network: Network, entry: Int, limit: Int, for
         and is_good_choice(stage, crossing.to, limit)
         and fork.choices.has(crossing.to)
     }
-  } by {
-    prove not stage.is_chord(crossing.edge)
   }
 }
 
@@ -190,7 +188,6 @@ proof fn choices_wall_in(stage: Stage, crossings: [Crossing], choices: [Size]) {
     crossing_changes(stage_after(stage.network, stage.entry, before), last)
     choices_wall_in(stage, before, choices)
     prove stage.has_reached(last.from) and not is_choice(stage, last.to)
-    prove stage.has_reached(last.to) and not stage.is_chord(last.edge)
   }
 }
 
@@ -209,7 +206,6 @@ proof fn dead_end(network: Network, entry: Int, limit: Int, fork: Fork) {
   } by {
     choices_wall_in(stage, crossings, fork.choices)
     choices_wall_in(stage_after(network, entry, crossings), fork.crossings, fork.choices)
-    same_stage(stage, stage_after(network, entry, crossings))
   }
 }
 
@@ -230,8 +226,6 @@ proof fn choices_differ(
   }
 
   claim earlier.choices != next.choices
-
-  prove earlier.stage(network, entry).is_within(stage_after(network, entry, crossings))
 
   if earlier.choices == next.choices {
     choices_wall_in(earlier.stage(network, entry), next.crossings, next.choices)

@@ -33,20 +33,10 @@ internal spec fn Stage.is_free(self, edge: Int) -> Bool {
     or (@is_clear.get(edge) == false and (@has_slide_at(ends.a) or @has_slide_at(ends.b)))
 }
 
-proof fn fewer_dirty_ends(stage: Stage, later: Stage, count: Int, node: Int) {
-  require stage.is_within(later), count <= stage.is_clear.size
-  claim dirty_ends_at(stage.network.edges, later.is_clear, count, node)
-    <= dirty_ends_at(stage.network.edges, stage.is_clear, count, node)
-
-  if count > 0 { fewer_dirty_ends(stage, later, count - 1, node) }
-}
-
 internal proof fn later_stage(stage: Stage, later: Stage) {
   require stage.is_within(later)
   claim every node in 0..stage.network.links.size {
     later.dirty_ends(node) <= stage.dirty_ends(node)
-  } by {
-    fewer_dirty_ends(stage, later, stage.is_clear.size, node)
   }
 
   claim every node in 0..stage.network.links.size {
@@ -57,11 +47,6 @@ internal proof fn later_stage(stage: Stage, later: Stage) {
 internal proof fn guards_are_counted(stage: Stage) {
   claim (stage.guard_count() == 0)
     == every node in 0..stage.network.links.size { not stage.is_guarded(node) }
-
-  count_range(range_list(0, stage.network.links.size), node => stage.is_guarded(node))
-  prove every node in 0..stage.network.links.size {
-    range_list(0, stage.network.links.size)[node] == node
-  }
 }
 
 // Being further on can only help, if it leaves no guard at a node that wasn't reached before.
@@ -143,10 +128,8 @@ proof fn slide_only_helps(stage: Stage, slide: Crossing, team: Int) {
     if crossing.edge != slide.edge {
       spec other = stage.with_clear(crossing.edge)
       crossing_changes(stage, crossing)
-      prove other.dirty_ends(slide.from) > 0 and next.dirty_ends(crossing.from) > 0
       slide_only_helps(other, slide, team)
       prove identical(other.with_clear(slide.edge), next.with_clear(crossing.edge))
-      prove next.can_cross(crossing) and next.team_for(crossing) <= team
     }
   }
 }
@@ -157,7 +140,6 @@ internal proof fn free_edge_only_helps(stage: Stage, edge: Size, team: Int) {
 
   Edge { a, b } = stage.network.edges[edge]
   if stage.is_chord(edge) {
-    crossing_changes(stage, Crossing { edge, from: a, to: b })
     no_new_guard_only_helps(stage, stage.with_clear(edge), team)
   } else if stage.has_slide_at(a) {
     slide_only_helps(stage, Crossing { edge, from: a, to: b }, team)
@@ -188,11 +170,6 @@ internal spec fn Stage.settled(self) -> Stage {
   @with_clear(edge).settled()
 }
 
-proof fn settled_has_nothing_free(stage: Stage) {
-  require stage.is_valid()
-  claim stage.is_settled() == every edge in 0..stage.network.edges.size { not stage.is_free(edge) }
-}
-
 proof fn free_edge_gets_cleared(stage: Stage, edge: Int, later: Stage) {
   require stage.is_within(later), stage.is_free(edge), not later.is_free(edge)
   claim later.is_clear[edge]
@@ -217,8 +194,6 @@ proof fn settling_is_forced(stage: Stage, later: Stage) {
 internal proof fn same_stage(one: Stage, other: Stage) {
   require one.is_within(other), other.is_within(one)
   claim identical(one, other)
-
-  prove one.is_clear == other.is_clear
 }
 
 internal proof fn free_edge_settles_alike(stage: Stage, edge: Int) {
@@ -229,14 +204,11 @@ internal proof fn free_edge_settles_alike(stage: Stage, edge: Int) {
   free_edge_gets_cleared(stage, edge, stage.settled())
   settling_is_forced(next, stage.settled())
   settling_is_forced(stage, next.settled())
-  same_stage(next.settled(), stage.settled())
 }
 
 internal proof fn settled_stays(stage: Stage) {
   require stage.is_valid(), stage.is_settled()
   claim identical(stage.settled(), stage)
-
-  settled_has_nothing_free(stage)
 }
 
 internal proof fn settling_only_helps(stage: Stage, team: Int) {
@@ -257,13 +229,7 @@ internal proof fn any_way_in_settles_alike(stage: Stage, one: Crossing, other: C
   claim identical(stage.with_clear(one.edge).settled(), stage.with_clear(other.edge).settled())
 
   if one.edge != other.edge {
-    crossing_changes(stage, one)
-    crossing_changes(stage, other)
     free_edge_settles_alike(stage.with_clear(one.edge), other.edge)
     free_edge_settles_alike(stage.with_clear(other.edge), one.edge)
-    prove identical(
-      stage.with_clear(one.edge).with_clear(other.edge),
-      stage.with_clear(other.edge).with_clear(one.edge),
-    )
   }
 }

@@ -118,7 +118,6 @@ proof fn free_crossing(stage: Stage, crossing: Crossing) {
     free_edge_only_helps(stage, crossing.edge, team)
     guards_are_counted(stage)
     prove stage.is_guarded(crossing.from)
-    next_crossing_takes(stage, team)
   }
 
   free_edge_settles_alike(stage, crossing.edge)
@@ -139,22 +138,6 @@ internal proof fn counts_agree(front: Front) {
     range_list(0, front.network.links.size),
     node => counts_as_guarded(front.network, front.entry, front.dirty_ends, node),
     node => front.stage().is_guarded(node),
-  )
-}
-
-proof fn one_count_changes(network: Network, entry: Int, before: [Int], changed: Int, change: Int) {
-  require before.size == network.links.size, 0 <= changed < before.size
-
-  spec after = before.with_item_at(changed, before[changed] + change)
-  claim count_guards(network, entry, after) - Int(counts_as_guarded(network, entry, after, changed))
-    == count_guards(network, entry, before)
-      - Int(counts_as_guarded(network, entry, before, changed))
-
-  count_differs_at(
-    range_list(0, network.links.size),
-    changed,
-    node => counts_as_guarded(network, entry, after, node),
-    node => counts_as_guarded(network, entry, before, node),
   )
 }
 

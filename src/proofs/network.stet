@@ -8,16 +8,10 @@ internal proof fn distinct_numbers_are_few(numbers: [Size], limit: Int) {
   pigeonhole_in_range(numbers, number => Int(number), 0, limit)
 }
 
-internal proof fn neighbors_are_mutual(network: Network, one: Int, other: Int) {
-  claim if network.are_neighbors(one, other) { network.are_neighbors(other, one) }
-}
-
 internal proof fn grows_by_a_neighbor(network: Network, nodes: [Size], place: Int, next: Size) {
   require network.is_growing(nodes), not nodes.has(next)
   require 0 <= place < nodes.size, network.are_neighbors(nodes[place], next)
   claim network.is_growing(nodes + [next])
-
-  neighbors_are_mutual(network, nodes[place], next)
 }
 
 // No path leaves a set of nodes that has the entry, and has both ends of any edge or neither.

@@ -28,18 +28,6 @@ proof fn is_still_an_order(network: Network, order: [Size], nodes: [Size]) {
   }
 
   claim network.is_order(nodes)
-
-  prove every at, node in nodes { position(nodes, node) == at }
-  prove every place in 1..nodes.size {
-    any earlier in 0..place { network.are_neighbors(nodes[place], nodes[earlier]) }
-  } by {
-    prove 0 < position(order, nodes[place]) < order.size
-    if order.first_where(
-      other => network.are_neighbors(nodes[place], other) and position(nodes, other) < place
-    ) is some(other) {
-      prove nodes[position(nodes, other)] == other
-    }
-  }
 }
 
 // Trees, whose numbers are places in an order.
@@ -73,11 +61,6 @@ proof fn one_more_child(children: [List<Size>], parent: Int, child: Size) {
   claim is_forest(after)
   claim every place in 0..children.size {
     has_parent(after, place) == (place == child or has_parent(children, place))
-  }
-
-  prove after[parent][children[parent].size] == child
-  prove every above in 0..children.size {
-    every at in 0..children[above].size { after[above][at] == children[above][at] }
   }
 }
 
@@ -132,25 +115,8 @@ proof fn one_step_down(
   claim place < order.size
     and is_partway_down(order, children, nodes + [order[place]], rest + children[place].reversed())
 
-  prove (rest + [place])[rest.size] == place
-  prove every at in 0..rest.size { (rest + [place])[at] == rest[at] }
-  prove place < order.size and not nodes.has(order[place]) and not rest.has(place)
-
   spec listed = nodes + [order[place]]
-  spec waiting = rest + children[place].reversed()
-  prove is_distinct(listed)
   pigeonhole(listed, node => node, order)
-  prove every child in children[place] { not rest.has(child) and not listed.has(order[child]) }
-  prove is_distinct(waiting)
-  prove every node in nodes { position(listed, node) == position(nodes, node) }
-  prove position(listed, order[place]) == nodes.size
-  prove every other in 0..order.size {
-    listed.has(order[other]) == (other == place or nodes.has(order[other]))
-  }
-
-  prove every other: Size {
-    waiting.has(other) == (rest.has(other) or children[place].has(other))
-  }
 }
 
 proof fn reaches_the_bottom(order: [Size], children: [List<Size>], nodes: [Size], count: Int) {
@@ -158,7 +124,6 @@ proof fn reaches_the_bottom(order: [Size], children: [List<Size>], nodes: [Size]
   claim every place in 0..count { nodes.has(order[place]) }
 
   if count > 0 { reaches_the_bottom(order, children, nodes, count - 1) }
-  if count > 1 { prove has_parent(children, count - 1) }
 }
 
 // The branches of `easiest_branch_first`.
@@ -238,17 +203,6 @@ proof fn joins_a_branch(
   }
 
   one_more_child(before, place, child)
-  prove after[place][before[place].size] == child
-  prove every above in 0..before.size {
-    every at in 0..before[above].size { after[above][at] == before[above][at] }
-  }
-
-  prove every nodes: List<Size> {
-    if keeps_parents_first(order, after, nodes) { keeps_parents_first(order, before, nodes) }
-  }
-
-  prove is_above(order, after, place, child)
-  prove every at, root in new_roots { is_above(order, after, root, at) }
 }
 
 proof fn siblings_may_swap(
@@ -271,16 +225,6 @@ proof fn siblings_may_swap(
     }
   }
 
-  prove every parent in 0..order.size {
-    every child in before[parent] { after[parent].has(child) }
-  }
-
-  prove every parent in 0..order.size {
-    every child in after[parent] { before[parent].has(child) }
-  }
-
-  prove is_forest(after)
-  prove every other in 0..order.size { has_parent(after, other) == has_parent(before, other) }
   prove every nodes: List<Size> {
     if keeps_parents_first(order, after, nodes) { keeps_parents_first(order, before, nodes) }
   }
@@ -314,8 +258,6 @@ proof fn branches_make_a_tree(
         has_parent(children, place) and is_above(order, children, earlier, place)
       }
     }
-  } by {
-    neighbors_are_mutual(network, order[place], order[earlier])
   }
 }
 
@@ -335,10 +277,6 @@ proof fn branches_keep_the_order(
   }
 
   claim network.is_order(nodes)
-
-  prove every node in order {
-    position(nodes, node) < nodes.size and nodes[position(nodes, node)] == node
-  }
 
   is_still_an_order(network, order, nodes)
 }
@@ -413,19 +351,6 @@ proof fn areas_may_swap(
   }
 
   claim network.is_order(after) and after[0] == before[0]
-
-  prove is_distinct(after)
-  prove after[0] == before[0]
-  prove every node in before { after.has(node) }
-  prove is_rearranged(before, after)
-  prove every at, node in after { position(after, node) == at }
-  prove every place, node in before {
-    if start <= place < end {
-      start <= position(after, node) < end and after[position(after, node)] == node
-    } else {
-      position(after, node) == place
-    }
-  }
 
   prove every place in 1..before.size {
     every earlier in 0..place {

@@ -27,21 +27,6 @@ proof fn one_member_for_each_node(plan: Plan, done: Int, count: Int, walker: Int
 
   if count > 0 {
     one_member_for_each_node(plan, done, count - 1, walker, node_count)
-    last = position_after(plan, done, count - 1)
-    if count - 1 != walker and 0 <= last < node_count {
-      count_differs_at(
-        nodes,
-        last,
-        node => is_occupied(plan, done, count, walker, node),
-        node => is_occupied(plan, done, count - 1, walker, node),
-      )
-    } else {
-      count_same(
-        nodes,
-        node => is_occupied(plan, done, count, walker, node),
-        node => is_occupied(plan, done, count - 1, walker, node),
-      )
-    }
   }
 }
 
@@ -77,9 +62,6 @@ proof fn members_hold_the_front(network: Network, order: [Size], plan: Plan, don
     prove every node in 0..network.links.size {
       stage.has_reached(node) == (before.has_reached(node) or node == move.to)
     }
-
-    prove before.is_within(stage)
-    later_stage(before, stage)
   } else {
     prove position_after(plan, done, 0) == plan.entry
   }
@@ -105,20 +87,15 @@ proof fn move_takes_its_team(
   claim stage.can_cross(crossing) and stage.team_for(crossing) <= plan.team_size
 
   members_hold_the_front(network, order, plan, done)
-  prove is_legal(network.edges, plan, done) and not leaks_at(network.edges, plan, done)
-  prove stage.can_cross(crossing)
   walker = if stage.dirty_ends(move.from) == 1 { -1 } else { move.member }
   crossing_changes(stage, crossing)
-  prove walker == -1 or is_occupied(plan, done, plan.team_size, walker, move.from) by {
-    prove walker == -1
-      or move.from == move.to
-      or stage.with_clear(move.edge).dirty_ends(move.from) > 0
-  }
+  prove walker == -1 or is_occupied(plan, done, plan.team_size, walker, move.from)
 
   prove every node in 0..network.links.size {
     if stage.is_guarded(node) { is_occupied(plan, done, plan.team_size, walker, node) }
   }
 
+  // Each guard is a different member, and unless it's a slide, none of them is the walker.
   one_member_for_each_node(plan, done, plan.team_size, walker, network.links.size)
   prove stage.guard_count() <= range_list(0, network.links.size)
     .count(node => is_occupied(plan, done, plan.team_size, walker, node))
@@ -148,16 +125,11 @@ proof fn rest_of_the_plan_finishes(
     }
 
     prove every edge in network.edges { order.has(edge.a) == order.has(edge.b) }
-    guards_are_counted(stage)
-    prove every node in 0..network.links.size { not stage.is_guarded(node) }
   } else {
     rest_of_the_plan_finishes(network, order, plan, done + 1, team)
-    prove is_legal(network.edges, plan, done)
     Move { edge, from, to, .. } = plan.moves[done]
     same_stage(stage_of(network, plan, done + 1), stage.with_clear(edge))
-    if is_walked(plan, done, edge) {
-      same_stage(stage, stage.with_clear(edge))
-    } else {
+    if not is_walked(plan, done, edge) {
       move_takes_its_team(network, order, plan, done, Crossing { edge, from, to })
     }
   }
@@ -174,6 +146,5 @@ pub proof fn no_plan_beats_the_orders(network: Network, order: [Size], plan: Pla
 
   if plan.entry == order[0] and is_clean_sweep(network.edges, plan) and plan.team_size <= team {
     rest_of_the_plan_finishes(network, order, plan, 0, team)
-    same_stage(stage_of(network, plan, 0), stage_after(network, order[0], []))
   }
 }

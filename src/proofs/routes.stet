@@ -70,29 +70,6 @@ internal spec fn links_added(crossing: Crossing, node: Int) -> [Link] {
   []
 }
 
-proof fn one_more_edge(before: Routes, crossing: Crossing, after: Routes) {
-  require goes_both_ways(before.clear_links), after.clear_links.size == before.clear_links.size
-  require crossing.from != crossing.to,
-    crossing.from < after.clear_links.size,
-    crossing.to < after.clear_links.size
-  require every node, links in after.clear_links {
-    links == before.clear_links[node] + links_added(crossing, node)
-  }
-
-  claim goes_both_ways(after.clear_links)
-  claim has_link(after.clear_links, crossing.from, crossing.edge, crossing.to)
-  claim has_link(after.clear_links, crossing.to, crossing.edge, crossing.from)
-  claim every node, links in before.clear_links {
-    every link in links { has_link(after.clear_links, node, link.edge, link.to) }
-  }
-
-  prove after.clear_links[crossing.from][before.clear_links[crossing.from].size].to == crossing.to
-  prove after.clear_links[crossing.to][before.clear_links[crossing.to].size].to == crossing.from
-  prove every node, links in before.clear_links {
-    every at, link in links { after.clear_links[node][at] == link }
-  }
-}
-
 // The first find is the goal, and each of the others has a clear link to an earlier one.
 spec fn lead_back(clear_links: [List<Link>], finds: [Find], goal: Int) -> Bool {
   finds.size > 0
