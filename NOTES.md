@@ -17,6 +17,11 @@
 4. A plan never uses more members than the team size that it reports.
 5. The replay names the first move that leaks, and never blames a move that doesn't.
 6. When the exact search reports a team size, no smaller team could do the job.
+7. A plan that keeps rules 1 to 4 is called clean, and no other is.
+8. The exact search takes at most a byte of memory for each of its `max_steps`, besides what's in
+   proportion to the network's size.
+9. Every call of a planner or of `replay` ends, and doesn't panic on a network of up to 2^32 nodes,
+   unless a count of its work overflows.
 
 ## Other rules
 - An illegal move is refused before it changes anything. It isn't counted as a leak.

@@ -57,7 +57,7 @@ what. `stet build demo/main.stet -o tmp/demo && tmp/demo` runs it.
 | `Network(node_count, edges)` | Builds a network from pairs of nodes. |
 | `plan(network, entry)` | Uses the exact search if the network is small, and the greedy one if not. |
 | `is_small(network, entry)` | Says whether the entry reaches at most 20 nodes and 200 edges. |
-| `plan_exact(network, entry, max_steps)` | Finds the smallest team, or fails with `TooHard` after `max_steps`. The default allows several seconds, which is often enough well past 20 nodes. |
+| `plan_exact(network, entry, max_steps)` | Finds the smallest team, or fails with `TooHard` after `max_steps`. The default allows several seconds, which is often enough well past 20 nodes. The search takes at most a byte of memory for each step, besides what's in proportion to the network's size. |
 | `plan_greedy(network, entry)` | Plans quickly. The team is the smallest if the network is a tree, and may be larger otherwise. |
 | `replay(network, plan)` | Returns a `Report`, with `is_clean()`, `first_leak()`, all the `leaks`, any `illegal_move`, and the reachable `dirty_edges` that are left. |
 | `Replay(network, entry, team_size)` | Replays by `step(move)`. Between moves, ask for `position(member)`, `is_clear(edge)` and `needs_guard(node)`. |
@@ -69,22 +69,40 @@ five moves for each. On random networks of 20 nodes, its teams were about a tent
 smallest. A plan lists every move, so it's long if a large team has to go far from the entry.
 
 ## How sure it is
-**Proved,** for every network and plan, of any call of `replay` that returns:
+**Proved of the planners,** for every network and entry:
+- A returned plan clears every edge that can be reached, never leaks, and moves only its own team's
+  members, each along an edge from where they stand.
+- No plan that keeps those rules has a smaller team than one from `plan_exact`. The same is true of
+  `plan` whenever `is_small` says yes, which it does for any network of up to 20 nodes and 200 edges.
+- `plan` and `plan_greedy` fail only if the entry isn't a node. `plan_exact` can also give up with
+  `TooHard`.
+- Every call ends. It can only panic if the entry reaches more than 2^32 nodes, or a count of the
+  work done overflows ([src/limits.stet](src/limits.stet)). Each planner still replays its
+  plan before returning it, but it's proved that the plan passes.
+
+**Proved of `replay`,** for every network and plan:
+- It ends, never panics, and fails only if the entry isn't a node.
 - It names the first move that leaks and the node where it does, and names none if no move leaks.
   It stops at the first illegal move, and only there.
-- If it calls a plan clean, then each move takes one of the team along an edge from where they
-  stand, no move leaks, and every edge that can be reached from the entry is walked.
-- In such a plan, someone always stands wherever a cleared edge meets a contaminated one.
+- It calls a plan clean if, and only if, each move takes one of the team along an edge from where
+  they stand, no move leaks, and every edge that can be reached from the entry is walked.
+- `dirty_edges` has only edges that can be reached, lowest first and none twice. If nothing leaked,
+  it has exactly those of them that weren't walked.
 
-[src/rules.stet](src/rules.stet) has the definitions that those proofs use.
+**Proved of any clean plan:** someone always stands wherever a cleared edge meets a contaminated
+one, and each move starts at the entry or at an edge that's already clear.
 
-**Checked on every call:** each planner replays its plan, and panics rather than return one that
-isn't clean. It's proved that no plan can skip this check. So a returned plan clears every reachable
-edge, never leaks, moves only along edges and uses no more members than its team size.
+[src/rules.stet](src/rules.stet) has the definitions that those claims use. The proofs rely on the
+claims of Stet's own libraries, and suppose that memory doesn't run out. They don't say how long a
+call takes. To read the code without them, run `stet doc FILE --code`.
 
 **Only tested:**
-- That the planners do return a plan, on generated networks and on ones of 200,000 nodes.
-- That the exact team is the smallest, against trying every move or every order of the edges on
-  small networks, and that the greedy team matches it on trees.
-- How far a leak spreads, the leaks after the first, exactly which edges are reported as left
-  contaminated, and what a `Replay` shows between moves. These are compared with a slow model.
+- That the planners are quick, on networks of 200,000 nodes, and that `plan_exact` finishes within
+  its default steps on sample networks and doesn't just give up.
+- That `max_steps` limits memory. A script measures that on two shapes of network.
+- That the greedy team is the smallest on trees, how large it is on other shapes, and how many moves
+  a plan has.
+- That `is_small` leaves out what can't be reached, and says no above its limits.
+- How far a leak spreads, the leaks after the first, which edges are left contaminated after a
+  leak, and what a `Replay` shows between moves. These are compared with a slow model.
+- Which fault an illegal move is given, and the wording of the messages.
