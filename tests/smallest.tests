@@ -43,3 +43,8 @@ test "the smallest team doesn't depend on how the nodes and edges are numbered" 
   expect sweep.plan_exact(Network(26, renamed), names[0]).team_size
     == sweep.plan_exact(Network(26, edges), 0).team_size
 }
+
+test "two nodes aren't too hard, however many edges join them" {
+  network = Network(2, List.filled(5000, (0, 1)))
+  expect sweep.plan_exact(network, 0, max_steps: 100_000).team_size == 3
+}
