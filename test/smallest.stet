@@ -45,6 +45,23 @@ fn check_largest_small_network(seed: Int) {
   if not can_sweep(node_count, edges, team_size) { panic("seed {seed}: the two searches disagree") }
 }
 
+// A network at both limits of `is_small`, in which many edges join the same two nodes. `plan` has
+// no limit on its steps, so it relies on the search being short for every such network.
+fn check_small_network_is_quick(bundle_size: Int) {
+  node_count = sweep.max_small_nodes
+  var rng = random.new(u64(bundle_size)), pairs = List<(Int, Int)>()
+  for b in 0..node_count {
+    for a in 0..b { pairs.push((a, b)) }
+  }
+
+  rng.shuffle(edit pairs)
+  pairs.truncate(sweep.max_small_edges - bundle_size)
+  network = Network(node_count, pairs + List.filled(bundle_size, (0, 1)))
+  _ = sweep.plan_exact(network, 0, sweep.default_max_steps / 2) catch e {
+    panic("a bundle of {bundle_size}: {e}")
+  }
+}
+
 fn check_long_search(haystack: Haystack) {
   network = Network(haystack.node_count, haystack.edges)
   if sweep.plan_greedy(network, haystack.entry).team_size == 8 { panic("there's nothing to find") }
@@ -55,6 +72,7 @@ fn check_long_search(haystack: Haystack) {
 
 fn main() {
   for seed in 0..240 { check_largest_small_network(seed) }
+  for bundle_size in [10, 60, 110] { check_small_network_is_quick(bundle_size) }
 
   // Each of these takes a good part of the default steps.
   check_long_search(Haystack(8, 21))

@@ -2,7 +2,7 @@
 import random
 import sweep { Network, TooHard }
 import ./haystack { Haystack }
-import ./samples
+import ./samples { FewNodes, few }
 
 test "the smallest team is found after many thousands of wrong turns" {
   (team_size, decoys) = each((5, 6), (6, 8), (7, 12))
@@ -47,4 +47,17 @@ test "the smallest team doesn't depend on how the nodes and edges are numbered" 
 test "two nodes aren't too hard, however many edges join them" {
   network = Network(2, List.filled(5000, (0, 1)))
   expect sweep.plan_exact(network, 0, max_steps: 100_000).team_size == 3
+}
+
+type Copies = Int where 1 <= it <= 2000
+type Bundles = List<(FewNodes, FewNodes, Copies)> where it.size <= 12
+
+// So few nodes give the search few choices, and each should cost it only a few looks at an edge.
+test "the search's steps grow with the number of edges, and no faster" (
+  bundles: Bundles,
+  entry: FewNodes,
+) {
+  edges = bundles.flat_map(((a, b, copies)) => List.filled(copies, (Int(a), Int(b))))
+  max_steps = 10_000 + 200 * edges.size
+  expect sweep.plan_exact(Network(few, edges), entry, max_steps) succeeds
 }
