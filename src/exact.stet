@@ -188,8 +188,13 @@ fn try_entering(
 
     proof counts_agree(front)
     if not front.has_reached(link.to) { continue }
+    way_in = Crossing { edge: link.edge, from: link.to, to: node }
+
+    // Otherwise each of a node's edges would be tried by clearing all the others too.
+    if front.would_get_stuck(way_in, limit) { continue }
+
     links_seen = front.links_seen
-    front.advance(Crossing { edge: link.edge, from: link.to, to: node })
+    front.advance(way_in)
     budget.spend(front.links_seen - links_seen)
     proof counts_agree(front)
     proof next_crossing_takes(front.stage(), limit)

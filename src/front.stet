@@ -14,9 +14,9 @@ part proofs/front
 import ./limits { add_counts, too_large }
 import ./network { Network }
 import ./stage {
-  Stage, can_cross_all, crossing_changes, first_crossings, free_edge_only_helps,
-  free_edge_settles_alike, guards_are_counted, is_along_edge, is_workable, one_more_crossing,
-  reached_by_count, settled_stays, stage_after, team_for_all,
+  Stage, busy_ends_take_two_more, can_cross_all, crossing_changes, first_crossings,
+  free_edge_only_helps, free_edge_settles_alike, guards_are_counted, is_along_edge, is_workable,
+  one_more_crossing, reached_by_count, settled_stays, stage_after, team_for_all,
 }
 
 // The first walk along an edge, which clears it.
@@ -100,6 +100,20 @@ internal fn Front.team_size(self) -> Size {
   proof counts_agree(self)
   so_far = @team_sizes.last() else 0
   if @is_finished() { so_far } else { max(so_far, @guard_count + 1) }
+}
+
+// Whether a crossing to a new node would leave this team with no spare member and no slide to make.
+internal fn Front.would_get_stuck(self, crossing: Crossing, team: Int) -> Bool {
+  proved require @is_valid(), is_along_edge(@network, crossing)
+  proved require @stage().has_reached(crossing.from), not @stage().has_reached(crossing.to)
+  claim never panics
+  claim if result and @stage().is_settled() {
+    not @stage().with_clear(crossing.edge).can_finish(team)
+  }
+
+  proof counts_agree(self)
+  proof busy_ends_take_two_more(@stage(), crossing, team)
+  @guard_count + 1 >= team and @dirty_ends[crossing.from] > 2 and @dirty_ends[crossing.to] > 2
 }
 
 // Crosses from a guarded node to a new one, and goes on until there's another choice to make.

@@ -158,6 +158,29 @@ internal proof fn next_crossing_takes(stage: Stage, team: Int) {
   }
 }
 
+// Entering a node adds a guard. If that leaves no slide at either end, the next crossing takes a
+// spare member as well.
+internal proof fn busy_ends_take_two_more(stage: Stage, crossing: Crossing, team: Int) {
+  require stage.is_valid(), stage.can_cross(crossing), not stage.has_reached(crossing.to)
+
+  spec next = stage.with_clear(crossing.edge)
+  spec is_busy = stage.dirty_ends(crossing.from) > 2 and stage.dirty_ends(crossing.to) > 2
+  claim if stage.is_settled() and is_busy and next.can_finish(team) {
+    stage.guard_count() + 2 <= team
+  }
+
+  crossing_changes(stage, crossing)
+  next_crossing_takes(next, team)
+  if is_busy {
+    count_differs_at(
+      range_list(0, stage.network.links.size),
+      crossing.to,
+      node => next.is_guarded(node),
+      node => stage.is_guarded(node),
+    )
+  }
+}
+
 // Where a stage ends up once every slide and chord has been made, in whatever order.
 internal spec fn Stage.settled(self) -> Stage {
   opaque
