@@ -63,7 +63,9 @@ pub fn plan(network: Network, entry: Int) -> Plan fails NoSuchNode {
 
   if not is_small(network, entry) { return plan_greedy(network, entry) }
 
-  plan_exact(network, entry, Int.max_value()) catch TooHard(_) { too_large() }
+  plan_exact(network, entry, Int.max_value()) catch TooHard(e) {
+    too_large(:count(i128(e.max_steps) + 1))
+  }
 }
 
 // Plans a sweep quickly, for a network of any size. The team may be larger than it has to be.
@@ -88,6 +90,7 @@ pub fn plan_exact(network: Network, entry: Int, max_steps: Int = default_max_ste
   claim never panics except [too_large]
   claim terminates
   claim (fails NoSuchNode) == not (0 <= entry < network.node_count())
+  claim if fails TooHard(e) { e.max_steps == max_steps }
   claim if succeeds {
     result.entry == entry and is_clean_sweep(network.edges, result)
   }

@@ -53,6 +53,7 @@ pub fn smallest(network: Network, take known: Schedule, max_steps: Int) -> Sched
   proved require is_workable(network, known)
   claim never panics except [too_large]
   claim terminates
+  claim if fails TooHard(e) { e.max_steps == max_steps }
   claim if succeeds {
     is_workable(network, result)
       and result.entry == known.entry

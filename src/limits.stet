@@ -1,8 +1,22 @@
 // The one way in which a planner may panic: the entry reaches more than 2^32 nodes, or a count of
-// the work done outgrows its type. The claims allow any call of `too_large`, so add no other use.
+// the work done outgrows its type.
 
-pub fn too_large() -> never { panic("the network is too large for the planner's counts") }
+pub type Excess = nodes(Size) | count(i128)
 
-internal inline fn add_counts(a: Int, b: Int) -> Int { a.checked_add(b) else too_large() }
+// The claims allow any call of this, so each call has to prove that its number really is too large.
+pub fn too_large(excess: Excess) -> never {
+  proved require match excess {
+    :nodes(reached) => reached > 1 << 32
+    :count(count) => not -(1 << 56) <= count <= 1 << 56
+  }
 
-internal inline fn subtract_counts(a: Int, b: Int) -> Int { a.checked_sub(b) else too_large() }
+  panic("the network is too large for the planner: {excess}")
+}
+
+internal inline fn add_counts(a: Int, b: Int) -> Int {
+  a.checked_add(b) else too_large(:count(i128(a) + b))
+}
+
+internal inline fn subtract_counts(a: Int, b: Int) -> Int {
+  a.checked_sub(b) else too_large(:count(i128(a) - b))
+}

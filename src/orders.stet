@@ -119,7 +119,7 @@ internal fn easiest_branch_first(network: Network, order: [Size]) -> List<Size> 
   claim terminates
   claim network.is_order(result) and result[0] == order[0]
 
-  if order.size > max_joined { too_large() }
+  if order.size > max_joined { too_large(:nodes(order.size)) }
   places = places_in(network, order)
   var branches = List.filled(order.size, Branch {})
   var children = List.filled(order.size, List<Size>())
@@ -200,7 +200,7 @@ internal fn one_area_at_a_time(network: Network, order: [Size]) -> List<Size> {
   claim terminates
   claim network.is_order(result) and result[0] == order[0]
 
-  if order.size > max_joined { too_large() }
+  if order.size > max_joined { too_large(:nodes(order.size)) }
   var regrouped = copy order, places = places_in(network, order)
   var spans: List<(Int, Int)> = [(0, order.size)]
   while spans.pop() is some((start, end)) {

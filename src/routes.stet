@@ -55,7 +55,8 @@ internal fn Routes.add(edit self, crossing: Crossing) {
 // The nodes below keep their depths. Those may now be too large, but they still fall on the way up.
 fn Routes.hang(edit self, node: Size, uplink: Link) {
   @uplinks[node] = uplink
-  @depths[node] = Size.of(@depths[uplink.to] + 1) else too_large()
+  depth = @depths[uplink.to] + 1
+  @depths[node] = Size.of(depth) else too_large(:count(depth))
 }
 
 // Returns the shortest route to `goal` from another node that passes `is_start`, or none if no such
