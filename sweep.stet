@@ -38,11 +38,9 @@ pub fn is_small(network: Network, entry: Int) -> Bool fails NoSuchNode {
   claim never panics
   claim terminates
   claim succeeds == (0 <= entry < network.node_count())
-  claim if succeeds
-      and network.node_count() <= max_small_nodes
-      and network.edges.size <= max_small_edges {
-    result
-  }
+
+  // These are the README's numbers. With the constants here, lowering one would go unnoticed.
+  claim if succeeds and network.node_count() <= 20 and network.edges.size <= 200 { result }
 
   network.reachable_nodes(entry).size <= max_small_nodes
     and network.reachable_edges(entry).size <= max_small_edges

@@ -10,7 +10,12 @@ pub data Report {
   dirty_edges: List<Size>,
 }
 
-pub fn Report.first_leak(self) -> Leak? { @leaks.first() }
+pub fn Report.first_leak(self) -> Leak? {
+  // The claims on `replay` are about the first of `leaks`, and callers read it here.
+  claim result == @leaks.get(0)
+
+  @leaks.first()
+}
 
 // Whether the plan cleared every reachable edge, with only legal moves and without a leak.
 pub fn Report.is_clean(self) -> Bool {
