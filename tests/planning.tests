@@ -92,6 +92,11 @@ test "the greedy search sweeps around the middle of a square, and not outward fr
   expect sweep.plan_greedy(Network(900, samples.grid(30, 30)), 465).team_size == 31
 }
 
+test "the greedy search doesn't leave a guard at every fork along a main line" {
+  edges = samples.main_line(200, [(0, 1), (1, 2), (1, 3)])
+  expect sweep.plan_greedy(Network(few * 200 + 1, edges), 0).team_size == 4
+}
+
 test "a spare member isn't sent back and forth between the two sides of a ring" {
   ring = List.filled_by(2000, node => (Int(node), (node + 1) % 2000))
   dead_ends = List.filled_by(2000, node => (Int(node), node + 2000))

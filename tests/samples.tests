@@ -47,3 +47,16 @@ pub fn complete(node_count: Size) -> List<(Int, Int)> {
 
   edges
 }
+
+// A main line of junctions 0..length, each with a drain to node `length`. Each junction also has
+// its own copy of `side`, whose node 0 is the junction.
+pub fn main_line(length: Size, side: [(FewNodes, FewNodes)]) -> List<(Int, Int)> {
+  var edges = grid(1, length)
+  for junction in 0..length {
+    names = List.filled_by(few, node => if node == 0 { Int(junction) } else { node * length + junction + 1 })
+    edges.push((junction, length))
+    edges.extend(side.map(((a, b)) => (names[a], names[b])))
+  }
+
+  edges
+}
