@@ -97,6 +97,18 @@ test "the greedy search doesn't leave a guard at every fork along a main line" {
   expect sweep.plan_greedy(Network(few * 200 + 1, edges), 0).team_size == 4
 }
 
+type Junction = Int where 0 <= it < 100
+
+// One side branch is swept at a time. It takes at most `few + 1` members, and three more can hold
+// the drain and the line in both directions.
+test "the greedy team doesn't grow with the number of side branches, whatever their shape" (
+  side: List<(FewNodes, FewNodes)>,
+  entry: Junction,
+) {
+  network = Network(few * 100 + 1, samples.main_line(100, side))
+  expect sweep.plan_greedy(network, entry).team_size <= few + 4
+}
+
 test "a spare member isn't sent back and forth between the two sides of a ring" {
   ring = List.filled_by(2000, node => (Int(node), (node + 1) % 2000))
   dead_ends = List.filled_by(2000, node => (Int(node), node + 2000))
