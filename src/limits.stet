@@ -16,7 +16,3 @@ pub fn too_large(excess: Excess) -> never {
 internal inline fn add_counts(a: Int, b: Int) -> Int {
   a.checked_add(b) else too_large(:count(i128(a) + b))
 }
-
-internal inline fn subtract_counts(a: Int, b: Int) -> Int {
-  a.checked_sub(b) else too_large(:count(i128(a) - b))
-}

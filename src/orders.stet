@@ -3,7 +3,7 @@
 part proofs/orders
 
 import graph { UnionFind }
-import ./limits { add_counts, subtract_counts, too_large }
+import ./limits { add_counts, too_large }
 import ./network { Link, Network, grows_by_a_neighbor, is_distinct, marks_just }
 
 // A UnionFind holds no more numbers than this.
@@ -106,9 +106,14 @@ internal fn narrowest_first(network: Network, entry: Size) -> List<Size> {
   order
 }
 
-// A node, and the later nodes that it's connected to through later nodes. `doors` counts the edges
-// that lead into it from earlier ones, and `width` estimates the team that it takes.
-type Branch { doors: Int = 0, width: Int = 0 }
+// A node, and the later nodes that it's connected to through later nodes.
+type Branch {
+  // The places of the earlier nodes that lead into it. Each takes one guard, however many of its
+  // edges do so.
+  doors: Set<Size> = Set(),
+  // An estimate of the team that it takes.
+  width: Int = 0,
+}
 
 // Wherever the unvisited nodes fall apart into branches, this finishes one branch before it starts
 // another. The hardest comes last, when the guards who held the others are free to join in. In a
@@ -133,7 +138,6 @@ internal fn easiest_branch_first(network: Network, order: [Size]) -> List<Size> 
       hangs_above(order, children, done, places, network.links[order[done]])
     }
 
-    var doors = 0
     for seen, link in network.links[node] {
       invariant are_branches(order, children, roots(joined, order.size), place)
       invariant every done in place + 1..order.size {
@@ -143,9 +147,7 @@ internal fn easiest_branch_first(network: Network, order: [Size]) -> List<Size> 
       invariant hangs_above(order, children, place, places, network.links[node][..seen])
 
       other = places[link.to]
-      if other < place { doors = add_counts(doors, 1) }
       if other <= place { continue }
-      doors = add_counts(doors, -1)
       spec roots_before = roots(joined, order.size)
       spec children_before = children
       child = joined.find(other)
@@ -153,7 +155,6 @@ internal fn easiest_branch_first(network: Network, order: [Size]) -> List<Size> 
       prove roots(joined, order.size) == roots_before
       if joined.union(place, child) {
         children[place].push(child)
-        doors = add_counts(doors, branches[child].doors)
         proof joins_a_branch(
           order,
           children_before,
@@ -169,21 +170,48 @@ internal fn easiest_branch_first(network: Network, order: [Size]) -> List<Size> 
     }
 
     spec unsorted = children
-    children[place].sort_by(child => subtract_counts(branches[child].width, branches[child].doors))
+    children[place].sort_by(child => branches[child].width)
     proof siblings_may_swap(order, unsorted, roots(joined, order.size), place, children)
-    var width = doors
-    for at, child in children[place] {
-      guard = if at == children[place].size - 1 { 0 } else { 1 }
-      width = max(width, add_counts(branches[child].width, guard))
-    }
-
-    branches[place] = Branch { doors, width }
+    start_branch(edit branches, place, children[place], network.links[node], places)
   }
 
   proof branches_make_a_tree(network, order, places, children, roots(joined, order.size))
   reordered = depth_first(order, children)
   proof branches_keep_the_order(network, order, children, reordered)
   reordered
+}
+
+// Works out the branch that starts at `place`, from its node's links and its children, which are in
+// the order that they'll be swept. It takes over their doors.
+fn start_branch(
+  edit branches: [Branch],
+  place: Size,
+  children: [Size],
+  links: [Link],
+  places: [Size],
+) {
+  proved require place < branches.size, every child in children { child < branches.size }
+  proved require every link in links { link.to < places.size }
+  claim never panics except [too_large]
+  claim terminates
+
+  var doors = Set<Size>(), width = 0
+  for at, child in children {
+    guard = if at == children.size - 1 { 0 } else { 1 }
+    width = max(width, add_counts(branches[child].width, guard))
+
+    // The smaller set is the one that's copied, or a long chain would take quadratic time.
+    var more = replace(edit branches[child].doors, Set<Size>())
+    if more.size > doors.size { swap(edit more, edit doors) }
+    doors.add_all(more)
+  }
+
+  _ = doors.swap_remove(place)
+  for link in links {
+    if places[link.to] < place { _ = doors.add(places[link.to]) }
+  }
+
+  branches[place] = Branch { width: max(width, doors.size), doors }
 }
 
 // An area of this many nodes is left in its order. Splitting further costs time, and would save

@@ -53,7 +53,12 @@ pub fn complete(node_count: Size) -> List<(Int, Int)> {
 pub fn main_line(length: Size, side: [(FewNodes, FewNodes)]) -> List<(Int, Int)> {
   var edges = grid(1, length)
   for junction in 0..length {
-    names = List.filled_by(few, node => if node == 0 { Int(junction) } else { node * length + junction + 1 })
+    names = List.filled_by(few, node => if node == 0 {
+      Int(junction)
+    } else {
+      node * length + junction + 1
+    })
+
     edges.push((junction, length))
     edges.extend(side.map(((a, b)) => (names[a], names[b])))
   }
