@@ -93,7 +93,6 @@ pub fn Network.reachable_nodes(self, entry: Int) -> List<Size> fails NoSuchNode 
     done += 1
   }
 
-  proof distinct_numbers_are_few(found, @node_count())
   found
 }
 

@@ -132,6 +132,7 @@ internal fn easiest_branch_first(network: Network, order: [Size]) -> List<Size> 
   // A set's root is its smallest number, which is the place where that branch starts.
   var joined = UnionFind()
   for place, node in reverse order {
+    // The nodes that are done form branches, and each hangs above its later neighbors.
     invariant branches.size == order.size
       and are_branches(order, children, roots(joined, order.size), place)
     invariant every done in place..order.size {

@@ -60,6 +60,8 @@ internal proof fn no_new_guard_only_helps(stage: Stage, later: Stage, team: Int)
   decreases stage.is_clear.count_of(false)
 
   later_stage(stage, later)
+
+  // With no more guards, the later stage can afford any crossing that the earlier one can.
   prove later.guard_count() <= stage.guard_count()
   prove every crossing: Crossing {
     if stage.can_cross(crossing)
@@ -68,17 +70,14 @@ internal proof fn no_new_guard_only_helps(stage: Stage, later: Stage, team: Int)
       later.can_finish(team)
     }
   } by {
-    crossing_changes(stage, crossing)
     if later.is_clear[crossing.edge] {
       no_new_guard_only_helps(stage.with_clear(crossing.edge), later, team)
     } else {
-      crossing_changes(later, crossing)
       no_new_guard_only_helps(
         stage.with_clear(crossing.edge),
         later.with_clear(crossing.edge),
         team,
       )
-      prove later.can_cross(crossing) and later.team_for(crossing) <= team
     }
   }
 }
@@ -170,7 +169,6 @@ internal proof fn busy_ends_take_two_more(stage: Stage, crossing: Crossing, team
   }
 
   crossing_changes(stage, crossing)
-  next_crossing_takes(next, team)
   if is_busy {
     count_differs_at(
       range_list(0, stage.network.links.size),
