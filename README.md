@@ -62,11 +62,15 @@ what. `stet build demo/main.stet -o tmp/demo && tmp/demo` runs it.
 | `replay(network, plan)` | Returns a `Report`, with `is_clean()`, `first_leak()`, all the `leaks`, any `illegal_move`, and the reachable `dirty_edges` that are left. |
 | `Replay(network, entry, team_size)` | Replays by `step(move)`. Between moves, ask for `position(member)`, `is_clear(edge)` and `needs_guard(node)`. |
 
-A call fails with `NoSuchNode` if the entry or an edge's end isn't a node.
+A call fails with `NoSuchNode` if the entry or an edge's end isn't a node. `is_clear` and
+`needs_guard` panic if they're given an edge or a node that the network doesn't have.
 
 The greedy search takes one to three seconds for half a million edges, and usually makes two to
 five moves for each. On random networks of 20 nodes, its teams were about a tenth larger than the
-smallest. A plan lists every move, so it's long if a large team has to go far from the entry.
+smallest. On some shapes they're far larger, and grow with the network. If 1,000 long pipes with
+dead ends run between the same two nodes, and the entry is partway along one, the greedy team can be
+1,001 where 4 will do. So if a team looks too large, try `plan_exact`. A plan lists every move, so
+it can take gigabytes if a large team has to go far from the entry.
 
 ## How sure it is
 **Proved of the planners,** for every network and entry:
@@ -76,9 +80,10 @@ smallest. A plan lists every move, so it's long if a large team has to go far fr
   `plan` whenever `is_small` says yes, which it does for any network of up to 20 nodes and 200 edges.
 - `plan` and `plan_greedy` fail only if the entry isn't a node. `plan_exact` can also give up with
   `TooHard`.
-- Every call ends. It can only panic if the entry reaches more than 2^32 nodes, or a count of the
-  work done overflows ([src/limits.stet](src/limits.stet)). Each planner still replays its
-  plan before returning it, but it's proved that the plan passes.
+- Every call ends. It can only panic if the entry reaches more than 2^32 nodes, if a count of the
+  work done overflows, or if the exact search gives up when `plan` has allowed it 2^63 - 1 steps
+  ([src/limits.stet](src/limits.stet)). Each planner still replays its plan before returning it, but
+  it's proved that the plan passes.
 
 **Proved of `replay`,** for every network and plan:
 - It ends, never panics, and fails only if the entry isn't a node.
@@ -97,8 +102,10 @@ claims of Stet's own libraries, and suppose that memory doesn't run out. They do
 call takes. To read the code without them, run `stet doc FILE --code`.
 
 **Only tested:**
-- That the planners are quick, on networks of 200,000 nodes, and that `plan_exact` finishes within
-  its default steps on sample networks and doesn't just give up.
+- That the greedy search is quick. A script runs it on networks of 200,000 nodes and prints the
+  times, but sets no limit on them.
+- That the exact search gives up only when its steps are spent, and that the default is enough for
+  sample networks, including some at both limits of `is_small`.
 - That `max_steps` limits memory. A script measures that on two shapes of network.
 - That the greedy team is the smallest on trees, how large it is on other shapes, and how many moves
   a plan has.
