@@ -1,5 +1,6 @@
 import sweep { Network, NoSuchNode, Plan, TooHard }
 import ./model
+import ./pipes
 import ./samples { FewNodes, few }
 
 // The model finds nothing wrong with the plan, and everyone in its team is used. One member may do
@@ -141,6 +142,13 @@ test "a small network gets the exact search, and a large one the greedy search" 
   }
 
   expect improved > 0
+}
+
+test "twenty pipes with dead ends take four members, and not one for each pipe" {
+  edges = pipes.between_two_nodes(20)
+  plan = sweep.plan(Network(142, edges), 6)
+  expect plan.team_size == 4
+  expect_good(edges, 6, plan)
 }
 
 test "a move and each failure say what they are" {
