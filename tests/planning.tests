@@ -151,6 +151,24 @@ test "twenty pipes with dead ends take four members, and not one for each pipe" 
   expect_good(edges, 6, plan)
 }
 
+type ManyNodes = Int where 0 <= it < 26
+type Shortcuts = List<(ManyNodes, ManyNodes)> where it.size <= 12
+
+// A tree that's too large to be small, with any edges added. Its last two nodes may be out of
+// reach.
+fn tree_with(shortcuts: Shortcuts, seed: u64) -> List<(Int, Int)> {
+  samples.tree(24, seed) + shortcuts.map(((a, b)) => (Int(a), Int(b)))
+}
+
+test "a plan has the smallest team wherever the exact search can find it" (
+  shortcuts: Shortcuts,
+  seed: u64,
+  entry: ManyNodes,
+) {
+  network = Network(26, tree_with(shortcuts, seed))
+  expect sweep.plan(network, entry).team_size == sweep.plan_exact(network, entry).team_size
+}
+
 test "a move and each failure say what they are" {
   plan = sweep.plan(Network(3, [(1, 0), (2, 1)]), 2)
   expect "{plan.moves[1]}" == "member 0 walks edge 0 from node 1 to node 0"
