@@ -4,7 +4,7 @@
 pub module
 
 import ./src/dispatch
-import ./src/exact
+import ./src/exact { Outcome }
 import ./src/front { Schedule }
 import ./src/greedy
 import ./src/limits { too_large }
@@ -33,7 +33,7 @@ pub type Fault = replays.Fault
 pub const max_small_nodes = 20
 pub const max_small_edges = 200
 
-// Whether `plan` uses the exact search. Only what can be reached from the entry counts.
+// Whether `plan` always gives the smallest team. Only what can be reached from the entry counts.
 pub fn is_small(network: Network, entry: Int) -> Bool fails NoSuchNode {
   claim never panics
   claim terminates
@@ -46,8 +46,14 @@ pub fn is_small(network: Network, entry: Int) -> Bool fails NoSuchNode {
     and network.reachable_edges(entry).size <= max_small_edges
 }
 
-// Plans a sweep, with the exact search if the network is small, and the greedy one if it isn't.
-pub fn plan(network: Network, entry: Int) -> Plan fails NoSuchNode {
+// This many steps take several seconds, and less than a gigabyte of memory.
+pub const default_max_steps = 1_000_000_000
+
+// Plans a sweep with the smallest team that the exact search finds within `max_steps`, which can
+// take some seconds. With 0 steps, that's the greedy plan. A small network always gets the smallest
+// team, however many steps that takes.
+pub fn plan(network: Network, entry: Int, max_steps: Int = default_max_steps) -> Plan
+    fails NoSuchNode {
   claim never panics except [too_large]
   claim terminates
   claim succeeds == (0 <= entry < network.node_count())
@@ -59,11 +65,17 @@ pub fn plan(network: Network, entry: Int) -> Plan fails NoSuchNode {
     no_fewer_will_do(network.edges, entry, result.team_size)
   }
 
-  if not is_small(network, entry) { return plan_greedy(network, entry) }
-
-  plan_exact(network, entry, Int.max_value()) catch TooHard(e) {
-    too_large(:count(i128(e.max_steps) + 1))
+  if is_small(network, entry) {
+    return plan_exact(network, entry, Int.max_value()) catch TooHard(e) {
+      too_large(:count(i128(e.max_steps) + 1))
+    }
   }
+
+  nodes = network.reachable_nodes(entry)
+  var best = greedy.schedule(network, nodes)
+  if not greedy.is_tree(network, nodes) { best = exact.improve(network, best, max_steps).best }
+
+  checked_plan(network, entry, best)
 }
 
 // Plans a sweep quickly, for a network of any size. The team may be larger than it has to be.
@@ -77,9 +89,6 @@ pub fn plan_greedy(network: Network, entry: Int) -> Plan fails NoSuchNode {
 
   checked_plan(network, entry, greedy.schedule(network, network.reachable_nodes(entry)))
 }
-
-// This many steps take several seconds, and less than a gigabyte of memory.
-pub const default_max_steps = 1_000_000_000
 
 // Plans a sweep with the smallest possible team. The work can double with each extra node, so the
 // search gives up after `max_steps` steps. A step is one look at an edge, or one byte that's kept.
@@ -96,7 +105,9 @@ pub fn plan_exact(network: Network, entry: Int, max_steps: Int = default_max_ste
   claim if succeeds { no_fewer_will_do(network.edges, entry, result.team_size) }
 
   nodes = network.reachable_nodes(entry)
-  best = exact.smallest(network, greedy.schedule(network, nodes), max_steps)
+  Outcome { best, is_smallest } = exact.improve(network, greedy.schedule(network, nodes), max_steps)
+  if not is_smallest { fail TooHard { max_steps, team_size: best.team_size } }
+
   prove every other: Plan {
     if other.entry == entry and is_clean_sweep(network.edges, other) {
       other.team_size >= best.team_size

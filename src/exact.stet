@@ -48,20 +48,18 @@ type Fork {
 // A generous estimate of the memory that the search needs for a fork, and to remember it afterward.
 fn Fork.bytes_kept(self) -> Size { 64 + 16 * @choices.size }
 
-// Improves on a schedule until no smaller team can do the job.
-pub fn smallest(network: Network, take known: Schedule, max_steps: Int) -> Schedule fails TooHard {
+// The best schedule that a search found, and whether it showed that no smaller team will do.
+pub data Outcome { best: Schedule, is_smallest: Bool }
+
+// Improves on a schedule until no smaller team can do the job, or the steps run out.
+pub fn improve(network: Network, take known: Schedule, max_steps: Int) -> Outcome {
   proved require is_workable(network, known)
   claim never panics except [too_large]
   claim terminates
-  claim if fails TooHard(e) { e.max_steps == max_steps }
-  claim if succeeds {
-    is_workable(network, result)
-      and result.entry == known.entry
-      and result.team_size <= known.team_size
-  }
-
-  claim if succeeds and result.team_size > 0 {
-    not stage_after(network, known.entry, []).can_finish(result.team_size - 1)
+  claim is_workable(network, result.best) and result.best.entry == known.entry
+  claim result.best.team_size < known.team_size or result.best == known
+  claim if result.is_smallest and result.best.team_size > 0 {
+    not stage_after(network, known.entry, []).can_finish(result.best.team_size - 1)
   }
 
   var best = known, budget = Budget { steps_left: max_steps }
@@ -69,10 +67,10 @@ pub fn smallest(network: Network, take known: Schedule, max_steps: Int) -> Sched
     decreases best.team_size
 
     better = within(network, best.entry, best.team_size - 1, edit budget) catch _ {
-      fail TooHard { max_steps, team_size: best.team_size }
+      return Outcome { best, is_smallest: false }
     }
 
-    best = better else return best
+    best = better else return Outcome { best, is_smallest: true }
   }
 }
 

@@ -46,7 +46,8 @@ test "the search finds a schedule for the smallest team, and none for one fewer"
   expect within(network, 0, team_size - 1, edit budget) is none
 
   wasteful = Schedule { entry: 0, team_size: 99, crossings: [] }
-  expect smallest(network, wasteful, Int.max_value()).team_size == team_size
+  outcome = improve(network, wasteful, Int.max_value())
+  expect outcome.is_smallest and outcome.best.team_size == team_size
 }
 
 test "dead ends aren't tried in every combination" {

@@ -13,8 +13,7 @@ pub fn schedule(network: Network, nodes: [Size]) -> Schedule {
   claim is_workable(network, result) and result.entry == nodes[0]
 
   // In a tree, every order has the same branches, so there's nothing else to try.
-  is_tree = nodes.sum(node => i128(network.links[node].size)) == 2 * (nodes.size - 1)
-  if is_tree {
+  if is_tree(network, nodes) {
     return follow(network, orders.easiest_branch_first(network, nodes))
   }
 
@@ -26,6 +25,12 @@ pub fn schedule(network: Network, nodes: [Size]) -> Schedule {
   }
 
   best
+}
+
+// Whether the reachable `nodes` have just enough edges to connect them. If so, the greedy team is
+// the smallest.
+pub fn is_tree(network: Network, nodes: [Size]) -> Bool {
+  nodes.sum(node => i128(network.links[node].size)) == 2 * (nodes.size - 1)
 }
 
 fn tidied(network: Network, order: [Size]) -> List<Size> {

@@ -1,4 +1,4 @@
-// Plans and replays large networks of several shapes, and checks the team and the number of moves.
+// Runs the greedy search on large networks of several shapes, and checks its teams and its moves.
 import random
 import sweep { Network }
 
@@ -17,7 +17,7 @@ fn grid(width: Size) -> List<(Int, Int)> {
 fn check(shape: Str, edges: [(Int, Int)], entry: Int, max_team: Int) {
   start = Clock.monotonic()
   network = Network(node_count, edges)
-  plan = sweep.plan(network, entry)
+  plan = sweep.plan_greedy(network, entry)
   report = sweep.replay(network, plan)
   Console.print(
     "{shape}: {plan.team_size} members, {plan.moves.size} moves, {Clock.monotonic() - start}"

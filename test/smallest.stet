@@ -46,7 +46,7 @@ fn check_largest_small_network(seed: Int) {
 }
 
 // A network at both limits of `is_small`, in which many edges join the same two nodes. `plan` has
-// no limit on its steps, so it relies on the search being short for every such network.
+// no limit on its steps there, so it relies on the search being short for every such network.
 fn check_small_network_is_quick(bundle_size: Int) {
   node_count = sweep.max_small_nodes
   var rng = random.new(u64(bundle_size)), pairs = List<(Int, Int)>()

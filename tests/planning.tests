@@ -130,14 +130,15 @@ test "a network is small up to both limits, whatever lies out of reach" {
   expect not sweep.is_small(Network(2, List.filled(201, (0, 1))), 0)
 }
 
-test "a small network gets the exact search, and a large one the greedy search" {
+test "with no steps, a small network gets the exact search, and a large one the greedy search" {
   var improved = 0
   for seed in 0..20 {
     edges = samples.tree(20, u64(seed)) + samples.tangle(20, 12, u64(seed + 100))
     small = Network(20, edges)
     large = Network(21, edges + [(0, 20)])
     expect sweep.plan(small, 0) == sweep.plan_exact(small, 0)
-    expect sweep.plan(large, 0) == sweep.plan_greedy(large, 0)
+    expect sweep.plan(small, 0, max_steps: 0) == sweep.plan_exact(small, 0)
+    expect sweep.plan(large, 0, max_steps: 0) == sweep.plan_greedy(large, 0)
     improved += Int(sweep.plan(small, 0).team_size < sweep.plan_greedy(small, 0).team_size)
   }
 
@@ -149,6 +150,32 @@ test "twenty pipes with dead ends take four members, and not one for each pipe" 
   plan = sweep.plan(Network(142, edges), 6)
   expect plan.team_size == 4
   expect_good(edges, 6, plan)
+}
+
+test "with no steps, the twenty pipes get the greedy plan" {
+  network = Network(142, pipes.between_two_nodes(20))
+  plan = sweep.plan(network, 6, max_steps: each(0, -1, Int.min_value()))
+  expect plan == sweep.plan_greedy(network, 6) and plan.team_size == 21
+}
+
+test "a small network gets the smallest team, whatever the steps" {
+  network = Network(4, [(0, 1), (0, 1), (0, 2), (1, 3)])
+  expect sweep.plan_greedy(network, 0).team_size == 3
+  expect sweep.plan(network, 0, max_steps: each(0, -1, 1)).team_size == 2
+}
+
+// A search of this tree would go on until its steps ran out, so with no limit the test would hang.
+test "a tree gets the greedy plan without a search, whatever lies out of reach" {
+  out_of_reach: List<(Int, Int)> = each([], [(4095, 4096), (4095, 4096), (4095, 4096)])
+  network = Network(4095 + out_of_reach.size, samples.binary_tree(11) + out_of_reach)
+  plan = sweep.plan(network, 0, each(sweep.default_max_steps, Int.max_value()))
+  expect plan == sweep.plan_greedy(network, 0) and plan.team_size == 12
+}
+
+test "the entry has to be a node, whatever the steps" {
+  network = Network(142, pipes.between_two_nodes(20))
+  max_steps = each(-1, 0, 1, sweep.default_max_steps)
+  expect sweep.plan(network, 142, max_steps) fails NoSuchNode { node: 142 }
 }
 
 type ManyNodes = Int where 0 <= it < 26
