@@ -65,6 +65,22 @@ pub fn plan(network: Network, entry: Int, max_steps: Int = default_max_steps) ->
     no_fewer_will_do(network.edges, entry, result.team_size)
   }
 
+  claim if succeeds and plan_greedy(network, entry) returns quick {
+    result.team_size < quick.team_size or result == quick
+  }
+
+  // A tree isn't searched, and it's only tested that its greedy team can't be beaten.
+  spec is_searched = succeeds
+    and not is_small(network, entry)
+    and not greedy.is_tree(network, network.reachable_nodes(entry))
+  claim if is_searched and plan_exact(network, entry, max_steps) returns smallest {
+    result == smallest
+  }
+
+  claim if is_searched and plan_exact(network, entry, max_steps) fails TooHard(e) {
+    result.team_size == e.team_size
+  }
+
   if is_small(network, entry) {
     return plan_exact(network, entry, Int.max_value()) catch TooHard(e) {
       too_large(:count(i128(e.max_steps) + 1))
