@@ -196,6 +196,55 @@ test "a plan has the smallest team wherever the exact search can find it" (
   expect sweep.plan(network, entry).team_size == sweep.plan_exact(network, entry).team_size
 }
 
+// The team that the exact search returns, or names when it gives up.
+fn team_found(network: Network, entry: Int, max_steps: Int) -> Int {
+  sweep.plan_exact(network, entry, max_steps).team_size catch TooHard(e) { e.team_size }
+}
+
+// Plans with more and more steps, until the team is the smallest. Returns each team that it had.
+fn teams_on_the_way(node_count: Size, edges: [(Int, Int)], entry: Int) -> List<Int> {
+  network = Network(node_count, edges)
+  quick = sweep.plan_greedy(network, entry)
+  smallest = sweep.plan_exact(network, entry)
+  var teams = List<Int>(), max_steps = -1
+  while teams.last() != smallest.team_size or max_steps < 10_000 {
+    plan = sweep.plan(network, entry, max_steps)
+    expect plan.entry == entry and sweep.replay(network, plan).is_clean()
+    expect plan == sweep.plan(network, entry, max_steps)
+    expect plan.team_size < quick.team_size or plan == quick
+    if sweep.is_small(network, entry) {
+      expect plan == smallest
+    } else {
+      expect plan.team_size == team_found(network, entry, max_steps)
+      expect max_steps > 0 or plan == quick
+    }
+
+    if teams.last() is some(earlier) { expect plan.team_size <= earlier }
+    teams.push_unique(plan.team_size)
+    max_steps += 1 + max_steps / 2
+  }
+
+  teams
+}
+
+test "more steps never give a larger team, and the plan is clean wherever they run out" (
+  shortcuts: Shortcuts,
+  seed: u64,
+  entry: ManyNodes,
+) {
+  _ = teams_on_the_way(26, tree_with(shortcuts, seed), entry)
+}
+
+test "a plan keeps what the search has found when it's stopped between two improvements" {
+  var stopped_between = 0
+  for seed in 0..10 {
+    edges = samples.tree(40, u64(seed)) + samples.tangle(40, 20, u64(seed + 100))
+    stopped_between += Int(teams_on_the_way(40, edges, 0).size > 2)
+  }
+
+  expect stopped_between > 0
+}
+
 test "a move and each failure say what they are" {
   plan = sweep.plan(Network(3, [(1, 0), (2, 1)]), 2)
   expect "{plan.moves[1]}" == "member 0 walks edge 0 from node 1 to node 0"
