@@ -1,4 +1,5 @@
 // Runs the greedy search on large networks of several shapes, and checks its teams and its moves.
+// Then checks that `plan` does at least as well.
 import random
 import sweep { Network }
 
@@ -25,6 +26,10 @@ fn check(shape: Str, edges: [(Int, Int)], entry: Int, max_team: Int) {
   if not report.is_clean() { panic("{shape}: {report}") }
   if plan.team_size > max_team { panic("{shape}: the team should be at most {max_team}") }
   if plan.moves.size > 15 * edges.size { panic("{shape}: there are too many moves") }
+
+  best = sweep.plan(network, entry, max_steps: 10_000_000)
+  if not sweep.replay(network, best).is_clean() { panic("{shape}: `plan` isn't clean") }
+  if best.team_size > plan.team_size { panic("{shape}: `plan` has a larger team") }
 }
 
 fn main() {

@@ -1,4 +1,5 @@
-// Runs the exact search until it gives up, and checks that it took at most a byte for each step.
+// Runs the exact search until it gives up, in `plan` and in `plan_exact`, and checks that it took
+// at most a byte for each step.
 import sweep { Network, TooHard }
 import unix
 
@@ -21,6 +22,7 @@ fn peak_bytes() -> Int {
 
 // The peak never falls, so the calls have to come in the order of their limits.
 fn check(shape: Str, network: Network, max_steps: Int, baseline: Int) {
+  _ = sweep.plan(network, 0, max_steps)
   _ = sweep.plan_exact(network, 0, max_steps) catch TooHard(_) {
     used = peak_bytes() - baseline
     Console.print("{shape}: {used.with_commas()} bytes for {max_steps.with_commas()} steps")
