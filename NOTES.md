@@ -1,5 +1,12 @@
 # Notes
 
+## Open questions about the spec
+- **Is a smaller team worth any number of moves?** It's taken to be, so `plan` returns the smallest
+  team that it finds. On some shapes the exact search sends a spare member back and forth, and the
+  moves grow with the square of the network. With 20 pipes that lead to a ring of 8,000 nodes,
+  numbered alternately down its two sides and with each edge tripled, `plan` has 4 members make 64
+  million moves, in 2 GB. The greedy plan has 21 make 64,000. `max_steps` doesn't limit that memory.
+
 ## Rules that must always hold
 1. When a returned plan ends, every edge that can be reached from the entry is clear.
 2. A returned plan never lets contamination back into an edge that was cleared.

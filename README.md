@@ -55,7 +55,7 @@ what. `stet build demo/main.stet -o tmp/demo && tmp/demo` runs it.
 | Call | What it does |
 |-|-|
 | `Network(node_count, edges)` | Builds a network from pairs of nodes. |
-| `plan(network, entry)` | Uses the exact search if the network is small, and the greedy one if not. |
+| `plan(network, entry, max_steps)` | Plans for the smallest team that it finds within `max_steps`, which has the same meaning and default as in `plan_exact`. That can take some seconds. If it finds no team smaller than the greedy one, it returns the greedy plan. A small network always gets the smallest team, whatever `max_steps` is. |
 | `is_small(network, entry)` | Says whether the entry reaches at most 20 nodes and 200 edges. |
 | `plan_exact(network, entry, max_steps)` | Finds the smallest team, or fails with `TooHard` after `max_steps`. The default allows several seconds, which is often enough well past 20 nodes. The search takes at most a byte of memory for each step, besides what's in proportion to the network's size. |
 | `plan_greedy(network, entry)` | Plans quickly. The team is the smallest if the network is a tree, and may be larger otherwise. |
@@ -65,19 +65,34 @@ what. `stet build demo/main.stet -o tmp/demo && tmp/demo` runs it.
 A call fails with `NoSuchNode` if the entry or an edge's end isn't a node. `is_clear` and
 `needs_guard` panic if they're given an edge or a node that the network doesn't have.
 
+## Team size and time
+**A large network's team needn't be the smallest.** `plan` starts from the greedy team, and improves
+on it until no smaller one will do or its steps run out. More steps never give a larger team. To
+learn whether a team is the smallest, call `plan_exact`, which fails if it can't tell.
+
+**`plan` can take some seconds,** even on a network of a few dozen nodes, and its search can take up
+to a gigabyte. For a quick answer, pass fewer steps. With `max_steps: 0`, a network that isn't small
+gets the greedy plan, and `plan_greedy` gives that for any network. A tree is always quick, since
+its greedy team is already the smallest.
+
 The greedy search takes one to three seconds for half a million edges, and usually makes two to
 five moves for each. On random networks of 20 nodes, its teams were about a tenth larger than the
-smallest. On some shapes they're far larger, and grow with the network. If 1,000 long pipes with
+smallest. On some shapes they're far larger, and grow with the network. If 2,000 long pipes with
 dead ends run between the same two nodes, and the entry is partway along one, the greedy team can be
-1,001 where 4 will do. So if a team looks too large, try `plan_exact`. A plan lists every move, so
-it can take gigabytes if a large team has to go far from the entry.
+2,001 where `plan` finds 4. With 10,000 such pipes, the default steps find nothing better.
+
+A plan lists every move, so it can take gigabytes if a large team has to go far from the entry, or
+if a small one has to walk back and forth. `plan` takes a smaller team however far it has to walk.
 
 ## How sure it is
-**Proved of the planners,** for every network and entry:
+**Proved of the planners,** for every network, entry and number of steps:
 - A returned plan clears every edge that can be reached, never leaks, and moves only its own team's
   members, each along an edge from where they stand.
 - No plan that keeps those rules has a smaller team than one from `plan_exact`. The same is true of
-  `plan` whenever `is_small` says yes, which it does for any network of up to 20 nodes and 200 edges.
+  `plan` whenever `is_small` says yes, as it does for any network of up to 20 nodes and 200 edges.
+- `plan` returns just what `plan_greedy` does, or else a plan for a smaller team.
+- On a network that's neither small nor a tree, `plan` returns just what `plan_exact` does for the
+  same steps. If that gives up, `plan` has the team that its `TooHard` names.
 - `plan` and `plan_greedy` fail only if the entry isn't a node. `plan_exact` can also give up with
   `TooHard`.
 - Every call ends. It can only panic if the entry reaches more than 2^32 nodes, if a count of the
@@ -106,9 +121,13 @@ call takes. To read the code without them, run `stet doc FILE --code`.
   times, but sets no limit on them.
 - That the exact search gives up only when its steps are spent, and that the default is enough for
   sample networks, including some at both limits of `is_small`.
-- That `max_steps` limits memory. A script measures that on two shapes of network.
-- That the greedy team is the smallest on trees, how large it is on other shapes, and how many moves
-  a plan has.
+- That more steps never give `plan` a larger team, and that with none it returns the greedy plan for
+  a network that isn't small.
+- That `max_steps` limits memory. A script measures that on two shapes of network. Another checks
+  that `plan` takes no memory for the moves of a greedy plan that it improves on.
+- That `plan` tells trees from other networks, and doesn't search a large one.
+- That the greedy team is the smallest on trees, so that `plan_exact` can't beat `plan` there.
+- How large the greedy team is on other shapes, and how many moves a plan has.
 - That `is_small` leaves out what can't be reached, and says no above its limits.
 - How far a leak spreads, the leaks after the first, which edges are left contaminated after a
   leak, and what a `Replay` shows between moves. These are compared with a slow model.
