@@ -1,11 +1,7 @@
 # Notes
 
 ## Open questions about the spec
-- **Is a smaller team worth any number of moves?** It's taken to be, so `plan` returns the smallest
-  team that it finds. On some shapes the exact search sends a spare member back and forth, and the
-  moves grow with the square of the network. With 20 pipes that lead to a ring of 8,000 nodes,
-  numbered alternately down its two sides and with each edge tripled, `plan` has 4 members make 64
-  million moves, in 2 GB. The greedy plan has 21 make 64,000. `max_steps` doesn't limit that memory.
+None.
 
 ## Rules that must always hold
 1. When a returned plan ends, every edge that can be reached from the entry is clear.
@@ -24,6 +20,14 @@
     names for the same steps.
 11. Giving `plan` more steps never gives a larger team.
 12. Wherever its steps run out, `plan` returns a clean plan.
+13. A returned timetable clears every reachable edge, with legal moves by the caller's team alone,
+    and never leaks. Each of its moves takes just the time that it needs.
+14. It never finishes later than `plan`'s plan for the same steps would, walked one move at a time.
+15. The replay of a timetable names the first move that leaks, and never blames one that doesn't. No
+    start or end makes it panic.
+16. Timed moves that never overlap have just the first leak that they have without their times.
+17. Members whom a timetable doesn't need stay at the entry, and cost no memory.
+18. The same call always gives the same timetable.
 
 ## Other rules
 - It's a leak if contamination follows a member into the edge that they're walking, even if nothing
@@ -39,3 +43,7 @@
 - An entry that has no edges gets a plan with no moves and a team of 0.
 - `needs_guard` is false at a node that has no clear edge yet, such as the entry before the first
   move. The last member to leave such a node can still cause a leak.
+- Times are checked for every edge, even one that can't be reached, and before the entry or the team.
+- A timed move with several faults is given the first of these: out of order, no such member, still
+  walking, the other faults of an untimed move, too quick. A move that ends before it starts is too
+  quick.
