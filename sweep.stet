@@ -14,6 +14,8 @@ import ./src/replay as replays
 import ./src/report as reports
 import ./src/rules { is_clean_sweep, is_legal, is_walked, leaks_at, no_fewer_will_do }
 import ./src/stage { is_workable, no_plan_beats_the_orders }
+import ./src/times as edge_times
+import ./src/timetable as timetables
 
 pub type Network = networks.Network
 pub type Edge = networks.Edge
@@ -28,6 +30,13 @@ pub type Replay = replays.Replay
 pub type Leak = replays.Leak
 pub type IllegalMove = replays.IllegalMove
 pub type Fault = replays.Fault
+
+pub type EdgeTime = edge_times.EdgeTime
+pub type WrongTimeCount = edge_times.WrongTimeCount
+pub type BadTime = edge_times.BadTime
+
+pub type TimedMove = timetables.TimedMove
+pub type Timetable = timetables.Timetable
 
 // Within these limits, the exact search takes a few seconds at worst, and usually milliseconds.
 pub const max_small_nodes = 20

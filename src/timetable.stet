@@ -1,0 +1,18 @@
+// Timetables, as the planner returns them and as anyone else may write them.
+
+// One member is inside one edge from `start` until `end`.
+pub data TimedMove { member: Int, edge: Int, from: Int, to: Int, start: Int, end: Int }
+
+// The whole team is at the entry at time 0, and the moves are listed in order of start. A member
+// who isn't moving stands guard wherever they last stopped.
+pub data Timetable { entry: Int, team_size: Size, moves: List<TimedMove> }
+
+// The latest end, or 0 if there are no moves.
+pub fn Timetable.finish(self) -> Int { @moves.max_by(move => move.end)?.end else 0 }
+
+TimedMove is Shown {
+  fn text(self) -> Text {
+    "member {@member} walks edge {@edge} from node {@from} to node {@to}, "
+      + "from time {@start} to {@end}"
+  }
+}
