@@ -14,6 +14,8 @@ import ./src/replay as replays
 import ./src/report as reports
 import ./src/rules { is_clean_sweep, is_legal, is_walked, leaks_at, no_fewer_will_do }
 import ./src/stage { is_workable, no_plan_beats_the_orders }
+import ./src/timed_replay
+import ./src/timed_report
 import ./src/times as edge_times
 import ./src/timetable as timetables
 
@@ -37,6 +39,12 @@ pub type BadTime = edge_times.BadTime
 
 pub type TimedMove = timetables.TimedMove
 pub type Timetable = timetables.Timetable
+
+pub type TimedReport = timed_report.TimedReport
+pub type TimedLeak = timed_report.TimedLeak
+pub type IllegalTimedMove = timed_report.IllegalTimedMove
+pub type TimedFault = timed_report.TimedFault
+pub type Finished = timed_report.Finished
 
 // Within these limits, the exact search takes a few seconds at worst, and usually milliseconds.
 pub const max_small_nodes = 20
@@ -205,6 +213,13 @@ pub fn replay(network: Network, plan: Plan) -> Report fails NoSuchNode {
 
   dirty_edges = network.reachable_edges(plan.entry).filter(edge => not sweep.is_clear(edge))
   Report { leaks, illegal_move, dirty_edges }
+}
+
+// Replays a timetable to its end, or up to its first leak or illegal move. `times` has an item for
+// each edge.
+pub fn replay_timetable(network: Network, times: [EdgeTime], timetable: Timetable) -> TimedReport
+    fails WrongTimeCount | BadTime | NoSuchNode {
+  timed_replay.follow(network, times, timetable)
 }
 
 // The claims on `replay` are written with these definitions, which are never compiled.
