@@ -1,5 +1,6 @@
-// Networks for the tests, as lists of edges.
+// Networks for the tests, as lists of edges, and times for them.
 import random
+import sweep { EdgeTime }
 
 // With so few nodes, generated edges often meet, repeat and loop.
 pub const few = 6
@@ -64,4 +65,13 @@ pub fn main_line(length: Size, side: [(FewNodes, FewNodes)]) -> List<(Int, Int)>
   }
 
   edges
+}
+
+// Times that are drawn at random, with none above `longest`.
+pub fn random_times(edge_count: Size, longest: Size, seed: u64) -> List<EdgeTime> {
+  var rng = random.new(seed)
+  List.filled_by(edge_count, _ => {
+    clearing = 1 + rng.below(longest)
+    EdgeTime { clearing, walking: 1 + rng.below(clearing) }
+  })
 }

@@ -1,7 +1,11 @@
+import random
 import sweep {
-  BadTime, EdgeTime, Finished, IllegalTimedMove, Network, NoSuchNode, TimedFault, TimedLeak,
-  TimedMove, TimedReport, Timetable, WrongTimeCount,
+  BadTime, EdgeTime, Finished, IllegalTimedMove, Move, Network, NoSuchNode, Plan, TimedFault,
+  TimedLeak, TimedMove, TimedReport, Timetable, WrongTimeCount,
 }
+import ./model
+import ./samples { few }
+import ./timed_model { Site }
 
 // A move is (member, edge, from, to, start, end).
 type Written = (Int, Int, Int, Int, Int, Int)
@@ -128,4 +132,74 @@ test "the replay refuses bad times, and an entry that isn't a node" {
     idle,
   ) fails BadTime { edge: 2 }
   expect sweep.replay_timetable(network, [usual, usual, usual], idle) fails NoSuchNode { node: 4 }
+}
+
+fn random_site(seed: u64) -> Site {
+  edges = samples.tangle(few, 3 + Int(seed % 6), seed)
+  Site { times: samples.random_times(edges.size, 5, seed), entry: edges[0].0, edges }
+}
+
+// A random edge from wherever a random member has got to. It waits for them, and may dawdle.
+fn random_move(site: Site, team_size: Size, moves: [TimedMove], edit rng: random.Rng) -> TimedMove {
+  member = rng.below(team_size)
+  (from, arrival) = site.last_stop(moves, member)
+  half = rng.choice(model.halves_at(site.edges, from)) else panic("the entry has an edge")
+  start = max(arrival, moves.last()?.start else 0) + rng.below(3) / 2
+  end = start + site.time_needed(moves, half / 2, start) + 4 * (rng.below(4) / 3)
+  TimedMove { member, edge: half / 2, from, to: model.node_at(site.edges, half ^ 1), start, end }
+}
+
+// Every move is tried as it is, and with each of its numbers one too small. Only the moves that
+// neither leak nor are illegal are kept, so that the timetable gets long.
+fn compare_with_model(seed: u64) {
+  site = random_site(seed)
+  network = Network(few, site.edges)
+  var rng = random.new(seed), moves = List<TimedMove>()
+  team_size = 1 + rng.below(5)
+  for _ in 0..25 {
+    move = random_move(site, team_size, moves, edit rng)
+    for last in [
+      move,
+      TimedMove { ..move, member: move.member - 1 },
+      TimedMove { ..move, edge: move.edge - 1 },
+      TimedMove { ..move, from: move.from - 1 },
+      TimedMove { ..move, to: move.to - 1 },
+      TimedMove { ..move, start: move.start - 1 },
+      TimedMove { ..move, end: move.end - 1 },
+    ] {
+      timetable = Timetable { entry: site.entry, team_size, moves: moves + [last] }
+      expect sweep.replay_timetable(network, site.times, timetable)
+        == site.report_on(team_size, timetable.moves)
+    }
+
+    if site.report_on(team_size, moves + [move]) is :finished(_) { moves.push(move) }
+  }
+}
+
+test "the timed replay agrees with the model" { compare_with_model(u64(each(0..150))) }
+
+test "moves that never overlap have just the first leak that they have without times" {
+  seed = u64(each(0..300))
+  site = random_site(seed)
+  network = Network(few, site.edges)
+  var rng = random.new(seed), moves = List<TimedMove>()
+  team_size = 1 + rng.below(8)
+  for _ in 0..30 {
+    move = random_move(site, team_size, moves, edit rng)
+    start = max(move.start, moves.last()?.end else 0)
+    moves.push(TimedMove { ..move, start, end: start + move.end - move.start })
+  }
+
+  untimed =
+    moves.map(move => Move { member: move.member, edge: move.edge, from: move.from, to: move.to })
+  report = sweep.replay(network, Plan { entry: site.entry, team_size, moves: untimed })
+  timed =
+    sweep.replay_timetable(network, site.times, Timetable { entry: site.entry, team_size, moves })
+  if report.first_leak() is some(first) {
+    expect timed is :leaked(leak)
+      and leak.move_index == first.move_index
+      and leak.node == first.node
+  } else {
+    expect timed is :finished(finished) and finished.dirty_edges == report.dirty_edges
+  }
 }

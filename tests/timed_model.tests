@@ -1,0 +1,63 @@
+// A slow and obvious version of the rules with a clock. It keeps no state, and answers each
+// question by reading the moves from the start. It uses nothing from the package but its plain
+// data.
+import sweep { EdgeTime, Finished, IllegalTimedMove, TimedFault, TimedLeak, TimedMove, TimedReport }
+import ./model { World }
+
+pub data Site { edges: List<(Int, Int)>, times: List<EdgeTime>, entry: Int }
+
+// Where and when a member's last move ends.
+pub fn Site.last_stop(self, moves: [TimedMove], member: Int) -> (Int, Int) {
+  last = moves.last_where(move => move.member == member) else return (@entry, 0)
+  (last.to, last.end)
+}
+
+fn is_clear(moves: [TimedMove], edge: Int, time: Int) -> Bool {
+  moves.any(move => move.edge == edge and move.end <= time)
+}
+
+pub fn Site.time_needed(self, moves: [TimedMove], edge: Int, start: Int) -> Int {
+  if is_clear(moves, edge, start) { @times[edge].walking } else { @times[edge].clearing }
+}
+
+fn Site.fault_in(self, team_size: Size, before: [TimedMove], move: TimedMove) -> TimedFault? {
+  TimedMove { member, edge, from, to, start, end } = move
+  (node, arrival) = @last_stop(before, member)
+  if start < 0 or before.any(earlier => earlier.start > start) { return :out_of_order }
+  if not 0 <= member < team_size { return :untimed(:no_such_member) }
+  if arrival > start { return :still_walking }
+  if node != from { return :untimed(:member_elsewhere) }
+  if not 0 <= edge < @edges.size { return :untimed(:no_such_edge) }
+  if @edges[edge] != (from, to) and @edges[edge] != (to, from) { return :untimed(:not_along_edge) }
+  if end - start < @time_needed(before, edge, start) { :too_quick } else { none }
+}
+
+fn Site.threatens(self, moves: [TimedMove], edge: Int, node: Int, time: Int) -> Bool {
+  (a, b) = @edges[edge]
+  is_blocked = a != b and moves.any(move => move.edge == edge and move.from == node)
+  (a == node or b == node) and not is_clear(moves, edge, time) and not is_blocked
+}
+
+pub fn Site.report_on(self, team_size: Size, moves: [TimedMove]) -> TimedReport {
+  for move_index, move in moves {
+    if @fault_in(team_size, moves[..move_index], move) is some(fault) {
+      return :illegal(IllegalTimedMove { move_index, fault })
+    }
+
+    so_far = moves[..move_index + 1]
+    stops = List.filled_by(team_size, member => @last_stop(so_far, member))
+    if stops.any(((node, arrival)) => node == move.from and arrival <= move.start) { continue }
+
+    edges = List
+      .filled_by(@edges.size, edge => Size(edge))
+      .filter(edge => @threatens(so_far, edge, move.from, move.start))
+    if edges.size > 0 {
+      return :leaked(TimedLeak { move_index, time: move.start, node: move.from, edges })
+    }
+  }
+
+  reachable = World(@edges, @entry, 0).dirty_edges(@edges, @entry)
+  left = reachable.filter(edge => not moves.any(move => move.edge == edge))
+  finish = moves.map(move => move.end).max() else 0
+  :finished(Finished { finish, dirty_edges: left.map(edge => Size(edge)) })
+}
