@@ -7,6 +7,7 @@ import ./src/dispatch
 import ./src/exact { Outcome }
 import ./src/front { Schedule }
 import ./src/greedy
+import ./src/in_turn
 import ./src/limits { too_large }
 import ./src/network as networks { can_reach, is_rising }
 import ./src/plan as plans
@@ -39,6 +40,7 @@ pub type BadTime = edge_times.BadTime
 
 pub type TimedMove = timetables.TimedMove
 pub type Timetable = timetables.Timetable
+pub type TeamTooSmall = timetables.TeamTooSmall
 
 pub type TimedReport = timed_report.TimedReport
 pub type TimedLeak = timed_report.TimedLeak
@@ -213,6 +215,29 @@ pub fn replay(network: Network, plan: Plan) -> Report fails NoSuchNode {
 
   dirty_edges = network.reachable_edges(plan.entry).filter(edge => not sweep.is_clear(edge))
   Report { leaks, illegal_move, dirty_edges }
+}
+
+// Makes a timetable for a team of `team_size`, which defaults to the team that `plan` finds within
+// `max_steps` and can't be smaller. `times` has an item for each edge. The timetable needn't be the
+// shortest, but it never finishes later than `plan`'s plan would, walked one move at a time.
+pub fn plan_timetable(
+  network: Network,
+  times: [EdgeTime],
+  entry: Int,
+  team_size: Size? = none,
+  max_steps: Int = default_max_steps,
+) -> Timetable fails WrongTimeCount | BadTime | NoSuchNode | TeamTooSmall {
+  edge_times.check_times(network, times)
+  untimed = plan(network, entry, max_steps)
+  team = team_size else untimed.team_size
+  if team < untimed.team_size {
+    fail TeamTooSmall { team_size: team, needed: untimed.team_size }
+  }
+
+  proposed = Timetable { entry, team_size: team, moves: in_turn.timed_moves(untimed, times) }
+  report = replay_timetable(network, times, proposed)
+  if not report.is_clean() { panic("the planner made a bad timetable: {report}") }
+  proposed
 }
 
 // Replays a timetable to its end, or up to its first leak or illegal move. `times` has an item for

@@ -16,3 +16,12 @@ TimedMove is Shown {
       + "from time {@start} to {@end}"
   }
 }
+
+// A timetable was asked for with fewer members than the planner could find a way for.
+pub data TeamTooSmall { team_size: Size, needed: Size }
+
+TeamTooSmall is Shown {
+  fn text(self) -> Text {
+    "a team of {@team_size} is too small, since the smallest that was found is {@needed}"
+  }
+}

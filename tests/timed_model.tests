@@ -1,7 +1,10 @@
 // A slow and obvious version of the rules with a clock. It keeps no state, and answers each
 // question by reading the moves from the start. It uses nothing from the package but its plain
 // data.
-import sweep { EdgeTime, Finished, IllegalTimedMove, TimedFault, TimedLeak, TimedMove, TimedReport }
+import sweep {
+  EdgeTime, Finished, IllegalTimedMove, Move, Plan, Timetable, TimedFault, TimedLeak, TimedMove,
+  TimedReport,
+}
 import ./model { World }
 
 pub data Site { edges: List<(Int, Int)>, times: List<EdgeTime>, entry: Int }
@@ -60,4 +63,17 @@ pub fn Site.report_on(self, team_size: Size, moves: [TimedMove]) -> TimedReport 
   left = reachable.filter(edge => not moves.any(move => move.edge == edge))
   finish = moves.map(move => move.end).max() else 0
   :finished(Finished { finish, dirty_edges: left.map(edge => Size(edge)) })
+}
+
+// Gives each move the time that it needs, and starts it when the one before it ends.
+pub fn Site.one_at_a_time(self, plan: Plan) -> Timetable {
+  var moves = List<TimedMove>()
+  for move in plan.moves {
+    Move { member, edge, from, to } = move
+    start = moves.last()?.end else 0
+    end = start + @time_needed(moves, edge, start)
+    moves.push(TimedMove { member, edge, from, to, start, end })
+  }
+
+  Timetable { entry: plan.entry, team_size: plan.team_size, moves }
 }

@@ -1,0 +1,86 @@
+import sweep {
+  BadTime, EdgeTime, Finished, Network, NoSuchNode, TeamTooSmall, Timetable, WrongTimeCount,
+}
+import ./pipes
+import ./samples { FewNodes, few }
+import ./timed_model { Site }
+
+const usual = EdgeTime { clearing: 10, walking: 2 }
+
+fn star() -> Network { Network(4, [(0, 1), (0, 2), (0, 3)]) }
+
+test "the team defaults to the one that `plan` finds in the same steps" {
+  network = Network(142, pipes.between_two_nodes(20))
+  times = network.edges.map(_ => usual)
+  expect sweep.plan_timetable(network, times, 6).team_size == 4
+  expect sweep.plan_timetable(network, times, 6, max_steps: 0).team_size == 21
+  expect sweep.plan_timetable(network, times, 6, 20, max_steps: 0) fails TeamTooSmall {
+    team_size: 20,
+    needed: 21,
+  }
+}
+
+test "a team that's too small is refused" {
+  expect sweep.plan_timetable(star(), [usual, usual, usual], 0, team_size: 1) fails TeamTooSmall {
+    team_size: 1,
+    needed: 2,
+  }
+
+  expect "{TeamTooSmall { team_size: 1, needed: 2 }}"
+    == "a team of 1 is too small, since the smallest that was found is 2"
+}
+
+test "bad times are refused, and so is an entry that isn't a node" {
+  bad = [usual, EdgeTime { ..usual, walking: 0 }, EdgeTime { ..usual, walking: 11 }]
+  expect sweep.plan_timetable(star(), bad, 0) fails BadTime { edge: 1 }
+  expect sweep.plan_timetable(star(), [usual, usual], 0) fails WrongTimeCount {
+    time_count: 2,
+    edge_count: 3,
+  }
+
+  expect sweep.plan_timetable(star(), [usual, usual, usual], 4) fails NoSuchNode { node: 4 }
+}
+
+test "an entry with no edges gets an empty timetable" {
+  network = Network(3, [(1, 2)])
+  expect sweep.plan_timetable(network, [usual], 0)
+    == Timetable { entry: 0, team_size: 0, moves: [] }
+  expect sweep.plan_timetable(network, [usual], 0, 5).moves.is_empty()
+}
+
+// Makes a timetable for `extra` more members than `plan` needs, and has the model check it.
+fn expect_good(node_count: Size, site: Site, extra: Size, max_steps: Int) {
+  network = Network(node_count, site.edges)
+  plan = sweep.plan(network, site.entry, max_steps)
+  team_size = plan.team_size + extra
+  timetable = sweep.plan_timetable(network, site.times, site.entry, team_size, max_steps)
+  expect timetable.entry == site.entry and timetable.team_size == team_size
+  expect site.report_on(team_size, timetable.moves)
+    == :finished(Finished { finish: timetable.finish(), dirty_edges: [] })
+  for move in timetable.moves {
+    expect move.end - move.start == site.time_needed(timetable.moves, move.edge, move.start)
+  }
+
+  expect timetable.finish() <= site.one_at_a_time(plan).finish()
+  expect timetable == sweep.plan_timetable(network, site.times, site.entry, team_size, max_steps)
+}
+
+type FewMore = Int where 0 <= it <= 4
+
+test "a timetable keeps every rule" (
+  edges: List<(FewNodes, FewNodes)>,
+  entry: FewNodes,
+  extra: FewMore,
+  seed: u64,
+) {
+  times = samples.random_times(edges.size, 4, seed)
+  expect_good(few, Site { edges: samples.plain(edges), times, entry }, extra, max_steps: 0)
+}
+
+test "a timetable keeps every rule on larger networks, with ties and with huge times" {
+  seed = each(0..40)
+  longest = each(1, 6, 1_000_000_000)
+  edges = samples.tangle(26, 24 + seed / 2, u64(seed))
+  times = samples.random_times(edges.size, longest, u64(seed))
+  expect_good(26, Site { edges, times, entry: edges[0].0 }, [0, 0, 1, 3, 20][seed % 5], 2000 * seed)
+}
