@@ -100,8 +100,12 @@ pub fn plan(network: Network, entry: Int, max_steps: Int = default_max_steps) ->
     result.team_size == e.team_size
   }
 
+  checked_plan(network, entry, best_schedule(network, entry, max_steps))
+}
+
+fn best_schedule(network: Network, entry: Int, max_steps: Int) -> Schedule fails NoSuchNode {
   if is_small(network, entry) {
-    return plan_exact(network, entry, Int.max_value()) catch TooHard(e) {
+    return exact_schedule(network, entry, Int.max_value()) catch TooHard(e) {
       too_large(:count(i128(e.max_steps) + 1))
     }
   }
@@ -110,7 +114,7 @@ pub fn plan(network: Network, entry: Int, max_steps: Int = default_max_steps) ->
   var best = greedy.schedule(network, nodes)
   if not greedy.is_tree(network, nodes) { best = exact.improve(network, best, max_steps).best }
 
-  checked_plan(network, entry, best)
+  best
 }
 
 // Plans a sweep quickly, for a network of any size. The team may be larger than it has to be.
@@ -139,6 +143,13 @@ pub fn plan_exact(network: Network, entry: Int, max_steps: Int = default_max_ste
 
   claim if succeeds { no_fewer_will_do(network.edges, entry, result.team_size) }
 
+  checked_plan(network, entry, exact_schedule(network, entry, max_steps))
+}
+
+fn exact_schedule(network: Network, entry: Int, max_steps: Int) -> Schedule
+    fails NoSuchNode | TooHard {
+  claim if succeeds { no_fewer_will_do(network.edges, entry, result.team_size) }
+
   nodes = network.reachable_nodes(entry)
   Outcome { best, is_smallest } = exact.improve(network, greedy.schedule(network, nodes), max_steps)
   if not is_smallest { fail TooHard { max_steps, team_size: best.team_size } }
@@ -151,7 +162,7 @@ pub fn plan_exact(network: Network, entry: Int, max_steps: Int = default_max_ste
     no_plan_beats_the_orders(network, nodes, other, best.team_size - 1)
   }
 
-  checked_plan(network, entry, best)
+  best
 }
 
 // Every plan is replayed before it's returned, so a bug in a planner can't send out a bad one.
