@@ -13,6 +13,7 @@ import ./src/network as networks { can_reach, is_rising }
 import ./src/plan as plans
 import ./src/replay as replays
 import ./src/report as reports
+import ./src/roster
 import ./src/rules { is_clean_sweep, is_legal, is_walked, leaks_at, no_fewer_will_do }
 import ./src/stage { is_workable, no_plan_beats_the_orders }
 import ./src/timed_replay
@@ -239,13 +240,25 @@ pub fn plan_timetable(
   max_steps: Int = default_max_steps,
 ) -> Timetable fails WrongTimeCount | BadTime | NoSuchNode | TeamTooSmall {
   edge_times.check_times(network, times)
-  untimed = plan(network, entry, max_steps)
-  team = team_size else untimed.team_size
-  if team < untimed.team_size {
-    fail TeamTooSmall { team_size: team, needed: untimed.team_size }
+  schedule = best_schedule(network, entry, max_steps)
+  team = team_size else schedule.team_size
+  if team < schedule.team_size {
+    fail TeamTooSmall { team_size: team, needed: schedule.team_size }
   }
 
-  proposed = Timetable { entry, team_size: team, moves: in_turn.timed_moves(untimed, times) }
+  var proposed = Timetable {
+    entry,
+    team_size: team,
+    moves: roster.timed_moves(network, times, schedule),
+  }
+
+  // Any plan has to clear each edge in turn. If that alone takes as long, its moves aren't needed.
+  if proposed.finish() > in_turn.clearing_time(schedule.crossings, times) {
+    untimed = checked_plan(network, entry, schedule)
+    one_by_one = Timetable { entry, team_size: team, moves: in_turn.timed_moves(untimed, times) }
+    if one_by_one.finish() < proposed.finish() { proposed = one_by_one }
+  }
+
   report = replay_timetable(network, times, proposed)
   if not report.is_clean() { panic("the planner made a bad timetable: {report}") }
   proposed

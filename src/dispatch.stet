@@ -16,8 +16,8 @@ import ./stage {
 // The search for a nearby spare member may look at this many links, and then at this many for each
 // step of a route that's already known. That keeps the time in proportion to the routes' lengths.
 // These numbers affect how far the members walk, but never the size of the team.
-const first_search_links = 64
-const search_links_per_step = 16
+internal const first_search_links = 64
+internal const search_links_per_step = 16
 
 // Who is standing where, and who of them is free to leave.
 type Posts {

@@ -1,4 +1,5 @@
 // Times a plan as it's written, with one member walking at a time.
+import ./front { Crossing }
 import ./limits { add_counts }
 import ./plan { Plan }
 import ./times { EdgeTime }
@@ -24,4 +25,9 @@ pub fn timed_moves(plan: Plan, times: [EdgeTime]) -> List<TimedMove> {
   }
 
   moves
+}
+
+// The time that these crossings take one after another, with no walking in between.
+pub fn clearing_time(crossings: [Crossing], times: [EdgeTime]) -> i128 {
+  crossings.sum(crossing => i128(times[crossing.edge].clearing))
 }

@@ -48,6 +48,30 @@ test "an entry with no edges gets an empty timetable" {
   expect sweep.plan_timetable(network, [usual], 0, 5).moves.is_empty()
 }
 
+// Makes a timetable from node 0, and expects it to replay as clean.
+fn clean_timetable(network: Network, times: [EdgeTime], team_size: Size?) -> Timetable {
+  timetable = sweep.plan_timetable(network, times, 0, team_size)
+  expect sweep.replay_timetable(network, times, timetable).is_clean()
+  timetable
+}
+
+test "two members clear the last two arms of a star at once" {
+  timetable = clean_timetable(star(), [usual, usual, usual], none)
+  expect timetable.team_size == 2 and timetable.finish() == 22
+}
+
+test "two members go round a ring both ways" {
+  ring = Network(6, [(0, 1), (1, 2), (2, 3), (3, 4), (4, 5), (5, 0)])
+  var times = List.filled(6, usual)
+  expect clean_timetable(ring, times, 2).finish() == 30
+  times[5].clearing = 50
+  expect clean_timetable(ring, times, 2).finish() == 50
+}
+
+test "a timetable can begin with loops at the entry" {
+  expect clean_timetable(Network(1, [(0, 0), (0, 0)]), [usual, usual], 2).finish() == 20
+}
+
 // Makes a timetable for `extra` more members than `plan` needs, and has the model check it.
 fn expect_good(node_count: Size, site: Site, extra: Size, max_steps: Int) {
   network = Network(node_count, site.edges)

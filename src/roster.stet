@@ -1,0 +1,135 @@
+// Turns a schedule into timed moves, with the members working at once.
+//
+// The crossings are handed out one by one, as they are for a plan, so the schedule's team always
+// has someone for the next. But each member keeps their own clock, and waits only for what they
+// depend on. So a crossing that's handed out late can start early.
+import ./crew { Crew, Trip }
+import ./front { Crossing, Schedule }
+import ./network { Network }
+import ./spares { Stay }
+import ./times { EdgeTime }
+import ./timetable { TimedMove }
+
+type Post {
+  // The first member to arrive, until the node's last crossing has been handed out.
+  guard: Stay? = none,
+  // How many ends of edges here haven't been handed out.
+  dirty_ends: Int,
+  // When the edges that have been handed out stop threatening the node.
+  threatened_until: Int = 0,
+}
+
+// A guard with one edge left, who can walk down it from `time` on.
+type Slide { time: Int, node: Size }
+
+fn is_sooner(a: Slide, b: Slide) -> Bool { (a.time, a.node) < (b.time, b.node) }
+
+type Roster {
+  network: read Network,
+  crew: Crew,
+  posts: List<Post>,
+  slides: Heap<Slide>,
+  moves: List<TimedMove> = [],
+}
+
+pub fn timed_moves(network: Network, times: [EdgeTime], schedule: Schedule) -> List<TimedMove> {
+  var roster = Roster {
+    network,
+    crew: Crew(network.node_count(), times, schedule.entry),
+    posts: network.links.map(links => Post { dirty_ends: links.size }),
+    slides: Heap(),
+  }
+
+  roster.arrive(Stay { member: 0, node: schedule.entry, since: 0 })
+  roster.relieve_guard(schedule.entry)
+  for crossing in schedule.crossings {
+    roster.make_slides()
+    if not roster.crew.trails.has(crossing.edge) { roster.clear(roster.from_earlier_end(crossing)) }
+  }
+
+  // The sort has to be stable. Of those who leave a node at one moment, its guard was sent last.
+  var moves = take roster.moves
+  moves.sort_by_int(move => move.start)
+  moves
+}
+
+// In any order, the slides clear the same edges as the schedule's do. Taking the soonest first has
+// the guards at the two ends of a line meet partway, where the schedule has one walk all of it.
+fn Roster.make_slides(edit self) {
+  while @slides.pop(is_sooner) is some(slide) {
+    if @posts[slide.node].dirty_ends != 1 { continue }
+    link = @network.links[slide.node].first_where(link => not @crew.trails.has(link.edge))
+      else panic("a node with a contaminated end has a contaminated edge")
+
+    @clear(Crossing { edge: link.edge, from: slide.node, to: link.to })
+  }
+}
+
+fn Roster.from_earlier_end(self, crossing: Crossing) -> Crossing {
+  Crossing { edge, from, to } = crossing
+  is_backward = @posts[to].guard is some(far) and far.since < @guard_at(from).since
+  if is_backward { Crossing { edge, from: to, to: from } } else { crossing }
+}
+
+fn Roster.guard_at(self, node: Size) -> Stay {
+  @posts[node].guard else panic("a crossing starts at a guarded node")
+}
+
+fn Roster.clear(edit self, crossing: Crossing) {
+  guard = @guard_at(crossing.from)
+  edit post = @posts[crossing.from]
+  trip = if post.dirty_ends == 1 {
+    post.guard = none
+    Trip { origin: guard, route: [], arrival: post.threatened_until }
+  } else {
+    @crew.send(crossing.from)
+  }
+
+  member = trip.origin.member
+  var now = trip.origin.since
+  for step in trip.route {
+    (sets_out, arrives) = @crew.trails.soonest_walk(step.edge, now)
+    @add_move(member, step, sets_out, arrives)
+    now = arrives
+  }
+
+  start = max(trip.arrival, guard.since)
+  end = @crew.trails.add(crossing, start)
+  @add_move(member, crossing, start, end)
+  @arrive(Stay { member, node: crossing.to, since: end })
+  for (node, until) in [(crossing.from, start), (crossing.to, end)] {
+    @posts[node].dirty_ends -= 1
+    @posts[node].threatened_until = max(@posts[node].threatened_until, until)
+    @relieve_guard(node)
+  }
+}
+
+fn Roster.add_move(edit self, member: Int, step: Crossing, start: Int, end: Int) {
+  @moves.push(TimedMove { member, edge: step.edge, from: step.from, to: step.to, start, end })
+}
+
+// Whoever gets to a node first is its guard, even if they were sent later. So anyone else who comes
+// or goes finds it guarded, for as long as it's threatened.
+fn Roster.arrive(edit self, stay: Stay) {
+  edit post = @posts[stay.node]
+  match post.guard {
+    some(guard) if guard.since <= stay.since => @crew.spares.add(stay)
+    some(guard) => {
+      @crew.spares.add(guard)
+      post.guard = stay
+    }
+    none => post.guard = stay
+  }
+}
+
+// A guard with one edge left can slide, and one with none becomes spare.
+fn Roster.relieve_guard(edit self, node: Size) {
+  edit post = @posts[node]
+  if post.dirty_ends == 1 {
+    @slides.push(Slide { time: post.threatened_until, node }, is_sooner)
+  }
+
+  if post.dirty_ends == 0 and post.guard.take() is some(guard) {
+    @crew.spares.add(Stay { ..guard, since: post.threatened_until })
+  }
+}

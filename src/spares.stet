@@ -1,0 +1,36 @@
+// Keeps track of the members who have nothing to guard, and of since when.
+
+// A member who is at a node, and free to leave it, from `since` on.
+internal data Stay { member: Int, node: Size, since: Int }
+
+fn is_earlier(a: Stay, b: Stay) -> Bool { (a.since, a.member) < (b.since, b.member) }
+
+internal type Spares {
+  by_node: List<Heap<Stay>>,
+  // Every node that has a spare member, among others that no longer do. The latest are last.
+  recent_nodes: List<Size> = [],
+}
+
+internal fn Spares.new(node_count: Size) -> Spares {
+  Spares { by_node: List.filled(node_count, Heap<Stay>()) }
+}
+
+internal fn Spares.add(edit self, stay: Stay) {
+  @by_node[stay.node].push(stay, is_earlier)
+  @recent_nodes.push(stay.node)
+}
+
+// Whoever is free first at this node.
+internal fn Spares.first_at(self, node: Size) -> Stay? { @by_node[node].peek() }
+
+internal fn Spares.remove_first_at(edit self, node: Size) { _ = @by_node[node].pop(is_earlier) }
+
+// Someone at the node that was last added to, of those that still have a spare member.
+internal fn Spares.most_recent(edit self) -> Stay? {
+  while @recent_nodes.last() is some(node) {
+    if @first_at(node) is some(stay) { return stay }
+    _ = @recent_nodes.pop()
+  }
+
+  none
+}

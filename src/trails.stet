@@ -1,0 +1,70 @@
+// The edges that a timetable has cleared so far, and how soon a member can get along them.
+import ./front { Crossing }
+import ./limits { add_counts }
+import ./routes { Routes }
+import ./times { EdgeTime }
+
+internal type Trails {
+  times: [EdgeTime],
+  routes: Routes,
+  // When someone sets out to clear each edge.
+  clearing_starts: List<Int?>,
+  // Whether the routes have no links yet. A loop doesn't give them one.
+  is_empty: Bool = true,
+}
+  claim @routes.is_valid() and (not @is_empty or @routes.is_empty())
+
+internal fn Trails.new(node_count: Size, times: [EdgeTime]) -> Trails {
+  Trails { times, routes: Routes(node_count), clearing_starts: List.filled(times.size, none) }
+}
+
+internal fn Trails.has(self, edge: Size) -> Bool { @clearing_starts[edge] is not none }
+
+fn Trails.reaches(self, node: Size) -> Bool { @routes.clear_links[node].size > 0 }
+
+// Adds a crossing that begins at `start`, and returns when it ends.
+internal fn Trails.add(edit self, crossing: Crossing, start: Int) -> Int {
+  require crossing.from < @routes.clear_links.size, crossing.to < @routes.clear_links.size
+  require @is_empty or @reaches(crossing.from)
+
+  @routes.add(crossing)
+  if crossing.from != crossing.to { @is_empty = false }
+  @clearing_starts[crossing.edge] = start
+  add_counts(start, @times[crossing.edge].clearing)
+}
+
+// The start and end of the soonest walk along an edge, for a member who is beside it at `now`. They
+// go in with whoever clears it, or just behind, unless it's quicker to wait until it's clear. So
+// they never get out first, and the edge is clear when `add` said that it would be.
+internal fn Trails.soonest_walk(self, edge: Size, now: Int) -> (Int, Int) {
+  opened = @clearing_starts[edge] else panic("a route keeps to the trails")
+  EdgeTime { clearing, walking } = @times[edge]
+  (earliest, needed) = if now - opened < walking {
+    (opened, clearing)
+  } else {
+    (add_counts(opened, clearing), walking)
+  }
+
+  start = max(now, earliest)
+  (start, add_counts(start, needed))
+}
+
+// The route with the fewest edges to `goal` from another node that passes `is_start`, or none if no
+// such node turns up within `max_links` links.
+internal fn Trails.from_nearest(
+  edit self,
+  goal: Size,
+  max_links: Size,
+  is_start: fn(Size) -> Bool,
+) -> List<Crossing>? {
+  require goal < @routes.clear_links.size
+
+  @routes.from_nearest(goal, max_links, is_start)
+}
+
+// A route that takes no longer to find than to walk.
+internal fn Trails.between(self, start: Size, goal: Size) -> List<Crossing> {
+  require start == goal or (@reaches(start) and @reaches(goal))
+
+  @routes.along_tree(start, goal)
+}
