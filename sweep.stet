@@ -249,7 +249,7 @@ pub fn plan_timetable(
   var proposed = Timetable {
     entry,
     team_size: team,
-    moves: roster.timed_moves(network, times, schedule),
+    moves: roster.timed_moves(network, times, schedule, team),
   }
 
   // Any plan has to clear each edge in turn. If that alone takes as long, its moves aren't needed.

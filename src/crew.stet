@@ -1,55 +1,116 @@
 // Chooses who goes to clear an edge, and how they get to it.
 import ./dispatch { first_search_links, search_links_per_step }
 import ./front { Crossing }
+import ./limits { add_counts }
 import ./spares { Spares, Stay }
 import ./times { EdgeTime }
 import ./trails { Trails }
 
+// When someone can do a job, but late, others are tried from further away. Their routes may have
+// this many steps in all, and this many more for each crossing. Otherwise a huge team would send a
+// member from the entry for every little gain, and the moves would grow with the square of the
+// network. These numbers affect the finish, but never whether a timetable is found.
+const first_allowance = 1_000_000
+const allowance_per_crossing = 32
+
 // A way for a member to come to a node.
 internal data Trip { origin: Stay, route: List<Crossing>, arrival: Int }
+
+// An edge that's waiting at `node` from `ready` on.
+internal data Job { node: Size, ready: Int }
+
+// On a tie, this keeps the trip that was found first, which is the nearer.
+fn sooner(take best: Trip, take other: Trip) -> Trip {
+  if other.arrival < best.arrival { other } else { best }
+}
 
 internal type Crew {
   internal trails: Trails,
   internal spares: Spares,
   entry: Size,
+  team_size: Size,
   // The members from this one on haven't left the entry, and nothing is kept about them. Member 0
   // starts as its guard.
   next_member: Int = 1,
+  allowance: Int = first_allowance,
 }
 
-internal fn Crew.new(node_count: Size, times: [EdgeTime], entry: Size) -> Crew {
-  Crew { trails: Trails(node_count, times), spares: Spares(node_count), entry }
+internal fn Crew.new(node_count: Size, times: [EdgeTime], entry: Size, team_size: Size) -> Crew {
+  Crew { trails: Trails(node_count, times), spares: Spares(node_count), entry, team_size }
 }
 
-// Takes a spare member, and returns their trip to `goal`.
-internal fn Crew.send(edit self, goal: Size) -> Trip {
-  trip = if @spares.first_at(goal) is some(stay) {
-    @trip(stay, [])
-  } else {
-    @nearest_trip(goal, first_search_links)
-      else @distant_trip(@spares.most_recent() else @newcomer(), goal)
-  }
-
+// Takes whoever is found that can start a job soonest, and returns their trip. If the node's guard
+// could do the job, `slide` says when.
+internal fn Crew.send(edit self, job: Job, take slide: Trip?) -> Trip {
+  guard = slide?.origin
+  trip = @hurried(job, slide else @any_trip(job))
   if trip.origin.member == @next_member {
-    @next_member += 1
-  } else {
+    @next_member = add_counts(@next_member, 1)
+  } else if guard != trip.origin {
     @spares.remove_first_at(trip.origin.node)
   }
 
   trip
 }
 
-fn Crew.newcomer(self) -> Stay { Stay { member: @next_member, node: @entry, since: 0 } }
+// A schedule's team has a spare member for every crossing that isn't a slide. So if nobody who has
+// been called out is spare, there's a newcomer.
+fn Crew.any_trip(edit self, job: Job) -> Trip {
+  if @spares.first_at(job.node) is some(stay) { return @trip(stay, []) }
+  if @nearest_trip(job, first_search_links, Int.max_value()) is some(trip) { return trip }
+  known = @trip_from(@spares.most_recent() else @newcomer(), job)
+  @shortened(job, known)
+}
 
-fn Crew.nearest_trip(edit self, goal: Size, max_links: Size) -> Trip? {
-  route = try @trails.from_nearest(goal, max_links, node => @spares.first_at(node) is not none)
+// Looks further and further afield, until someone can be there when the job is ready.
+fn Crew.hurried(edit self, job: Job, take first: Trip) -> Trip {
+  var best = first
+  if @spares.first_at(job.node) is some(stay) { best = sooner(best, @trip(stay, [])) }
+
+  // Someone who is further away can only be sooner if they're free earlier.
+  var free_before = best.arrival
+  while best.arrival > job.ready
+      and @nearest_trip(job, first_search_links, free_before) is some(trip) {
+    free_before = trip.origin.since
+    best = sooner(best, trip)
+  }
+
+  @allowance = add_counts(@allowance, allowance_per_crossing)
+  if @spares.first() is some(stay) and stay.since < free_before {
+    best = @or_from_afar(job, best, stay)
+  }
+
+  if @next_member < @team_size { best = @or_from_afar(job, best, @newcomer()) }
+  best
+}
+
+fn Crew.or_from_afar(edit self, job: Job, take best: Trip, origin: Stay) -> Trip {
+  if best.arrival <= job.ready or @allowance <= 0 { return best }
+  known = @trip_from(origin, job)
+  @allowance -= known.route.size
+  sooner(best, @shortened(job, known))
+}
+
+// Searches in proportion to a known trip's length, for a nearer one that starts the job no later.
+fn Crew.shortened(edit self, job: Job, take known: Trip) -> Trip {
+  max_links = search_links_per_step * known.route.size
+  free_before = add_counts(max(known.origin.since, job.ready), 1)
+  nearer = @nearest_trip(job, max_links, free_before) else return known
+  if nearer.arrival <= max(known.arrival, job.ready) { nearer } else { known }
+}
+
+fn Crew.nearest_trip(edit self, job: Job, max_links: Size, free_before: Int) -> Trip? {
+  route = try @trails.from_nearest(job.node, max_links, node => {
+    @spares.first_at(node) is some(stay) and stay.since < free_before
+  })
+
   @trip(@spares.first_at(route[0].from) else panic("the route starts at a spare member"), route)
 }
 
-// The trip from `origin`, unless a search in proportion to its length turns up a nearer one.
-fn Crew.distant_trip(edit self, origin: Stay, goal: Size) -> Trip {
-  known = @trip(origin, @trails.between(origin.node, goal))
-  @nearest_trip(goal, search_links_per_step * known.route.size) else known
+fn Crew.newcomer(self) -> Stay { Stay { member: @next_member, node: @entry, since: 0 } }
+
+fn Crew.trip_from(self, origin: Stay, job: Job) -> Trip {
+  @trip(origin, @trails.between(origin.node, job.node))
 }
 
 fn Crew.trip(self, origin: Stay, take route: List<Crossing>) -> Trip {

@@ -3,7 +3,7 @@
 // The crossings are handed out one by one, as they are for a plan, so the schedule's team always
 // has someone for the next. But each member keeps their own clock, and waits only for what they
 // depend on. So a crossing that's handed out late can start early.
-import ./crew { Crew, Trip }
+import ./crew { Crew, Job, Trip }
 import ./front { Crossing, Schedule }
 import ./network { Network }
 import ./spares { Stay }
@@ -32,10 +32,16 @@ type Roster {
   moves: List<TimedMove> = [],
 }
 
-pub fn timed_moves(network: Network, times: [EdgeTime], schedule: Schedule) -> List<TimedMove> {
+// The team mustn't be smaller than the schedule's.
+pub fn timed_moves(
+  network: Network,
+  times: [EdgeTime],
+  schedule: Schedule,
+  team_size: Size,
+) -> List<TimedMove> {
   var roster = Roster {
     network,
-    crew: Crew(network.node_count(), times, schedule.entry),
+    crew: Crew(network.node_count(), times, schedule.entry, team_size),
     posts: network.links.map(links => Post { dirty_ends: links.size }),
     slides: Heap(),
   }
@@ -77,15 +83,17 @@ fn Roster.guard_at(self, node: Size) -> Stay {
 
 fn Roster.clear(edit self, crossing: Crossing) {
   guard = @guard_at(crossing.from)
-  edit post = @posts[crossing.from]
-  trip = if post.dirty_ends == 1 {
-    post.guard = none
+  post = @posts[crossing.from]
+  slide: Trip? = if post.dirty_ends == 1 {
     Trip { origin: guard, route: [], arrival: post.threatened_until }
   } else {
-    @crew.send(crossing.from)
+    none
   }
 
+  trip = @crew.send(Job { node: crossing.from, ready: guard.since }, slide)
   member = trip.origin.member
+  if member == guard.member { @posts[crossing.from].guard = none }
+
   var now = trip.origin.since
   for step in trip.route {
     (sets_out, arrives) = @crew.trails.soonest_walk(step.edge, now)

@@ -7,16 +7,19 @@ fn is_earlier(a: Stay, b: Stay) -> Bool { (a.since, a.member) < (b.since, b.memb
 
 internal type Spares {
   by_node: List<Heap<Stay>>,
+  // Every stay in `by_node`, among others that have ended.
+  all: Heap<Stay>,
   // Every node that has a spare member, among others that no longer do. The latest are last.
   recent_nodes: List<Size> = [],
 }
 
 internal fn Spares.new(node_count: Size) -> Spares {
-  Spares { by_node: List.filled(node_count, Heap<Stay>()) }
+  Spares { by_node: List.filled(node_count, Heap<Stay>()), all: Heap() }
 }
 
 internal fn Spares.add(edit self, stay: Stay) {
   @by_node[stay.node].push(stay, is_earlier)
+  @all.push(stay, is_earlier)
   @recent_nodes.push(stay.node)
 }
 
@@ -24,6 +27,16 @@ internal fn Spares.add(edit self, stay: Stay) {
 internal fn Spares.first_at(self, node: Size) -> Stay? { @by_node[node].peek() }
 
 internal fn Spares.remove_first_at(edit self, node: Size) { _ = @by_node[node].pop(is_earlier) }
+
+// Whoever is free first anywhere.
+internal fn Spares.first(edit self) -> Stay? {
+  while @all.peek() is some(stay) {
+    if @first_at(stay.node) == stay { return stay }
+    _ = @all.pop(is_earlier)
+  }
+
+  none
+}
 
 // Someone at the node that was last added to, of those that still have a spare member.
 internal fn Spares.most_recent(edit self) -> Stay? {

@@ -39,6 +39,20 @@ pub fn grid(width: Size, height: Size) -> List<(Int, Int)> {
   edges
 }
 
+// 30 rows of 30 nodes. It has the edges along the rows, and then those down columns 0, 10 and 20.
+pub fn town() -> List<(Int, Int)> {
+  var edges = List<(Int, Int)>()
+  for node in 0..900 {
+    if node % 30 > 0 { edges.push((node - 1, node)) }
+  }
+
+  for column in [0, 10, 20] {
+    for node in column..870 by 30 { edges.push((node, node + 30)) }
+  }
+
+  edges
+}
+
 // An edge between every two nodes.
 pub fn complete(node_count: Size) -> List<(Int, Int)> {
   var edges = List<(Int, Int)>()

@@ -68,6 +68,48 @@ test "two members go round a ring both ways" {
   expect clean_timetable(ring, times, 2).finish() == 50
 }
 
+test "three members clear a star at once, and any others stay at the entry" {
+  team_size = each(3, 1_000_000_000)
+  timetable = clean_timetable(star(), [usual, usual, usual], team_size)
+  expect timetable.team_size == team_size and timetable.finish() == 10
+  expect timetable.moves.map(move => move.member).sorted() == [0, 1, 2]
+}
+
+test "nobody follows the one member that a path needs" {
+  timetable = clean_timetable(Network(50, samples.grid(1, 50)), List.filled(49, usual), 1000)
+  expect timetable.moves.size == 49 and timetable.finish() == 490
+}
+
+// Today's plan from node 0 with the usual times, as the model would walk it.
+fn walked_in_turn(network: Network, edges: [(Int, Int)]) -> Timetable {
+  Site { edges, times: edges.map(_ => usual), entry: 0 }.one_at_a_time(sweep.plan(network, 0))
+}
+
+test "a larger team finishes a binary tree sooner" {
+  edges = samples.binary_tree(7)
+  (network, times) = (Network(255, edges), edges.map(_ => usual))
+  expect walked_in_turn(network, edges).finish() == 3896
+  expect clean_timetable(network, times, 8).finish() <= 1300
+  expect clean_timetable(network, times, 16).finish() <= 700
+
+  // With a member for each leaf, nobody has to wait.
+  expect clean_timetable(network, times, 128).finish() == 70
+}
+
+test "sixteen members finish a town in a fifth of the time" {
+  edges = samples.town()
+  network = Network(900, edges)
+  today = walked_in_turn(network, edges)
+  expect edges.size == 957 and today.team_size == 4 and today.finish() == 12_464
+  expect clean_timetable(network, edges.map(_ => usual), 16).finish() <= 2500
+}
+
+test "a spare member takes a guard's last edge, if the guard has to wait for a slow one" {
+  network = Network(3, [(0, 1), (0, 1), (1, 2)])
+  times = [usual, EdgeTime { clearing: 100, walking: 2 }, EdgeTime { clearing: 90, walking: 2 }]
+  expect clean_timetable(network, times, 3).finish() == 100
+}
+
 test "a timetable can begin with loops at the entry" {
   expect clean_timetable(Network(1, [(0, 0), (0, 0)]), [usual, usual], 2).finish() == 20
 }
