@@ -131,6 +131,15 @@ fn expect_good(node_count: Size, site: Site, extra: Size, max_steps: Int) {
   expect timetable == sweep.plan_timetable(network, site.times, site.entry, team_size, max_steps)
 }
 
+// Working at once, a member would walk back along the slow edge. The plan doesn't.
+test "a timetable is no later than the plan, even where working at once would be" {
+  edges: List<(Int, Int)> = [(0, 1), (1, 2), (2, 0), (1, 2), (1, 0)]
+  times = List.filled(4, EdgeTime { clearing: 1, walking: 1 })
+    + [EdgeTime { clearing: 1000, walking: 1000 }]
+  expect_good(3, Site { edges, times, entry: 0 }, extra: 0, max_steps: 0)
+  expect clean_timetable(Network(3, edges), times, none).finish() <= 1006
+}
+
 type FewMore = Int where 0 <= it <= 4
 
 test "a timetable keeps every rule" (
