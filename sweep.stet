@@ -18,7 +18,8 @@ import ./src/rules { is_clean_sweep, is_legal, is_walked, leaks_at, no_fewer_wil
 import ./src/stage { is_workable, no_plan_beats_the_orders }
 import ./src/timed_replay
 import ./src/timed_report
-import ./src/times as edge_times
+import ./src/timed_rules { is_clean_timetable, is_true_report }
+import ./src/times as edge_times { are_valid }
 import ./src/timetable as timetables
 
 pub type Network = networks.Network
@@ -268,6 +269,15 @@ pub fn plan_timetable(
 // each edge.
 pub fn replay_timetable(network: Network, times: [EdgeTime], timetable: Timetable) -> TimedReport
     fails WrongTimeCount | BadTime | NoSuchNode {
+  claim never panics
+  claim terminates
+  claim succeeds
+    == (are_valid(network.edges, times) and 0 <= timetable.entry < network.node_count())
+  claim if succeeds { is_true_report(network.edges, times, timetable, result) }
+  claim if succeeds {
+    result.is_clean() == is_clean_timetable(network.edges, times, timetable)
+  }
+
   timed_replay.follow(network, times, timetable)
 }
 

@@ -1,35 +1,56 @@
 // Follows any timetable a move at a time, up to its first leak or illegal move.
-import ./network { Network, NoSuchNode }
+part proofs/timed_replay
+
+import ./network { Network, NoSuchNode, has_ends, is_rising }
 import ./team { Team }
 import ./timed_report { Finished, IllegalTimedMove, TimedFault, TimedLeak, TimedReport }
-import ./times { BadTime, EdgeTime, WrongTimeCount, check_times }
+import ./timed_rules {
+  arrival_time, destination, is_clear_by, is_entered_from, is_legal, is_sound, is_true_report,
+  latest_start, leaks_at, stands_at, threatens,
+}
+import ./times { BadTime, EdgeTime, WrongTimeCount, are_valid, check_times }
 import ./timetable { TimedMove, Timetable }
 
 pub fn follow(network: Network, times: [EdgeTime], timetable: Timetable) -> TimedReport
     fails WrongTimeCount | BadTime | NoSuchNode {
+  claim never panics
+  claim terminates
+  claim succeeds
+    == (are_valid(network.edges, times) and 0 <= timetable.entry < network.node_count())
+  claim if succeeds { is_true_report(network.edges, times, timetable, result) }
+
   check_times(network, times)
   reachable = network.reachable_edges(timetable.entry)
 
   var walkers = Walkers(timetable.team_size, timetable.entry, network.node_count())
   var threats = Threats(network), now = 0
   for move_index, move in timetable.moves {
+    invariant now == latest_start(timetable, move_index) and now >= 0
+    invariant is_sound(network.edges, times, timetable, move_index)
+    invariant walkers.under_way == network.node_count() and identical(threats.network, network)
+    invariant walkers.have_followed(timetable, move_index, now)
+    invariant threats.have_followed(timetable, move_index) and threats.are_safe(now)
+
     if move.start < now {
       return :illegal(IllegalTimedMove { move_index, fault: :out_of_order })
     }
 
     now = move.start
-    walkers.arrive_by(now)
+    walkers.arrive_by(now, proof_only(timetable), proof_only(move_index))
     if fault_in(move, times, walkers, threats) is some(fault) {
       return :illegal(IllegalTimedMove { move_index, fault })
     }
 
-    threats.set_out(move)
+    prove is_legal(network.edges, times, timetable, move_index)
+    threats.set_out(move, proof_only(timetable), proof_only(move_index))
+    proof same_threats(threats, timetable, move_index + 1, now)
+    proof same_company(walkers, timetable, move_index)
     if walkers.team.is_alone(move.member) and not threats.can_leave_empty(move.from, now) {
       edges = threats.against(move.from, now)
       return :leaked(TimedLeak { move_index, time: now, node: move.from, edges })
     }
 
-    walkers.set_out(move)
+    walkers.set_out(move, proof_only(timetable), proof_only(move_index))
   }
 
   dirty_edges = reachable.filter(edge => threats.uses[edge].clear_at is none)
@@ -65,13 +86,33 @@ fn Walkers.new(team_size: Size, entry: Size, node_count: Size) -> Walkers {
   Walkers { team: Team(team_size, entry, node_count + 1), under_way: node_count, arrivals: Heap() }
 }
 
-fn Walkers.set_out(edit self, move: TimedMove) {
+fn Walkers.set_out(
+  edit self,
+  move: TimedMove,
+  timetable: ProofOnly<Timetable>,
+  done: ProofOnly<Size>,
+) {
+  proved require timetable.moves.get(done) == move, 0 <= move.member < timetable.team_size
+  proved require 0 <= move.to < @under_way, move.start < move.end
+  proved require @have_followed(timetable, done, move.start), @are_up_to(move.start)
+  proved require arrival_time(timetable, done, move.member) <= move.start
+  claim never panics
+  claim @under_way == old @under_way and @have_followed(timetable, done + 1, move.start)
+
   @team.move(move.member, @under_way)
   @arrivals.push(Arrival { time: move.end, member: move.member, node: move.to }, is_sooner)
 }
 
-fn Walkers.arrive_by(edit self, now: Int) {
+fn Walkers.arrive_by(edit self, now: Int, timetable: ProofOnly<Timetable>, done: ProofOnly<Size>) {
+  proved require @have_followed(timetable, done, now)
+  claim never panics
+  claim terminates
+  claim @under_way == old @under_way and @have_followed(timetable, done, now) and @are_up_to(now)
+
   while @arrivals.peek() is some(next) and next.time <= now {
+    invariant @under_way == old @under_way and @have_followed(timetable, done, now)
+    decreases @arrivals.size
+
     @team.move(next.member, next.node)
     _ = @arrivals.pop(is_sooner)
   }
@@ -88,6 +129,7 @@ type Threats {
   // empty. Otherwise each walk through a large junction would cost as much as all its edges.
   is_safe: List<Bool>,
 }
+  claim @uses.size == @network.edges.size and @is_safe.size == @network.links.size
 
 fn Threats.new(network: Network) -> Threats {
   Threats {
@@ -109,7 +151,19 @@ fn Threats.threatens(self, edge: Size, node: Size, now: Int) -> Bool {
     or (ends.b == node and not @uses[edge].is_entered_at_b)
 }
 
-fn Threats.set_out(edit self, move: TimedMove) {
+fn Threats.set_out(
+  edit self,
+  move: TimedMove,
+  timetable: ProofOnly<Timetable>,
+  done: ProofOnly<Size>,
+) {
+  proved require timetable.moves.get(done) == move, 0 <= move.edge < @uses.size
+  proved require has_ends(@network.edges[move.edge], move.from, move.to)
+  proved require @have_followed(timetable, done), @are_safe(move.start)
+  claim never panics
+  claim identical(@network, old @network)
+  claim @have_followed(timetable, done + 1) and @are_safe(move.start)
+
   ends = @network.edges[move.edge]
   edit use = @uses[move.edge]
   use.clear_at = min(use.clear_at else move.end, move.end)
@@ -117,6 +171,11 @@ fn Threats.set_out(edit self, move: TimedMove) {
 }
 
 fn Threats.can_leave_empty(edit self, node: Size, now: Int) -> Bool {
+  proved require node < @is_safe.size, @are_safe(now)
+  claim never panics
+  claim identical(@network, old @network) and @uses == old @uses and @are_safe(now)
+  claim result == every edge in 0..@uses.size { not @threatens(edge, node, now) }
+
   if @is_safe[node] { return true }
   if @network.links[node].any(link => @threatens(link.edge, node, now)) { return false }
   @is_safe[node] = true
@@ -125,8 +184,14 @@ fn Threats.can_leave_empty(edit self, node: Size, now: Int) -> Bool {
 
 // The edges that threaten a node, lowest first.
 fn Threats.against(self, node: Size, now: Int) -> List<Size> {
+  claim is_rising(result) and every edge in result { edge < @uses.size }
+  claim every edge in 0..@uses.size { result.has(edge) == @threatens(edge, node, now) }
+
   var edges = List<Size>()
   for edge in 0..@uses.size {
+    invariant is_rising(edges) and every earlier in edges { earlier < edge }
+    invariant every earlier in 0..edge { edges.has(earlier) == @threatens(earlier, node, now) }
+
     if @threatens(edge, node, now) { edges.push(edge) }
   }
 

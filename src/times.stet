@@ -1,5 +1,5 @@
 // How long each edge takes.
-import ./network { Network }
+import ./network { Edge, Network }
 
 pub const max_edge_time = 1_000_000_000
 
@@ -26,6 +26,10 @@ BadTime is Shown {
 }
 
 pub fn check_times(network: Network, times: [EdgeTime]) fails WrongTimeCount | BadTime {
+  claim succeeds == are_valid(network.edges, times)
+  claim (fails WrongTimeCount) == (times.size != network.edges.size)
+  claim if fails BadTime(e) { times.find_where(time => not is_in_range(time)) == e.edge }
+
   if times.size != network.edges.size {
     fail WrongTimeCount { time_count: times.size, edge_count: network.edges.size }
   }
@@ -33,4 +37,12 @@ pub fn check_times(network: Network, times: [EdgeTime]) fails WrongTimeCount | B
   for edge, time in times {
     if not 1 <= time.walking <= time.clearing <= max_edge_time { fail BadTime { edge } }
   }
+}
+
+// The claims are written in terms of these definitions, which are never compiled.
+
+spec fn is_in_range(time: EdgeTime) -> Bool { 1 <= time.walking <= time.clearing <= 1_000_000_000 }
+
+pub spec fn are_valid(edges: [Edge], times: [EdgeTime]) -> Bool {
+  times.size == edges.size and every time in times { is_in_range(time) }
 }

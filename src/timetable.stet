@@ -8,7 +8,16 @@ pub data TimedMove { member: Int, edge: Int, from: Int, to: Int, start: Int, end
 pub data Timetable { entry: Int, team_size: Size, moves: List<TimedMove> }
 
 // The latest end, or 0 if there are no moves.
-pub fn Timetable.finish(self) -> Int { @moves.max_by(move => move.end)?.end else 0 }
+pub fn Timetable.finish(self) -> Int {
+  claim every move in @moves { move.end <= result }
+  claim if @moves.is_empty() {
+    result == 0
+  } else {
+    any move in @moves { move.end == result }
+  }
+
+  @moves.max_by(move => move.end)?.end else 0
+}
 
 TimedMove is Shown {
   fn text(self) -> Text {
