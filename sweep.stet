@@ -7,7 +7,7 @@ import ./src/dispatch
 import ./src/exact { Outcome }
 import ./src/front { Schedule }
 import ./src/greedy
-import ./src/in_turn
+import ./src/in_turn { clearing_of, no_plan_is_quicker, time_in_turn }
 import ./src/limits { too_large }
 import ./src/network as networks { can_reach, is_rising }
 import ./src/plan as plans
@@ -240,6 +240,23 @@ pub fn plan_timetable(
   team_size: Size? = none,
   max_steps: Int = default_max_steps,
 ) -> Timetable fails WrongTimeCount | BadTime | NoSuchNode | TeamTooSmall {
+  claim terminates
+  claim if succeeds {
+    result.entry == entry and is_clean_timetable(network.edges, times, result)
+  }
+
+  claim if not are_valid(network.edges, times) or not 0 <= entry < network.node_count() { fails }
+  claim if are_valid(network.edges, times) and plan(network, entry, max_steps) returns untimed {
+    team = team_size else untimed.team_size
+    if team < untimed.team_size {
+      fails TeamTooSmall(e) and e.needed == untimed.team_size
+    } else {
+      succeeds
+        and result.team_size == team
+        and result.finish() <= time_in_turn(times, untimed, untimed.moves.size)
+    }
+  }
+
   edge_times.check_times(network, times)
   schedule = best_schedule(network, entry, max_steps)
   team = team_size else schedule.team_size
@@ -254,12 +271,24 @@ pub fn plan_timetable(
   }
 
   // Any plan has to clear each edge in turn. If that alone takes as long, its moves aren't needed.
-  if proposed.finish() > in_turn.clearing_time(schedule.crossings, times) {
-    untimed = checked_plan(network, entry, schedule)
-    one_by_one = Timetable { entry, team_size: team, moves: in_turn.timed_moves(untimed, times) }
+  reachable = network.reachable_edges(entry)
+  prove every other: Plan {
+    if other.entry == entry and is_clean_sweep(network.edges, other) {
+      reachable.sum(edge => clearing_of(times, edge))
+        <= time_in_turn(times, other, other.moves.size)
+    }
+  } by {
+    no_plan_is_quicker(times, other, reachable)
+  }
+
+  if proposed.finish() > in_turn.clearing_time(reachable, times) {
+    moves = in_turn.timed_moves(checked_plan(network, entry, schedule), times)
+    one_by_one = Timetable { entry, team_size: team, moves }
     if one_by_one.finish() < proposed.finish() { proposed = one_by_one }
   }
 
+  // Unlike a plan, a timetable isn't proved to pass. So this is what keeps a bad one from going
+  // out.
   report = replay_timetable(network, times, proposed)
   if not report.is_clean() { panic("the planner made a bad timetable: {report}") }
   proposed

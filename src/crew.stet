@@ -71,6 +71,8 @@ fn Crew.hurried(edit self, job: Job, take first: Trip) -> Trip {
   var free_before = best.arrival
   while best.arrival > job.ready
       and @nearest_trip(job, first_search_links, free_before) is some(trip) {
+    decreases free_before - Int.min_value()
+
     free_before = trip.origin.since
     best = sooner(best, trip)
   }
@@ -100,6 +102,8 @@ fn Crew.shortened(edit self, job: Job, take known: Trip) -> Trip {
 }
 
 fn Crew.nearest_trip(edit self, job: Job, max_links: Size, free_before: Int) -> Trip? {
+  claim if result is some(trip) { trip.origin.since < free_before }
+
   route = try @trails.from_nearest(job.node, max_links, node => {
     @spares.first_at(node) is some(stay) and stay.since < free_before
   })

@@ -1,14 +1,22 @@
 // Times a plan as it's written, with one member walking at a time.
-import ./front { Crossing }
 import ./limits { add_counts }
+import ./network { is_rising }
 import ./plan { Plan }
+import ./rules { is_walked }
 import ./times { EdgeTime }
 import ./timetable { TimedMove }
 
 // Each move starts as the one before it ends, and takes just the time that it needs.
 pub fn timed_moves(plan: Plan, times: [EdgeTime]) -> List<TimedMove> {
+  proved require every time in times { 0 <= time.walking <= time.clearing }
+  claim every move in result { move.end <= time_in_turn(times, plan, plan.moves.size) }
+
   var moves = List<TimedMove>(), is_clear = List.filled(times.size, false), start = 0
-  for move in plan.moves {
+  for done, move in plan.moves {
+    invariant start == time_in_turn(times, plan, done) and start >= 0
+    invariant every earlier in moves { earlier.end <= start }
+    invariant every edge, flag in is_clear { flag == is_walked(plan, done, edge) }
+
     time = times[move.edge]
     end = add_counts(start, if is_clear[move.edge] { time.walking } else { time.clearing })
     moves.push(TimedMove {
@@ -27,7 +35,62 @@ pub fn timed_moves(plan: Plan, times: [EdgeTime]) -> List<TimedMove> {
   moves
 }
 
-// The time that these crossings take one after another, with no walking in between.
-pub fn clearing_time(crossings: [Crossing], times: [EdgeTime]) -> i128 {
-  crossings.sum(crossing => i128(times[crossing.edge].clearing))
+// The time that these edges take to clear one after another, with no walking in between.
+pub fn clearing_time(edges: [Size], times: [EdgeTime]) -> i128 {
+  claim result == edges.sum(edge => clearing_of(times, edge))
+
+  edges.sum(edge => i128(times[edge].clearing))
+}
+
+// The rest is for the proofs, and is never compiled.
+
+// How long a plan's first `done` moves take, one at a time.
+pub spec fn time_in_turn(times: [EdgeTime], plan: Plan, done: Int) -> Int {
+  claim if every time in times { 0 <= time.walking <= time.clearing } { result >= 0 }
+
+  if not 0 < done <= plan.moves.size { return 0 }
+  edge = plan.moves[done - 1].edge
+  time = times.get(edge) else return time_in_turn(times, plan, done - 1)
+  time_in_turn(times, plan, done - 1)
+    + if is_walked(plan, done - 1, edge) { time.walking } else { time.clearing }
+}
+
+pub spec fn clearing_of(times: [EdgeTime], edge: Int) -> Int { times.get(edge)?.clearing else 0 }
+
+spec fn spent_clearing(times: [EdgeTime], plan: Plan, done: Int, edge: Int) -> Int {
+  if is_walked(plan, done, edge) { clearing_of(times, edge) } else { 0 }
+}
+
+proof fn at_least_what_was_cleared(times: [EdgeTime], plan: Plan, done: Int, edges: [Size]) {
+  require 0 <= done <= plan.moves.size, is_rising(edges)
+  require every time in times { 0 <= time.walking <= time.clearing }
+  claim edges.sum(edge => spent_clearing(times, plan, done, edge))
+    <= time_in_turn(times, plan, done)
+
+  if done > 0 {
+    at_least_what_was_cleared(times, plan, done - 1, edges)
+    if edges.find_where(edge => edge == plan.moves[done - 1].edge) is some(at) {
+      sum_differs_at(
+        edges,
+        at,
+        edge => spent_clearing(times, plan, done - 1, edge),
+        edge => spent_clearing(times, plan, done, edge),
+      )
+    } else {
+      sum_same(
+        edges,
+        edge => spent_clearing(times, plan, done - 1, edge),
+        edge => spent_clearing(times, plan, done, edge),
+      )
+    }
+  }
+}
+
+// A plan takes at least as long as it takes to clear any of the edges that it walks.
+pub proof fn no_plan_is_quicker(times: [EdgeTime], plan: Plan, edges: [Size]) {
+  require is_rising(edges), every edge in edges { is_walked(plan, plan.moves.size, edge) }
+  require every time in times { 0 <= time.walking <= time.clearing }
+  claim edges.sum(edge => clearing_of(times, edge)) <= time_in_turn(times, plan, plan.moves.size)
+
+  at_least_what_was_cleared(times, plan, plan.moves.size, edges)
 }

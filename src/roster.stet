@@ -63,6 +63,8 @@ pub fn timed_moves(
 // the guards at the two ends of a line meet partway, where the schedule has one walk all of it.
 fn Roster.make_slides(edit self) {
   while @slides.pop(is_sooner) is some(slide) {
+    decreases (@crew.trails.clearing_starts.count(start => start is none), @slides.size)
+
     if @posts[slide.node].dirty_ends != 1 { continue }
     link = @network.links[slide.node].first_where(link => not @crew.trails.has(link.edge))
       else panic("a node with a contaminated end has a contaminated edge")

@@ -8,7 +8,7 @@ internal type Trails {
   times: [EdgeTime],
   routes: Routes,
   // When someone sets out to clear each edge.
-  clearing_starts: List<Int?>,
+  internal readonly clearing_starts: List<Int?>,
   // Whether the routes have no links yet. A loop doesn't give them one.
   is_empty: Bool = true,
 }
