@@ -2,6 +2,8 @@
 // claims are written with these definitions, which are never compiled. `done` counts the moves that
 // have started.
 import ./network { Edge, can_reach, has_ends, is_rising, touches }
+import ./plan { Move, Plan }
+import ./rules
 import ./timed_report { Finished, TimedLeak, TimedReport }
 import ./times { EdgeTime }
 import ./timetable { Timetable }
@@ -138,4 +140,78 @@ spec fn describes_finish(edges: [Edge], timetable: Timetable, finished: Finished
     and every edge in 0..edges.size {
       finished.dirty_edges.has(edge) == is_missed(edges, timetable, edge)
     }
+}
+
+// The harm that those rules are there to prevent: at no time, even between moves, does a clear edge
+// meet a threatening one at a node where nobody stands.
+pub proof fn no_gap_is_ever_left(
+  edges: [Edge],
+  times: [EdgeTime],
+  timetable: Timetable,
+  done: Int,
+  time: Int,
+  node: Int,
+  cleared: Int,
+  dirty: Int,
+) {
+  require 0 <= done <= timetable.moves.size, is_sound(edges, times, timetable, done)
+  require time >= latest_start(timetable, done)
+  require 0 <= cleared < edges.size
+    and touches(edges[cleared], node)
+    and is_clear_by(timetable, done, time, cleared)
+  require threatens(edges, timetable, done, time, dirty, node)
+  claim any member in 0..timetable.team_size { stands_at(timetable, done, time, member, node) }
+
+  move = timetable.moves[done - 1]
+  prove is_legal(edges, times, timetable, done - 1) and not leaks_at(edges, timetable, done - 1)
+  if node == move.from {
+    prove threatens(edges, timetable, done, move.start, dirty, node)
+  } else if node == move.to and move.end <= time {
+    prove stands_at(timetable, done, time, move.member, node)
+  } else {
+    no_gap_is_ever_left(edges, times, timetable, done - 1, time, node, cleared, dirty)
+  }
+}
+
+// The plan is the timetable without its times.
+spec fn has_same_moves(plan: Plan, timetable: Timetable) -> Bool {
+  plan.entry == timetable.entry
+    and plan.team_size == timetable.team_size
+    and plan.moves.size == timetable.moves.size
+    and every at, move in timetable.moves {
+      plan.moves[at] == Move { member: move.member, edge: move.edge, from: move.from, to: move.to }
+    }
+}
+
+// A move that starts after all the earlier ones have ended leaks just when it would in a plan.
+pub proof fn clock_only_matters_to_overlaps(
+  edges: [Edge],
+  plan: Plan,
+  timetable: Timetable,
+  at: Int,
+) {
+  require has_same_moves(plan, timetable), rules.is_legal(edges, plan, at)
+
+  spec move = timetable.moves[at]
+
+  require 0 <= move.start < move.end,
+    every earlier in 0..at { timetable.moves[earlier].end <= move.start }
+
+  claim leaks_at(edges, timetable, at) == rules.leaks_at(edges, plan, at)
+
+  prove every member in 0..plan.team_size {
+    stands_at(timetable, at, move.start, member, rules.position_after(plan, at, member))
+  } by {
+    everyone_has_arrived(plan, timetable, at, move.start, member)
+  }
+}
+
+proof fn everyone_has_arrived(plan: Plan, timetable: Timetable, done: Int, time: Int, member: Int) {
+  require has_same_moves(plan, timetable), 0 <= done <= plan.moves.size
+  require time >= 0, every earlier in 0..done { timetable.moves[earlier].end <= time }
+  claim stands_at(timetable, done, time, member, rules.position_after(plan, done, member))
+
+  if done > 0 {
+    everyone_has_arrived(plan, timetable, done - 1, time, member)
+  }
 }
