@@ -13,8 +13,8 @@ pub fn timed_moves(plan: Plan, times: [EdgeTime]) -> List<TimedMove> {
 
   var moves = List<TimedMove>(), is_clear = List.filled(times.size, false), start = 0
   for done, move in plan.moves {
-    invariant start == time_in_turn(times, plan, done) and start >= 0
-    invariant every earlier in moves { earlier.end <= start }
+    // The clock shows how long the moves so far have taken.
+    invariant start == time_in_turn(times, plan, done)
     invariant every edge, flag in is_clear { flag == is_walked(plan, done, edge) }
 
     time = times[move.edge]
@@ -67,23 +67,7 @@ proof fn at_least_what_was_cleared(times: [EdgeTime], plan: Plan, done: Int, edg
   claim edges.sum(edge => spent_clearing(times, plan, done, edge))
     <= time_in_turn(times, plan, done)
 
-  if done > 0 {
-    at_least_what_was_cleared(times, plan, done - 1, edges)
-    if edges.find_where(edge => edge == plan.moves[done - 1].edge) is some(at) {
-      sum_differs_at(
-        edges,
-        at,
-        edge => spent_clearing(times, plan, done - 1, edge),
-        edge => spent_clearing(times, plan, done, edge),
-      )
-    } else {
-      sum_same(
-        edges,
-        edge => spent_clearing(times, plan, done - 1, edge),
-        edge => spent_clearing(times, plan, done, edge),
-      )
-    }
-  }
+  if done > 0 { at_least_what_was_cleared(times, plan, done - 1, edges) }
 }
 
 // A plan takes at least as long as it takes to clear any of the edges that it walks.

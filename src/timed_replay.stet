@@ -190,7 +190,6 @@ fn Threats.against(self, node: Size, now: Int) -> List<Size> {
   var edges = List<Size>()
   for edge in 0..@uses.size {
     invariant is_rising(edges) and every earlier in edges { earlier < edge }
-    invariant every earlier in 0..edge { edges.has(earlier) == @threatens(earlier, node, now) }
 
     if @threatens(edge, node, now) { edges.push(edge) }
   }

@@ -163,8 +163,8 @@ pub proof fn no_gap_is_ever_left(
   claim any member in 0..timetable.team_size { stands_at(timetable, done, time, member, node) }
 
   move = timetable.moves[done - 1]
-  prove is_legal(edges, times, timetable, done - 1) and not leaks_at(edges, timetable, done - 1)
   if node == move.from {
+    // The threat was there when the move started. It didn't leak, so someone stayed behind.
     prove threatens(edges, timetable, done, move.start, dirty, node)
   } else if node == move.to and move.end <= time {
     prove stands_at(timetable, done, time, move.member, node)
@@ -201,17 +201,5 @@ pub proof fn clock_only_matters_to_overlaps(
 
   prove every member in 0..plan.team_size {
     stands_at(timetable, at, move.start, member, rules.position_after(plan, at, member))
-  } by {
-    everyone_has_arrived(plan, timetable, at, move.start, member)
-  }
-}
-
-proof fn everyone_has_arrived(plan: Plan, timetable: Timetable, done: Int, time: Int, member: Int) {
-  require has_same_moves(plan, timetable), 0 <= done <= plan.moves.size
-  require time >= 0, every earlier in 0..done { timetable.moves[earlier].end <= time }
-  claim stands_at(timetable, done, time, member, rules.position_after(plan, done, member))
-
-  if done > 0 {
-    everyone_has_arrived(plan, timetable, done - 1, time, member)
   }
 }
