@@ -78,7 +78,10 @@ fn Crew.hurried(edit self, job: Job, take first: Trip) -> Trip {
   }
 
   @allowance = add_counts(@allowance, allowance_per_crossing)
-  if @spares.first() is some(stay) and stay.since < free_before {
+
+  // This may be someone who was just tried. That route favored the newest edges, which may still be
+  // being cleared, so the older way is worth a try too.
+  if @spares.first() is some(stay) and stay.since <= free_before {
     best = @or_from_afar(job, best, stay)
   }
 

@@ -110,6 +110,13 @@ test "a spare member takes a guard's last edge, if the guard has to wait for a s
   expect clean_timetable(network, times, 3).finish() == 100
 }
 
+test "members don't queue for the newest of many edges between the same two nodes" {
+  network = Network(2, List.filled(200, (0, 1)))
+
+  // Two members stand guard, and the other ten take 12 for each edge and the way back.
+  expect clean_timetable(network, List.filled(200, usual), 12).finish() <= 250
+}
+
 test "a timetable can begin with loops at the entry" {
   expect clean_timetable(Network(1, [(0, 0), (0, 0)]), [usual, usual], 2).finish() == 20
 }
