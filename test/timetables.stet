@@ -20,7 +20,7 @@ fn grid(width: Size, height: Size) -> List<(Int, Int)> {
 // The pipes lead to a ring that's numbered alternately down its two sides, with each edge tripled.
 // `plan` has 4 members make 64 million moves here, which a larger or smaller team mustn't pay for.
 fn check_plan_is_not_written_out() {
-  var edges = pipes.between_two_nodes(20) + [(1, 142)]
+  var edges = pipes.between_two_nodes(20) + [(1, 8141)]
   for _ in 0..3 {
     edges.extend([(142, 143), (8140, 8141)])
     for node in 142..8140 { edges.push((node, node + 2)) }
