@@ -282,9 +282,10 @@ pub fn plan_timetable(
   }
 
   if proposed.finish() > in_turn.clearing_time(reachable, times) {
-    moves = in_turn.timed_moves(checked_plan(network, entry, schedule), times)
-    one_by_one = Timetable { entry, team_size: team, moves }
-    if one_by_one.finish() < proposed.finish() { proposed = one_by_one }
+    untimed = checked_plan(network, entry, schedule)
+    if in_turn.finish(untimed, times) < proposed.finish() {
+      proposed.moves = in_turn.timed_moves(untimed, times)
+    }
   }
 
   // Unlike a plan, a timetable isn't proved to pass. So this is what keeps a bad one from going

@@ -17,8 +17,7 @@ pub fn timed_moves(plan: Plan, times: [EdgeTime]) -> List<TimedMove> {
     invariant start == time_in_turn(times, plan, done)
     invariant every edge, flag in is_clear { flag == is_walked(plan, done, edge) }
 
-    time = times[move.edge]
-    end = add_counts(start, if is_clear[move.edge] { time.walking } else { time.clearing })
+    end = add_counts(start, walk(move.edge, times, edit is_clear))
     moves.push(TimedMove {
       member: move.member,
       edge: move.edge,
@@ -28,11 +27,29 @@ pub fn timed_moves(plan: Plan, times: [EdgeTime]) -> List<TimedMove> {
       end,
     })
 
-    is_clear[move.edge] = true
     start = end
   }
 
   moves
+}
+
+// When those moves would finish, without the memory that they'd take.
+pub fn finish(plan: Plan, times: [EdgeTime]) -> Int {
+  claim result == time_in_turn(times, plan, plan.moves.size)
+
+  var is_clear = List.filled(times.size, false), now = 0
+  for done, move in plan.moves {
+    invariant every edge, flag in is_clear { flag == is_walked(plan, done, edge) }
+
+    now = add_counts(now, walk(move.edge, times, edit is_clear))
+  }
+
+  now
+}
+
+// Returns the time that an edge needs, and marks it as clear.
+fn walk(edge: Size, times: [EdgeTime], edit is_clear: [Bool]) -> Int {
+  if replace(edit is_clear[edge], true) { times[edge].walking } else { times[edge].clearing }
 }
 
 // The time that these edges take to clear one after another, with no walking in between.
