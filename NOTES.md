@@ -1,7 +1,11 @@
 # Notes
 
 ## Open questions about the spec
-None.
+- **Does the last sentence of rule 8 cover `plan_timetable`?** It's taken to be about the calls that
+  return plans. To keep rule 14, `plan_timetable` writes out `plan`'s moves and compares the two, but
+  only if its own timetable takes longer than clearing every edge in turn. That's mostly with a team
+  near the smallest, and then it briefly takes `plan`'s memory as well as its own. On the worst
+  network known, that adds 2 GB to a timetable of 1.5 to 3 GB.
 
 ## Rules that must always hold
 1. When a returned plan ends, every edge that can be reached from the entry is clear.
@@ -47,3 +51,10 @@ None.
 - A timed move with several faults is given the first of these: out of order, no such member, still
   walking, the other faults of an untimed move, too quick. A move that ends before it starts is too
   quick.
+- A member is called from the entry when they could start an edge sooner than the others who were
+  tried, even if that turns out not to change the finish.
+- Fetching members from far away, when someone nearer could do the job later, is rationed to about a
+  million moves and 32 more for each edge. So on a long network, part of a huge team may stay behind
+  although it could have helped.
+- Members' routes are found by counting edges, and then compared by time. So a member may take a slow
+  edge where a detour would be quicker.

@@ -2,7 +2,8 @@
 
 Plans how a small team can clear every edge of a network, such as pipes to flush or tunnels to
 search, when contamination creeps back through any node that's left unguarded. It can also replay
-anyone's plan, and show where contamination returns.
+anyone's plan, and show where contamination returns. Given the time that each edge takes, it makes
+and checks [timetables](#timetables), in which the members work at once.
 
 Add it to a Stet project with `stet add PATH/TO/THIS/FOLDER local/sweep`, and then:
 
@@ -61,6 +62,8 @@ what. `stet build demo/main.stet -o tmp/demo && tmp/demo` runs it.
 | `plan_greedy(network, entry)` | Plans quickly. The team is the smallest if the network is a tree, and may be larger otherwise. |
 | `replay(network, plan)` | Returns a `Report`, with `is_clean()`, `first_leak()`, all the `leaks`, any `illegal_move`, and the reachable `dirty_edges` that are left. |
 | `Replay(network, entry, team_size)` | Replays by `step(move)`. Between moves, ask for `position(member)`, `is_clear(edge)` and `needs_guard(node)`. |
+| `plan_timetable(network, times, entry, team_size, max_steps)` | Makes a clean `Timetable` for your team. `max_steps` is as in `plan`, and the team defaults to the one that `plan` finds. If yours is smaller, it fails with `TeamTooSmall`, which names that one. |
+| `replay_timetable(network, times, timetable)` | Returns a `TimedReport`, with `is_clean()`. It's `:leaked` or `:illegal`, for the first such move, or else `:finished`, with the `finish` and the reachable `dirty_edges` that were never walked. |
 
 A call fails with `NoSuchNode` if the entry or an edge's end isn't a node. `is_clear` and
 `needs_guard` panic if they're given an edge or a node that the network doesn't have.
@@ -84,8 +87,67 @@ dead ends run between the same two nodes, and the entry is partway along one, th
 A plan lists every move, so it can take gigabytes if a large team has to go far from the entry, or
 if a small one has to walk back and forth. `plan` takes a smaller team however far it has to walk.
 
+## Timetables
+```stet
+import local/sweep { EdgeTime, Network, TimedMove }
+
+fn main() {
+  network = Network(4, [(0, 1), (0, 2), (0, 3)])
+  times = List.filled(3, EdgeTime { clearing: 10, walking: 2 })  // One for each edge.
+
+  var timetable = sweep.plan_timetable(network, times, entry: 0)
+  for move in timetable.moves { Console.print("{move}") }
+  Console.print("{sweep.replay_timetable(network, times, timetable)}")
+
+  three = sweep.plan_timetable(network, times, entry: 0, team_size: 3)
+  Console.print("a team of 3 finishes at {three.finish()}")
+
+  // In the crew's log, the guard didn't wait for the other member to come back.
+  timetable.moves[2] = TimedMove { member: 0, edge: 1, from: 0, to: 2, start: 11, end: 21 }
+  Console.print("{sweep.replay_timetable(network, times, timetable)}")
+}
+```
+```text
+member 1 walks edge 0 from node 0 to node 1, from time 0 to 10
+member 1 walks edge 0 from node 1 to node 0, from time 10 to 12
+member 1 walks edge 1 from node 0 to node 2, from time 12 to 22
+member 0 walks edge 2 from node 0 to node 3, from time 12 to 22
+every reachable edge is clear, nothing leaked, and the timetable finishes at 22
+a team of 3 finishes at 10
+move 2 leaks at time 11, at node 0, from edge 2
+```
+
+Times are whole numbers in any unit, with 1 ≤ walking ≤ clearing ≤ 1,000,000,000. Both calls fail
+with `WrongTimeCount` unless each edge has one `EdgeTime`, and with `BadTime` for the first edge
+whose times are out of range.
+
+- Everyone is at the entry at time 0, and moves are listed in order of start. A timetable finishes
+  at its latest end, or at 0 if it has no moves.
+- An edge is clear from the moment that someone first finishes walking it. A move needs the walking
+  time if its edge is clear at its start, and else the clearing time. It may take longer.
+- A member who's inside an edge guards neither end. Members may share an edge, and pass each other.
+- An edge *threatens* each of its ends until it's clear, or someone sets out along it from that end.
+  A loop threatens its node until it's clear.
+- A move *leaks* if it leaves a node empty while an edge threatens that node.
+- At any one moment, arrivals come first, and then departures in the order listed.
+- A move is illegal if it has an `:untimed` fault, as a move in a plan can, or if it's
+  `:out_of_order`, its member is `:still_walking`, or it's `:too_quick`.
+
+**A timetable needn't be the shortest possible.** It never finishes later than `plan`'s plan for the
+same steps would, walked one move at a time. Members beyond the smallest team are used to finish
+sooner, though now and then a larger team finishes later than a smaller one. With 10 to clear an edge
+and 2 to walk it, a town of 957 edges takes 12,464 one move at a time. Its smallest team of 4 takes
+about 11,000, a team of 8 about 3,000, and one of 16 about 1,400.
+
+Members who aren't needed stay at the entry and cost no memory, so the team can be huge. Each move
+takes just the time that it needs, and the same call always gives the same timetable.
+
+`plan_timetable` searches as `plan` does, so pass fewer steps for a quick answer. With none, a grid
+of 200 by 200 takes about a second for a team of 400, and has a million moves. Like a plan, a
+timetable can take gigabytes.
+
 ## How sure it is
-**Proved of the planners,** for every network, entry and number of steps:
+**Proved of `plan`, `plan_exact` and `plan_greedy`,** for every network, entry and number of steps:
 - A returned plan clears every edge that can be reached, never leaks, and moves only its own team's
   members, each along an edge from where they stand.
 - No plan that keeps those rules has a smaller team than one from `plan_exact`. The same is true of
@@ -112,9 +174,31 @@ if a small one has to walk back and forth. `plan` takes a smaller team however f
 **Proved of any clean plan:** someone always stands wherever a cleared edge meets a contaminated
 one, and each move starts at the entry or at an edge that's already clear.
 
-[src/rules.stet](src/rules.stet) has the definitions that those claims use. The proofs rely on the
-claims of Stet's own libraries, and suppose that memory doesn't run out. They don't say how long a
-call takes. To read the code without them, run `stet doc FILE --code`.
+**Proved of `plan_timetable`:**
+- Every call ends. It fails only for bad times, an entry that isn't a node, or a team that's smaller
+  than `plan`'s for the same steps. `TeamTooSmall` names that team.
+- A returned timetable has your entry and team size, or `plan`'s team if you gave none. It finishes
+  no later than `plan`'s plan would, walked one move at a time.
+
+**Checked on every call of `plan_timetable`:** the timetable clears every reachable edge, with legal
+moves by your team alone, and never leaks. The call replays it, and would panic rather than return
+one that isn't clean. That it never does panic is only tested.
+
+**Proved of `replay_timetable`,** for every network, times and timetable:
+- It ends, never panics, and fails only for bad times or an entry that isn't a node.
+- It stops at the first move that leaks or is illegal, and only there, and says which of the two it
+  is. A leak has that move's time and node, and just the edges that threaten it, lowest first.
+- If it doesn't stop, it gives the latest end, and just the reachable edges that were never walked,
+  lowest first. It calls a timetable clean if, and only if, it doesn't stop and there are none.
+
+**Proved of the rules with a clock:** until a move leaks or is illegal, someone always stands wherever
+a clear edge meets a threatening one. A legal move that starts once all the earlier ones have ended
+leaks just when it would without the times.
+
+[src/rules.stet](src/rules.stet) and [src/timed_rules.stet](src/timed_rules.stet) have the
+definitions that those claims use. The proofs rely on the claims of Stet's own libraries, and
+suppose that memory doesn't run out. They don't say how long a call takes. To read the code without
+them, run `stet doc FILE --code`.
 
 **Only tested:**
 - That the greedy search is quick. A script runs it on networks of 200,000 nodes and prints the
@@ -131,4 +215,7 @@ call takes. To read the code without them, run `stet doc FILE --code`.
 - That `is_small` leaves out what can't be reached, and says no above its limits.
 - How far a leak spreads, the leaks after the first, which edges are left contaminated after a
   leak, and what a `Replay` shows between moves. These are compared with a slow model.
+- That each move of a returned timetable takes just the time that it needs, how soon a larger team
+  finishes, that the members who aren't needed stay behind, and that a call is repeatable.
+- How quick `plan_timetable` is, and how many moves a huge team makes. A script sets limits on both.
 - Which fault an illegal move is given, and the wording of the messages.

@@ -60,6 +60,17 @@ test "two members clear the last two arms of a star at once" {
   expect timetable.team_size == 2 and timetable.finish() == 22
 }
 
+test "the README's timetable leaks if its guard leaves early" {
+  times = [usual, usual, usual]
+  var timetable = clean_timetable(star(), times, none)
+  expect timetable.moves.map(move => (move.member, move.edge, move.from, move.start, move.end))
+    == [(1, 0, 0, 0, 10), (1, 0, 1, 10, 12), (1, 1, 0, 12, 22), (0, 2, 0, 12, 22)]
+
+  timetable.moves[2] = sweep.TimedMove { member: 0, edge: 1, from: 0, to: 2, start: 11, end: 21 }
+  expect "{sweep.replay_timetable(star(), times, timetable)}"
+    == "move 2 leaks at time 11, at node 0, from edge 2"
+}
+
 test "two members go round a ring both ways" {
   ring = Network(6, [(0, 1), (1, 2), (2, 3), (3, 4), (4, 5), (5, 0)])
   var times = List.filled(6, usual)
