@@ -149,13 +149,23 @@ fn expect_good(node_count: Size, site: Site, extra: Size, max_steps: Int) {
   expect timetable == sweep.plan_timetable(network, site.times, site.entry, team_size, max_steps)
 }
 
-// Working at once, a member would walk back along the slow edge. The plan doesn't.
-test "a timetable is no later than the plan, even where working at once would be" {
+// The plan never walks back along the slow edge.
+test "a timetable is no later than the plan, when the newest way back is slow" {
   edges: List<(Int, Int)> = [(0, 1), (1, 2), (2, 0), (1, 2), (1, 0)]
   times = List.filled(4, EdgeTime { clearing: 1, walking: 1 })
     + [EdgeTime { clearing: 1000, walking: 1000 }]
   expect_good(3, Site { edges, times, entry: 0 }, extra: 0, max_steps: 0)
   expect clean_timetable(Network(3, edges), times, none).finish() <= 1006
+}
+
+// Working at once would finish at 284 here.
+test "the plan is walked one move at a time, in the rare case where that's sooner" {
+  edges: List<(Int, Int)> = [(0, 1), (1, 2), (2, 3), (1, 3), (0, 2), (0, 2)]
+  times = [(7, 4), (95, 82), (13, 1), (13, 9), (96, 76), (40, 26)].map(
+    ((clearing, walking)) => EdgeTime { clearing, walking }
+  )
+  (network, site) = (Network(4, edges), Site { edges, times, entry: 0 })
+  expect clean_timetable(network, times, none) == site.one_at_a_time(sweep.plan(network, 0))
 }
 
 type FewMore = Int where 0 <= it <= 4
