@@ -1,11 +1,11 @@
 # Notes
 
 ## Open questions about the spec
-- **Does the last sentence of rule 8 cover `plan_timetable`?** It's taken to be about the calls that
-  return plans. To keep rule 14, `plan_timetable` writes out `plan`'s moves and compares the two, but
-  only if its own timetable takes longer than clearing every edge in turn. That's mostly with a team
-  near the smallest, and then it briefly takes `plan`'s memory as well as its own. On the worst
-  network known, that adds 2 GB to a timetable of 1.5 to 3 GB.
+- **May a guard set out late on the walk back?** The ticket has each member set out when their last
+  move of the sweep ends. But that member may be guarding a node while someone else is still clearing
+  an edge to it, and leaving then would leak. Rule 13 is taken to come first, so one member waits at
+  such a node, for just as long as it needs them (rule 21). Nobody waits like this if the walk back
+  is clean as the ticket words it.
 
 ## Rules that must always hold
 1. When a returned plan ends, every edge that can be reached from the entry is clear.
@@ -17,7 +17,8 @@
 7. A plan that keeps rules 1 to 4 is called clean, and no other is.
 8. The exact search takes at most a byte of memory for each of its `max_steps`, besides what's in
    proportion to the network's size. That goes for `plan` too, except on a small network, where it
-   ignores `max_steps`. A plan that isn't returned takes no memory for its moves.
+   ignores `max_steps`. In the calls that return plans, a plan that isn't returned takes no memory
+   for its moves. Making a timetable may briefly take the plan's memory too.
 9. Every call of a planner or of `replay` ends, and doesn't panic on a network of up to 2^32 nodes,
    unless a count of its work overflows.
 10. `plan` never asks for more members than `plan_greedy` does, or than `plan_exact` returns or
@@ -26,12 +27,18 @@
 12. Wherever its steps run out, `plan` returns a clean plan.
 13. A returned timetable clears every reachable edge, with legal moves by the caller's team alone,
     and never leaks. Each of its moves takes just the time that it needs.
-14. It never finishes later than `plan`'s plan for the same steps would, walked one move at a time.
+14. Its sweep, which leaves out any walk back, never finishes later than `plan`'s plan for the same
+    steps would, walked one move at a time.
 15. The replay of a timetable names the first move that leaks, and never blames one that doesn't. No
     start or end makes it panic.
 16. Timed moves that never overlap have just the first leak that they have without their times.
 17. Members whom a timetable doesn't need stay at the entry, and cost no memory.
 18. The same call always gives the same timetable.
+19. With the walk back, every member ends at the entry.
+20. Asking for the walk back changes none of the sweep's own moves.
+21. A member sets out on the walk back when their last move of the sweep ends, and takes the route
+    with the least walking time. They wait only beside an edge that isn't clear yet, or as a guard
+    whose leaving would cause a leak.
 
 ## Other rules
 - It's a leak if contamination follows a member into the edge that they're walking, even if nothing
@@ -56,5 +63,7 @@
 - Fetching members from far away, when someone nearer could do the job later, is rationed to about a
   million moves and 32 more for each edge. So on a long network, part of a huge team may stay behind
   although it could have helped.
-- Members' routes are found by counting edges, and then compared by time. So a member may take a slow
-  edge where a detour would be quicker.
+- During the sweep, members' routes are found by counting edges, and then compared by time. So a
+  member may take a slow edge where a detour would be quicker.
+- If a node needs a guard to stay behind, it's the first to arrive of those whose sweep ends there, or
+  on a tie the highest-numbered. They aren't relieved by others who are walking back.
