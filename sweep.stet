@@ -21,6 +21,7 @@ import ./src/timed_report
 import ./src/timed_rules { is_clean_timetable, is_true_report }
 import ./src/times as edge_times { are_valid }
 import ./src/timetable as timetables
+import ./src/walk_back { with_walk_back }
 
 pub type Network = networks.Network
 pub type Edge = networks.Edge
@@ -232,13 +233,15 @@ pub fn replay(network: Network, plan: Plan) -> Report fails NoSuchNode {
 
 // Makes a timetable for a team of `team_size`, which defaults to the team that `plan` finds within
 // `max_steps` and can't be smaller. `times` has an item for each edge. The timetable needn't be the
-// shortest, but it never finishes later than `plan`'s plan would, walked one move at a time.
+// shortest, but its sweep never finishes later than `plan`'s plan would, walked one move at a time.
+// With `walk_back`, moves are added to that sweep, which take every member back to the entry.
 pub fn plan_timetable(
   network: Network,
   times: [EdgeTime],
   entry: Int,
   team_size: Size? = none,
   max_steps: Int = default_max_steps,
+  walk_back: Bool = false,
 ) -> Timetable fails WrongTimeCount | BadTime | NoSuchNode | TeamTooSmall {
   claim terminates
   claim if succeeds {
@@ -253,10 +256,26 @@ pub fn plan_timetable(
     } else {
       succeeds
         and result.team_size == team
-        and result.finish() <= time_in_turn(times, untimed, untimed.moves.size)
+        and (walk_back or result.finish() <= time_in_turn(times, untimed, untimed.moves.size))
     }
   }
 
+  sweep =
+    checked_timetable(network, times, timed_sweep(network, times, entry, team_size, max_steps))
+  if walk_back {
+    checked_timetable(network, times, with_walk_back(network, times, sweep))
+  } else {
+    sweep
+  }
+}
+
+fn timed_sweep(
+  network: Network,
+  times: [EdgeTime],
+  entry: Int,
+  team_size: Size?,
+  max_steps: Int,
+) -> Timetable fails WrongTimeCount | BadTime | NoSuchNode | TeamTooSmall {
   edge_times.check_times(network, times)
   schedule = best_schedule(network, entry, max_steps)
   team = team_size else schedule.team_size
@@ -288,8 +307,12 @@ pub fn plan_timetable(
     }
   }
 
-  // Unlike a plan, a timetable isn't proved to pass. So this is what keeps a bad one from going
-  // out.
+  proposed
+}
+
+// Unlike a plan, a timetable isn't proved to pass. So this is what keeps a bad one from going out.
+fn checked_timetable(network: Network, times: [EdgeTime], take proposed: Timetable) -> Timetable
+    fails WrongTimeCount | BadTime | NoSuchNode {
   report = replay_timetable(network, times, proposed)
   if not report.is_clean() { panic("the planner made a bad timetable: {report}") }
   proposed

@@ -1,0 +1,104 @@
+import sweep { EdgeTime, Network, TeamTooSmall, TimedMove, Timetable }
+
+const usual = EdgeTime { clearing: 10, walking: 2 }
+
+// A move is written (member, edge, from, to, start, end).
+fn written(moves: [TimedMove]) -> List<(Int, Int, Int, Int, Int, Int)> {
+  moves.map(move => (move.member, move.edge, move.from, move.to, move.start, move.end))
+}
+
+data Job { network: Network, times: List<EdgeTime> }
+
+fn Job.new(node_count: Size, edges: [(Int, Int)]) -> Job {
+  Job { network: Network(node_count, edges), times: edges.map(_ => usual) }
+}
+
+fn Job.there_and_back(self, team_size: Size?) -> Timetable {
+  sweep.plan_timetable(@network, @times, 0, team_size, walk_back: true)
+}
+
+fn Job.moves_back(self, team_size: Size?) -> List<(Int, Int, Int, Int, Int, Int)> {
+  there = sweep.plan_timetable(@network, @times, 0, team_size)
+  written(@there_and_back(team_size).moves.filter(move => not there.moves.has(move)))
+}
+
+fn star() -> Job { Job(4, [(0, 1), (0, 2), (0, 3)]) }
+
+fn ring() -> Job { Job(6, [(0, 1), (1, 2), (2, 3), (3, 4), (4, 5), (5, 0)]) }
+
+test "the moves back are added to the sweep's, and count towards the finish" {
+  timetable = star().there_and_back(none)
+  expect timetable.team_size == 2 and timetable.finish() == 24
+  expect written(timetable.moves) == [
+    (1, 0, 0, 1, 0, 10),
+    (1, 0, 1, 0, 10, 12),
+    (1, 1, 0, 2, 12, 22),
+    (0, 2, 0, 3, 12, 22),
+    (0, 2, 3, 0, 22, 24),
+    (1, 1, 2, 0, 22, 24),
+  ]
+}
+
+test "the team and its failure are as without the walk back" {
+  huge = star().there_and_back(1_000_000_000)
+  expect huge.team_size == 1_000_000_000 and huge.moves.size == 6 and huge.finish() == 12
+  expect star().there_and_back(1) fails TeamTooSmall { team_size: 1, needed: 2 }
+}
+
+test "a member is out while another is still at work" {
+  expect written(Job(5, [(0, 1), (0, 2), (2, 3), (3, 4)]).there_and_back(2).moves) == [
+    (1, 0, 0, 1, 0, 10),
+    (0, 1, 0, 2, 0, 10),
+    (0, 2, 2, 3, 10, 20),
+    (1, 0, 1, 0, 10, 12),
+    (0, 3, 3, 4, 20, 30),
+    (0, 3, 4, 3, 30, 32),
+    (0, 2, 3, 2, 32, 34),
+    (0, 1, 2, 0, 34, 36),
+  ]
+}
+
+test "both members take the quicker way round a ring, or on a tie the lower edge" {
+  var job = ring()
+  expect job.moves_back(2).map(move => move.1) == [2, 2, 1, 1, 0, 0]
+  expect job.there_and_back(2).finish() == 36
+
+  job.times[0].walking = 9
+  expect job.moves_back(2).map(move => move.1) == [3, 3, 4, 4, 5, 5]
+  expect job.there_and_back(2).finish() == 36
+}
+
+test "nobody goes back by a slow edge" {
+  var job = Job(4, [(0, 1), (1, 2), (2, 0), (2, 3)])
+  job.times[2] = EdgeTime { clearing: 20, walking: 20 }
+  expect job.moves_back(2) == [
+    (1, 1, 2, 1, 20, 22),
+    (1, 0, 1, 0, 22, 24),
+    (0, 3, 3, 2, 30, 32),
+    (0, 1, 2, 1, 32, 34),
+    (0, 0, 1, 0, 34, 36),
+  ]
+}
+
+test "members wait beside an edge of their route until it's clear" {
+  var job = Job(4, [(0, 1), (0, 1), (1, 2), (1, 3)])
+  job.times[0] = EdgeTime { clearing: 10, walking: 5 }
+  job.times[1] = EdgeTime { clearing: 40, walking: 1 }
+  expect job.moves_back(3)
+    == [(2, 3, 3, 1, 32, 34), (0, 1, 1, 0, 40, 41), (1, 1, 1, 0, 40, 41), (2, 1, 1, 0, 40, 41)]
+}
+
+test "those who end at the entry, or never left it, get no more moves" {
+  loops = Job(1, [(0, 0), (0, 0)])
+  expect loops.moves_back(2).is_empty() and loops.there_and_back(2).finish() == 20
+
+  nothing = Job(3, [(1, 2)]).there_and_back(5)
+  expect nothing.moves.is_empty() and nothing.finish() == 0
+}
+
+// One member is at node 1 from time 10, but the other is clearing edge 1 towards it until 40.
+test "a guard doesn't set out while their leaving would leak" {
+  var job = Job(2, [(0, 1), (0, 1)])
+  job.times[1] = EdgeTime { clearing: 40, walking: 5 }
+  expect job.moves_back(2) == [(0, 0, 1, 0, 40, 42), (1, 0, 1, 0, 40, 42)]
+}
