@@ -77,3 +77,51 @@ pub fn Site.one_at_a_time(self, plan: Plan) -> Timetable {
 
   Timetable { entry: plan.entry, team_size: plan.team_size, moves }
 }
+
+// The least walking time from each node to the entry. Each round tries every edge both ways.
+fn Site.times_to_entry(self) -> Map<Int, Int> {
+  var least = Map.of_pairs([(@entry, 0)])
+  for _ in @edges {
+    for edge, (a, b) in @edges {
+      for (near, far) in [(a, b), (b, a)] {
+        through = (least.get(near) else continue) + @times[edge].walking
+        least[far] = min(least.get(far) else through, through)
+      }
+    }
+  }
+
+  least
+}
+
+// The lowest edge at a node that begins a quickest route to the entry, and its other end.
+fn Site.first_step(self, least: Map<Int, Int>, node: Int) -> (Int, Int) {
+  for edge, (a, b) in @edges {
+    if a != node and b != node { continue }
+    other = if a == node { b } else { a }
+    if least.get(node) == (least.get(other) else continue) + @times[edge].walking {
+      return (edge, other)
+    }
+  }
+
+  panic("node {node} has no route to the entry")
+}
+
+// Adds the walk back to a sweep's moves, with each member setting out at their time in `sets_out`.
+pub fn Site.with_walk_back(self, moves: [TimedMove], sets_out: [Int]) -> List<TimedMove> {
+  least = @times_to_entry()
+  var ranked = List.filled_by(moves.size, at => ((moves[at].start, 0, Int(at)), moves[at]))
+  for member, time in sets_out {
+    var from = @last_stop(moves, member).0, now = time
+    while from != @entry {
+      (edge, to) = @first_step(least, from)
+      clear_at = moves.filter(move => move.edge == edge).map(move => move.end).min()
+      start = max(now, clear_at else panic("edge {edge} is never clear"))
+      end = start + @times[edge].walking
+      ranked.push(((start, 1, Int(member)), TimedMove { member, edge, from, to, start, end }))
+      from = to
+      now = end
+    }
+  }
+
+  ranked.sorted_by(((rank, _)) => rank).map(((_, move)) => move)
+}

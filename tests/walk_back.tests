@@ -1,4 +1,6 @@
-import sweep { EdgeTime, Network, TeamTooSmall, TimedMove, Timetable }
+import sweep { EdgeTime, Finished, Network, TeamTooSmall, TimedMove, Timetable }
+import ./samples { FewNodes, few }
+import ./timed_model { Site }
 
 const usual = EdgeTime { clearing: 10, walking: 2 }
 
@@ -101,4 +103,83 @@ test "a guard doesn't set out while their leaving would leak" {
   var job = Job(2, [(0, 1), (0, 1)])
   job.times[1] = EdgeTime { clearing: 40, walking: 5 }
   expect job.moves_back(2) == [(0, 0, 1, 0, 40, 42), (1, 0, 1, 0, 40, 42)]
+}
+
+// Has the model check the walk back, for `extra` more members than `plan` needs. Returns whether a
+// guard had to stay behind.
+fn expect_good(node_count: Size, site: Site, extra: Size) -> Bool {
+  network = Network(node_count, site.edges)
+  team_size = sweep.plan(network, site.entry, max_steps: 0).team_size + extra
+  there = sweep.plan_timetable(network, site.times, site.entry, team_size, max_steps: 0).moves
+  whole = sweep.plan_timetable(network, site.times, site.entry, team_size, 0, walk_back: true)
+  expect whole.entry == site.entry and whole.team_size == team_size
+  expect whole.moves.filter(move => there.has(move)) == there
+  expect site.report_on(team_size, whole.moves)
+    == :finished(Finished { finish: whole.finish(), dirty_edges: [] })
+  for member in 0..team_size { expect site.last_stop(whole.moves, member).0 == site.entry }
+
+  // Unless it would leak, everyone sets out as their last move ends.
+  last_ends = List.filled_by(team_size, member => site.last_stop(there, member).1)
+  at_once = site.with_walk_back(there, last_ends)
+  if site.report_on(team_size, at_once) is :finished(_) {
+    expect whole.moves == at_once
+    return false
+  }
+
+  // Otherwise only the times of setting out differ, and nobody who's late could go any sooner.
+  starts = first_starts_back(whole.moves, last_ends)
+  expect whole.moves == site.with_walk_back(there, starts)
+  for member, soonest in first_starts_back(at_once, last_ends) {
+    if starts[member] == soonest { continue }
+    for time in [soonest, starts[member] - 1] {
+      var sooner = copy starts
+      sooner[member] = time
+      expect site.report_on(team_size, site.with_walk_back(there, sooner)) is :leaked(_)
+    }
+  }
+
+  true
+}
+
+// When each member starts their first move back, or else when their sweep ends.
+fn first_starts_back(moves: [TimedMove], last_ends: [Int]) -> List<Int> {
+  List.filled_by(last_ends.size, member => {
+    end = last_ends[member]
+    moves.first_where(move => move.member == member and move.start >= end)?.start else end
+  })
+}
+
+type FewMore = Int where 0 <= it <= 4
+
+test "the walk back keeps every rule" (
+  edges: List<(FewNodes, FewNodes)>,
+  entry: FewNodes,
+  extra: FewMore,
+  seed: u64,
+) {
+  times = samples.random_times(edges.size, 4, seed)
+  _ = expect_good(few, Site { edges: samples.plain(edges), times, entry }, extra)
+}
+
+test "the walk back keeps every rule on larger networks, with ties and with huge times" {
+  longest = each(1, 6, 1_000_000_000)
+  var with_guards = 0
+  for seed in 0..60 {
+    edges = samples.tangle(16, 14 + seed / 4, u64(seed))
+    times = samples.random_times(edges.size, longest, u64(seed))
+    site = Site { edges, times, entry: edges[0].0 }
+    if expect_good(16, site, [0, 0, 1, 3, 12][seed % 5]) { with_guards += 1 }
+  }
+
+  // Both kinds of network were tried.
+  expect 0 < with_guards < 60
+}
+
+// This is the network where working at once is slower than the plan.
+test "the walk back follows a sweep that's walked one move at a time" {
+  edges: List<(Int, Int)> = [(0, 1), (1, 2), (2, 3), (1, 3), (0, 2), (0, 2)]
+  times = [(7, 4), (95, 82), (13, 1), (13, 9), (96, 76), (40, 26)].map(
+    ((clearing, walking)) => EdgeTime { clearing, walking }
+  )
+  _ = expect_good(4, Site { edges, times, entry: 0 }, extra: 0)
 }
