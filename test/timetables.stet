@@ -65,10 +65,26 @@ fn check_huge_team(shape: Str, node_count: Size, edges: [(Int, Int)], max_finish
   }
 }
 
+fn check_walk_back_in_ten_seconds() {
+  network = Network(131_071, List.filled_by(131_070, at => (Int(at / 2), at + 1)))
+  times = network.edges.map(_ => usual)
+  start = Clock.monotonic()
+  whole = sweep.plan_timetable(network, times, 0, huge_team, walk_back: true)
+  taken = Clock.monotonic() - start
+  Console.print("binary tree and back: {whole.moves.size} moves, {taken}")
+  if taken >= 10s { panic("binary tree and back: it took {taken}") }
+
+  back = whole.moves.count(move => move.to < move.from)
+  if (whole.moves.size, back, whole.finish()) != (2_097_152, 1_048_576, 192) {
+    panic("binary tree and back: {back} moves are back, and it finishes at {whole.finish()}")
+  }
+}
+
 fn main() {
   // The peak memory never falls, so this has to come first.
   check_plan_is_not_written_out()
   check_grid_in_ten_seconds()
+  check_walk_back_in_ten_seconds()
 
   var rng = random.new(1)
   half = 25_000
