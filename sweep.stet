@@ -18,7 +18,7 @@ import ./src/rules { is_clean_sweep, is_legal, is_walked, leaks_at, no_fewer_wil
 import ./src/stage { is_workable, no_plan_beats_the_orders }
 import ./src/timed_replay
 import ./src/timed_report
-import ./src/timed_rules { is_clean_timetable, is_true_report }
+import ./src/timed_rules { ends_at_entry, is_clean_timetable, is_true_report, keeps_moves }
 import ./src/times as edge_times { are_valid }
 import ./src/timetable as timetables
 import ./src/walk_back { with_walk_back }
@@ -248,6 +248,7 @@ pub fn plan_timetable(
     result.entry == entry and is_clean_timetable(network.edges, times, result)
   }
 
+  claim if succeeds and walk_back { ends_at_entry(result) }
   claim if not are_valid(network.edges, times) or not 0 <= entry < network.node_count() { fails }
   claim if are_valid(network.edges, times) and plan(network, entry, max_steps) returns untimed {
     team = team_size else untimed.team_size
@@ -269,6 +270,28 @@ pub fn plan_timetable(
   }
 }
 
+// Asking for the walk back only adds moves. The sweep's own are all still there, in the same order.
+pub proof fn walk_back_keeps_the_sweep(
+  network: Network,
+  times: [EdgeTime],
+  entry: Int,
+  team_size: Size?,
+  max_steps: Int,
+) {
+  claim if plan_timetable(network, times, entry, team_size, max_steps) returns sweep
+      and plan_timetable(
+        network,
+        times,
+        entry,
+        team_size,
+        max_steps,
+        walk_back: true,
+      ) returns whole {
+    keeps_moves(sweep, whole)
+  }
+}
+
+// The sweep alone, before it's checked.
 fn timed_sweep(
   network: Network,
   times: [EdgeTime],
@@ -276,6 +299,10 @@ fn timed_sweep(
   team_size: Size?,
   max_steps: Int,
 ) -> Timetable fails WrongTimeCount | BadTime | NoSuchNode | TeamTooSmall {
+  claim if succeeds and plan(network, entry, max_steps) returns untimed {
+    result.finish() <= time_in_turn(times, untimed, untimed.moves.size)
+  }
+
   edge_times.check_times(network, times)
   schedule = best_schedule(network, entry, max_steps)
   team = team_size else schedule.team_size

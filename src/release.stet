@@ -4,10 +4,14 @@
 // their node is threatened, and the timetable has no move to show it.
 import ./network { Network }
 import ./spares { Stay }
+import ./timed_rules { arrival_time, destination }
 import ./timetable { TimedMove, Timetable }
 
 // Each member's last stay, up to the highest member who moves.
 internal fn releases(network: Network, sweep: Timetable) -> List<Stay> {
+  claim terminates
+  claim are_after(sweep, sweep.moves.size, result)
+
   var stays = last_stops(sweep)
   needed_until = guards_needed_until(network, sweep)
 
@@ -27,8 +31,12 @@ internal fn releases(network: Network, sweep: Timetable) -> List<Stay> {
 
 fn last_stops(sweep: Timetable) -> List<Stay> {
   var stays = List<Stay>()
-  for move in sweep.moves {
+  for done, move in sweep.moves {
+    invariant are_after(sweep, done, stays)
+
     while stays.size <= move.member {
+      invariant are_after(sweep, done, stays)
+
       stays.push(Stay { member: stays.size, node: sweep.entry, since: 0 })
     }
 
@@ -83,4 +91,20 @@ fn threatened_until(network: Network, moves: [TimedMove]) -> List<Int> {
   }
 
   by_node
+}
+
+// The rest is for the proofs, and is never compiled.
+
+// Each stay is where the first `done` moves leave a member, and begins no sooner than they get
+// there. Members who have no stay haven't moved.
+spec fn are_after(sweep: Timetable, done: Int, stays: [Stay]) -> Bool {
+  every member: Int {
+    node = destination(sweep, done, member)
+    arrival = arrival_time(sweep, done, member)
+    if 0 <= member < stays.size {
+      stays[member].node == node and stays[member].since >= arrival
+    } else {
+      node == sweep.entry and arrival == 0
+    }
+  }
 }

@@ -101,6 +101,17 @@ pub spec fn is_clean_timetable(edges: [Edge], times: [EdgeTime], timetable: Time
     and every edge in 0..edges.size { not is_missed(edges, timetable, edge) }
 }
 
+pub spec fn ends_at_entry(timetable: Timetable) -> Bool {
+  every member in 0..timetable.team_size {
+    destination(timetable, timetable.moves.size, member) == timetable.entry
+  }
+}
+
+// `whole` has each move of `sweep`, as often and in the same order.
+pub spec fn keeps_moves(sweep: Timetable, whole: Timetable) -> Bool {
+  whole.moves.filter(move => sweep.moves.has(move)) == sweep.moves
+}
+
 // The report names the first move that leaks or is illegal, or else rightly says that none does.
 pub spec fn is_true_report(
   edges: [Edge],
