@@ -31,12 +31,8 @@ internal fn releases(network: Network, sweep: Timetable) -> List<Stay> {
 
 fn last_stops(sweep: Timetable) -> List<Stay> {
   var stays = List<Stay>()
-  for done, move in sweep.moves {
-    invariant are_after(sweep, done, stays)
-
+  for move in sweep.moves {
     while stays.size <= move.member {
-      invariant are_after(sweep, done, stays)
-
       stays.push(Stay { member: stays.size, node: sweep.entry, since: 0 })
     }
 

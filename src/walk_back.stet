@@ -42,7 +42,6 @@ fn moves_back(network: Network, times: [EdgeTime], sweep: Timetable) -> List<Tim
   var moves = List<TimedMove>()
   for member, stay in releases(network, sweep) {
     invariant come_after(sweep, moves) and lead_on_to(sweep.entry, moves)
-    invariant every earlier in 0..member { is_fetched(sweep, moves, earlier) }
 
     var node = stay.node, now = stay.since
     while node != sweep.entry {

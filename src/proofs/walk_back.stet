@@ -45,13 +45,10 @@ proof fn sound_moves_are_in_order(
   require are_valid(edges, times), is_sound(edges, times, timetable, done)
   claim is_in_order(timetable, done)
 
-  if done > 0 {
-    sound_moves_are_in_order(edges, times, timetable, done - 1)
-    prove is_legal(edges, times, timetable, done - 1)
-  }
+  if done > 0 { sound_moves_are_in_order(edges, times, timetable, done - 1) }
 }
 
-// A member's destination comes from their last move, if they have one.
+// The place of a member's last move, which gives their destination, or -1 if they have none.
 spec fn last_move(timetable: Timetable, done: Int, member: Int) -> Int {
   require 0 <= done <= timetable.moves.size
   claim -1 <= result < done
@@ -99,7 +96,6 @@ proof fn sorting_keeps_the_sweep(sweep: Timetable, back: [TimedMove], whole: Tim
     keeps_ties(whole.moves, sweep.moves + back, starts_sooner)
   claim keeps_moves(sweep, whole)
 
-  prove every at, move in sweep.moves { place_in(sweep.moves, move) == at and not back.has(move) }
   prove every j in 0..whole.moves.size {
     every i in 0..j {
       if sweep.moves.has(whole.moves[i]) and sweep.moves.has(whole.moves[j]) {
@@ -107,6 +103,7 @@ proof fn sorting_keeps_the_sweep(sweep: Timetable, back: [TimedMove], whole: Tim
       }
     }
   } by {
+    // Different starts were in order already, and the sort doesn't swap equal ones.
     tied_items_kept_order(whole.moves, sweep.moves + back, i, j, starts_sooner)
   }
 
