@@ -62,7 +62,7 @@ what. `stet build demo/main.stet -o tmp/demo && tmp/demo` runs it.
 | `plan_greedy(network, entry)` | Plans quickly. The team is the smallest if the network is a tree, and may be larger otherwise. |
 | `replay(network, plan)` | Returns a `Report`, with `is_clean()`, `first_leak()`, all the `leaks`, any `illegal_move`, and the reachable `dirty_edges` that are left. |
 | `Replay(network, entry, team_size)` | Replays by `step(move)`. Between moves, ask for `position(member)`, `is_clear(edge)` and `needs_guard(node)`. |
-| `plan_timetable(network, times, entry, team_size, max_steps)` | Makes a clean `Timetable` for your team. `max_steps` is as in `plan`, and the team defaults to the one that `plan` finds. If yours is smaller, it fails with `TeamTooSmall`, which names that one. |
+| `plan_timetable(network, times, entry, team_size, max_steps, walk_back)` | Makes a clean `Timetable` for your team. `max_steps` is as in `plan`, and the team defaults to the one that `plan` finds. If yours is smaller, it fails with `TeamTooSmall`, which names that one. With `walk_back: true`, everyone also [walks back](#the-walk-back) to the entry. |
 | `replay_timetable(network, times, timetable)` | Returns a `TimedReport`, with `is_clean()`. It's `:leaked` or `:illegal`, for the first such move, or else `:finished`, with the `finish` and the reachable `dirty_edges` that were never walked. |
 
 A call fails with `NoSuchNode` if the entry or an edge's end isn't a node. `is_clear` and
@@ -133,11 +133,11 @@ whose times are out of range.
 - A move is illegal if it has an `:untimed` fault, as a move in a plan can, or if it's
   `:out_of_order`, its member is `:still_walking`, or it's `:too_quick`.
 
-**A timetable needn't be the shortest possible.** It never finishes later than `plan`'s plan for the
-same steps would, walked one move at a time. Members beyond the smallest team are used to finish
-sooner, though now and then a larger team finishes later than a smaller one. With 10 to clear an edge
-and 2 to walk it, a town of 957 edges takes 12,464 one move at a time. Its smallest team of 4 takes
-about 11,000, a team of 8 about 3,000, and one of 16 about 1,400.
+**A timetable needn't be the shortest possible.** Its sweep never finishes later than `plan`'s plan
+for the same steps would, walked one move at a time. Members beyond the smallest team are used to
+finish sooner, though now and then a larger team finishes later than a smaller one. With 10 to clear
+an edge and 2 to walk it, a town of 957 edges takes 12,464 one move at a time. Its smallest team of 4
+takes about 11,000, a team of 8 about 3,000, and one of 16 about 1,400.
 
 Members who aren't needed stay at the entry and cost no memory, so the team can be huge. Each move
 takes just the time that it needs, and the same call always gives the same timetable.
@@ -145,6 +145,39 @@ takes just the time that it needs, and the same call always gives the same timet
 `plan_timetable` searches as `plan` does, so pass fewer steps for a quick answer. With none, a grid
 of 200 by 200 takes about a second for a team of 400, and has a million moves. Like a plan, a
 timetable can take gigabytes.
+
+### The walk back
+A timetable leaves each member where their last move ends, unless you ask for the walk back:
+```stet
+import local/sweep { EdgeTime, Network }
+
+fn main() {
+  network = Network(4, [(0, 1), (0, 2), (0, 3)])
+  times = List.filled(3, EdgeTime { clearing: 10, walking: 2 })
+
+  timetable = sweep.plan_timetable(network, times, entry: 0, walk_back: true)
+  for move in timetable.moves[4..] { Console.print("{move}") }
+  Console.print("everyone is out at {timetable.finish()}")
+}
+```
+```text
+member 0 walks edge 2 from node 3 to node 0, from time 22 to 24
+member 1 walks edge 1 from node 2 to node 0, from time 22 to 24
+everyone is out at 24
+```
+
+- The sweep's own moves, the team size and the failures are the same as without it.
+- A member sets out when their last move of the sweep ends, unless they're at the entry.
+- **A guard sets out later if leaving would leak,** as it would while someone else is still clearing
+  an edge towards their node. One member stays there, until the node is no longer threatened or
+  those who are still at work will guard it for as long as it is.
+- They take the route with the least walking time in all, and on a tie the lowest edge at each node.
+  They wait beside any edge of it that isn't clear yet, so each move takes just its walking time.
+- Among moves with the same start, the sweep's come first, and then the moves back, lowest member
+  first.
+- The finish includes the walk back, so it can be later than the plan's.
+
+`replay_timetable` doesn't mind where the members end, so a log without a walk back can be clean.
 
 ## How sure it is
 **Proved of `plan`, `plan_exact` and `plan_greedy`,** for every network, entry and number of steps:
@@ -177,12 +210,14 @@ one, and each move starts at the entry or at an edge that's already clear.
 **Proved of `plan_timetable`:**
 - Every call ends. It fails only for bad times, an entry that isn't a node, or a team that's smaller
   than `plan`'s for the same steps. `TeamTooSmall` names that team.
-- A returned timetable has your entry and team size, or `plan`'s team if you gave none. It finishes
-  no later than `plan`'s plan would, walked one move at a time.
+- A returned timetable has your entry and team size, or `plan`'s team if you gave none. Without the
+  walk back, it finishes no later than `plan`'s plan would, walked one move at a time.
+- With the walk back, every member ends at the entry. The timetable has each move that it would have
+  without the walk back, unchanged and in the same order.
 
 **Checked on every call of `plan_timetable`:** the timetable clears every reachable edge, with legal
-moves by your team alone, and never leaks. The call replays it, and would panic rather than return
-one that isn't clean. That it never does panic is only tested.
+moves by your team alone, and never leaks. That includes any walk back. The call replays it, and would
+panic rather than return one that isn't clean. That it never does panic is only tested.
 
 **Proved of `replay_timetable`,** for every network, times and timetable:
 - It ends, never panics, and fails only for bad times or an entry that isn't a node.
@@ -217,5 +252,8 @@ them, run `stet doc FILE --code`.
   leak, and what a `Replay` shows between moves. These are compared with a slow model.
 - That each move of a returned timetable takes just the time that it needs, how soon a larger team
   finishes, that the members who aren't needed stay behind, and that a call is repeatable.
+- The routes, times and order of the moves back, that those who end at the entry get none, and that
+  a guard stays behind no longer than it takes to prevent a leak. These are compared with a slow
+  model.
 - How quick `plan_timetable` is, and how many moves a huge team makes. A script sets limits on both.
 - Which fault an illegal move is given, and the wording of the messages.
