@@ -190,10 +190,8 @@ everyone is out at 24
   same steps. If that gives up, `plan` has the team that its `TooHard` names.
 - `plan` and `plan_greedy` fail only if the entry isn't a node. `plan_exact` can also give up with
   `TooHard`.
-- Every call ends. It can only panic if the entry reaches more than 2^32 nodes, if a count of the
-  work done overflows, or if the exact search gives up when `plan` has allowed it 2^63 - 1 steps
-  ([src/limits.stet](src/limits.stet)). Each planner still replays its plan before returning it, but
-  it's proved that the plan passes.
+- Every call ends. It can only panic if the entry reaches more than 2^32 nodes, or if a count of its
+  work, such as the search's steps, overflows ([src/limits.stet](src/limits.stet)).
 
 **Proved of `replay`,** for every network and plan:
 - It ends, never panics, and fails only if the entry isn't a node.
@@ -210,8 +208,8 @@ one, and each move starts at the entry or at an edge that's already clear.
 **Proved of `plan_timetable`:**
 - Every call ends. It fails only for bad times, an entry that isn't a node, or a team that's smaller
   than `plan`'s for the same steps. `TeamTooSmall` names that team.
-- A returned timetable has your entry and team size, or `plan`'s team if you gave none. Without the
-  walk back, it finishes no later than `plan`'s plan would, walked one move at a time.
+- A returned timetable has your entry and team size, or `plan`'s team if you gave none.
+- Without the walk back, it finishes no later than `plan`'s plan would, walked one move at a time.
 - With the walk back, every member ends at the entry. The timetable has each move that it would have
   without the walk back, unchanged and in the same order.
 
@@ -222,18 +220,20 @@ panic rather than return one that isn't clean. That it never does panic is only 
 **Proved of `replay_timetable`,** for every network, times and timetable:
 - It ends, never panics, and fails only for bad times or an entry that isn't a node.
 - It stops at the first move that leaks or is illegal, and only there, and says which of the two it
-  is. A leak has that move's time and node, and just the edges that threaten it, lowest first.
-- If it doesn't stop, it gives the latest end, and just the reachable edges that were never walked,
-  lowest first. It calls a timetable clean if, and only if, it doesn't stop and there are none.
+  is. For a leak, it gives the time, the node, and just the edges that threaten it, lowest first.
+- If it doesn't stop, it gives the finish, and just the reachable edges that were never walked,
+  lowest first.
+- It calls a timetable clean if, and only if, every move is legal, none leaks, and every edge that
+  can be reached is walked.
 
-**Proved of the rules with a clock:** until a move leaks or is illegal, someone always stands wherever
-a clear edge meets a threatening one. A legal move that starts once all the earlier ones have ended
-leaks just when it would without the times.
+**Proved of any timetable:** until a move leaks or is illegal, someone always stands wherever a clear
+edge meets one that threatens the node. If a legal move starts after all the earlier ones have ended,
+it leaks if, and only if, it would in a plan without times.
 
 [src/rules.stet](src/rules.stet) and [src/timed_rules.stet](src/timed_rules.stet) have the
 definitions that those claims use. The proofs rely on the claims of Stet's own libraries, and
-suppose that memory doesn't run out. They don't say how long a call takes. To read the code without
-them, run `stet doc FILE --code`.
+suppose that memory doesn't run out. They don't say how much time or memory a call takes. To read the
+code without them, run `stet doc FILE --code`.
 
 **Only tested:**
 - That the greedy search is quick. A script runs it on networks of 200,000 nodes and prints the
@@ -242,8 +242,8 @@ them, run `stet doc FILE --code`.
   sample networks, including some at both limits of `is_small`.
 - That more steps never give `plan` a larger team, and that with none it returns the greedy plan for
   a network that isn't small.
-- That `max_steps` limits memory. A script measures that on two shapes of network. Another checks
-  that `plan` takes no memory for the moves of a greedy plan that it improves on.
+- That `max_steps` limits the search's memory. A script measures that on two shapes of network.
+  Another checks that `plan` takes no memory for the moves of a greedy plan that it improves on.
 - That `plan` tells trees from other networks, and doesn't search a large one.
 - That the greedy team is the smallest on trees, so that `plan_exact` can't beat `plan` there.
 - How large the greedy team is on other shapes, and how many moves a plan has.
@@ -255,5 +255,7 @@ them, run `stet doc FILE --code`.
 - The routes, times and order of the moves back, that those who end at the entry get none, and that
   a guard stays behind no longer than it takes to prevent a leak. These are compared with a slow
   model.
-- How quick `plan_timetable` is, and how many moves a huge team makes. A script sets limits on both.
+- How quick `plan_timetable` is, and how many moves a huge team makes. A script sets limits on both,
+  for a few shapes of network. On some others it takes far more time and memory than `plan`, even
+  when the timetable is small ([REVIEWS.md](REVIEWS.md)).
 - Which fault an illegal move is given, and the wording of the messages.
