@@ -86,3 +86,91 @@ The calls were made from a built program, and the answers checked by a separate 
   of 0 and 2^56 - 1.
 - Time and memory on 28 shapes of up to 100,000 nodes, entered at different places and renumbered.
   `plan` took at most 5 s on those, and 2.7 s on networks at the limits of `is_small`.
+
+## 2027-01-09, a second look at the same code
+One more bug was found, in the time that `plan` takes. No wrong answer or panic was found.
+
+### Bug: `plan`'s default steps take minutes on a large network that's numbered in no order
+The network is a grid of 20 by 20 junctions, whose streets are each cut into `pieces` edges. Its
+nodes and edges are shuffled, as they might be in an export from a database.
+
+```stet
+import random
+import sweep { Network }
+
+fn main() {
+  pieces = 2_600
+  var edges = List<(Int, Int)>(), count = 400
+  for from in 0..400 {
+    for to in [from + 1, from + 20] {
+      if to >= 400 or (to == from + 1 and to % 20 == 0) { continue }
+      var last = from
+      for _ in 1..pieces {
+        edges.push((last, count))
+        last = count
+        count += 1
+      }
+
+      edges.push((last, to))
+    }
+  }
+
+  var names = List.filled_by(count, node => Int(node)), rng = random.new(1)
+  rng.shuffle(edit names)
+  rng.shuffle(edit edges)
+  plan = sweep.plan(Network(count, edges.map(((a, b)) => (names[a], names[b]))), names[0])
+  Console.print("{plan.team_size} members, {plan.moves.size} moves")
+}
+```
+
+**The right answer** is a plan for 21, in seconds. README.md says that the default steps allow
+"several seconds", and that `plan` can take "some seconds". Without the two shuffles, the same network
+gets the same team in about that time.
+
+**What it did:** it returned a clean plan for 21, after one to three minutes on the larger networks.
+The machine's times varied between runs, so a range is given where a call was run more than once.
+
+| `pieces` | Edges | Not shuffled | Shuffled | Shuffled, with 0 steps |
+|-|-|-|-|-|
+| 600 | 456,000 | 5 to 10 s | 31 to 65 s | 4 to 8 s |
+| 1,300 | 988,000 | 11 s | 87 s | 14 s |
+| 2,600 | 1,976,000 | 14 s | 100 to 157 s | 35 s |
+
+These are worth trying on any fix:
+- With 0 steps, that's the greedy search. It's also over README.md's "one to three seconds for half
+  a million edges". Without the shuffles, the first row takes 1 to 2 s.
+- A plain grid of 500 by 500 took 7 to 26 s in order, and 25 to 86 s shuffled. The search found
+  nothing better than the greedy plan, which takes 1 to 2 s.
+- On 120 junctions joined at random by 180 pipes of 2,000 edges each, `plan_exact` gave up after 6 s
+  in order, and after 92 s shuffled.
+
+### More known gaps that could hurt a user, for the owner to decide
+NOTES.md names both, so they aren't counted as bugs.
+
+1. **The ration on fetching members can make the job 25 times as long.** NOTES.md speaks of members
+   "far away", but it also holds back those who are one edge from the work. The entry is node 0, and
+   the edges are, in this order: (i, i + 1) for each i below 1,500; (i + 1, 1,501 + i) for the same
+   i; (0, 3,001); and (3,001, 3,002 + j) for each j below 30. Those last 30 take 100,000 to clear.
+   The rest take 10, and every edge takes 2 to walk.
+   - A team of 200 finishes at 115,890, one of 1,000 at 2,901,198, and one of a billion at 2,900,370.
+   - With the billion, two members clear all 30 slow edges between them, while all but 1,034 never
+     leave the entry.
+   - With the last 31 edges listed first, each of those teams finishes at 100,010.
+2. **`needs_guard` says no where leaving leaks.** On the edges (0, 1), (0, 2), with a team of 1 at
+   node 0, `needs_guard(0)` is false, and then walking edge 0 leaks. A caller who steers a crew by it
+   could be misled, and README.md doesn't mention it.
+
+### What else was tried
+The calls were made from built programs, one of them in a separate project that used `stet add`.
+- README.md's three examples print just what it shows, and the demo runs.
+- 2,000 trees of 200 to 5,000 nodes, shuffled and entered anywhere, with a part that can't be reached.
+  Each team, of up to 8, matched a separate formula for the smallest.
+- 10,000 random timetables, half with the walk back. Multiplying the times by ten million only
+  multiplied the finish. Turning the edges round and adding some that can't be reached changed
+  neither the finish nor the number of moves. For the same team, searching could make the finish 2.5
+  times what it is with 0 steps, which README.md allows.
+- A search for the slowest network within the limits of `is_small` got to 6 s.
+- 8,000 networks of one repeated piece, for a search that improves its team hundreds of times. With
+  500,000 more edges on the way in, `plan_exact` gave up in 8 s on one of the worst. Plans for such
+  networks can take over 20 GB, as README.md warns when a large team has far to go.
+- The search took under 800 MB, with the network, on six more shapes of 300,000 to 500,000 edges.
