@@ -116,3 +116,22 @@ test "the replay agrees with the model on long random walks" {
   choices = List.filled_by(80, _ => (u8(rng.below(256)), u8(rng.below(256))))
   compare_with_model(samples.tangle(few, 4 + seed % 6, u64(seed)), 0, 1 + seed % 5, choices)
 }
+
+test "the entry needs a guard before any move, if two contaminated ends meet there" {
+  team_size = each(1, 2)
+  fork_at_entry = Network(3, [(0, 1), (0, 2)])
+  replay = Replay(fork_at_entry, 0, team_size)
+  expect replay.needs_guard(0) and not replay.needs_guard(1) and not replay.needs_guard(2)
+  expect Replay(Network(1, [(0, 0)]), 0, team_size).needs_guard(0)
+  expect not Replay(Network(2, [(0, 1)]), 0, team_size).needs_guard(0)
+  expect not Replay(fork_at_entry, 0, 0).needs_guard(0)
+}
+
+test "a node with no clear edge needs a guard only while a member is there" {
+  network = Network(4, [(0, 1), (0, 2), (1, 3)])
+  var replay = Replay(network, 0, 1)
+  expect not replay.needs_guard(1)
+  expect replay.step(Move { member: 0, edge: 0, from: 0, to: 1 }) is not none
+  expect not replay.is_clear(0) and not replay.is_clear(1) and not replay.is_clear(2)
+  expect replay.needs_guard(1) and not replay.needs_guard(0)
+}
