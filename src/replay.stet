@@ -79,6 +79,9 @@ pub fn Replay.needs_guard(self, node: Size) -> Bool {
 pub fn Replay.step(edit self, move: Move) -> Leak? fails IllegalMove {
   claim if fails { identical(self, old self) }
 
+  // No legal move leaks from a node that was said to need no guard.
+  claim if succeeds and not (old self).needs_guard(move.from) { result is none }
+
   move_index = @moves_made
   if @fault_in(move) is some(fault) { fail IllegalMove { move_index, fault } }
 
