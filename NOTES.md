@@ -1,11 +1,7 @@
 # Notes
 
 ## Open questions about the spec
-- **May a guard set out late on the walk back?** The ticket has each member set out when their last
-  move of the sweep ends. But that member may be guarding a node while someone else is still clearing
-  an edge to it, and leaving then would leak. Rule 13 is taken to come first, so one member waits at
-  such a node, for just as long as it needs them (rule 21). Nobody waits like this if the walk back
-  is clean as the ticket words it.
+None.
 
 ## Rules that must always hold
 1. When a returned plan ends, every edge that can be reached from the entry is clear.
@@ -39,6 +35,7 @@
 21. A member sets out on the walk back when their last move of the sweep ends, and takes the route
     with the least walking time. They wait only beside an edge that isn't clear yet, or as a guard
     whose leaving would cause a leak.
+22. If the replay says that a member's node needs no guard, no legal move from that node leaks.
 
 ## Other rules
 - It's a leak if contamination follows a member into the edge that they're walking, even if nothing
@@ -52,8 +49,6 @@
 - The replay of a whole plan carries on after a leak, and stops at an illegal move. A plan that
   leaked isn't clean, even if it goes on to clear everything.
 - An entry that has no edges gets a plan with no moves and a team of 0.
-- `needs_guard` is false at a node that has no clear edge yet, such as the entry before the first
-  move. The last member to leave such a node can still cause a leak.
 - Times are checked for every edge, even one that can't be reached, and before the entry or the team.
 - A timed move with several faults is given the first of these: out of order, no such member, still
   walking, the other faults of an untimed move, too quick. A move that ends before it starts is too

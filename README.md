@@ -68,6 +68,11 @@ what. `stet build demo/main.stet -o tmp/demo && tmp/demo` runs it.
 A call fails with `NoSuchNode` if the entry or an edge's end isn't a node. `is_clear` and
 `needs_guard` panic if they're given an edge or a node that the network doesn't have.
 
+A node *needs a guard* where a clear edge meets a contaminated one, and also where a member stands
+and two or more ends of contaminated edges meet. A loop has two ends. If a member's node needs no
+guard, no legal move from it leaks. If it needs one, its guard may still leave by its last
+contaminated edge, unless that's a loop.
+
 ## Team size and time
 **A large network's team needn't be the smallest.** `plan` starts from the greedy team, and improves
 on it until no smaller one will do or its steps run out. More steps never give a larger team. To
@@ -202,6 +207,8 @@ everyone is out at 24
 - `dirty_edges` has only edges that can be reached, lowest first and none twice. If nothing leaked,
   it has exactly those of them that weren't walked.
 
+**Proved of a `Replay`:** no legal move leaks from a node that `needs_guard` says needs none.
+
 **Proved of any clean plan:** someone always stands wherever a cleared edge meets a contaminated
 one, and each move starts at the entry or at an edge that's already clear.
 
@@ -249,7 +256,7 @@ code without them, run `stet doc FILE --code`.
 - How large the greedy team is on other shapes, and how many moves a plan has.
 - That `is_small` leaves out what can't be reached, and says no above its limits.
 - How far a leak spreads, the leaks after the first, which edges are left contaminated after a
-  leak, and what a `Replay` shows between moves. These are compared with a slow model.
+  leak, and what else a `Replay` shows between moves. These are compared with a slow model.
 - That each move of a returned timetable takes just the time that it needs, how soon a larger team
   finishes, that the members who aren't needed stay behind, and that a call is repeatable.
 - The routes, times and order of the moves back, that those who end at the entry get none, and that

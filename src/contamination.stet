@@ -40,9 +40,10 @@ internal fn Contamination.new(network: Network) -> Contamination {
   Contamination { network, is_clear, dirty_ends, cleared_links }
 }
 
-// Whether a clear edge meets a contaminated one at this node.
-internal fn Contamination.needs_guard(self, node: Size) -> Bool {
-  0 < @dirty_ends[node] < @network.links[node].size
+// Whether a clear edge meets a contaminated one at this node, or contamination would follow the
+// last member out of it whichever way they went.
+internal fn Contamination.needs_guard(self, node: Size, is_occupied: Bool) -> Bool {
+  0 < @dirty_ends[node] < @network.links[node].size or (is_occupied and @dirty_ends[node] >= 2)
 }
 
 // Whether contamination can reach `node` behind a member who has stepped from it into `edge`. The

@@ -7,7 +7,8 @@ fn with_clear(network: Network, edges: [Size]) -> Contamination {
 test "a node needs a guard while it has both clear and contaminated edges" {
   path = Network(4, [(0, 1), (1, 2), (2, 3)])
   contamination = with_clear(path, [0, 0])
-  expect List.filled_by(4, node => contamination.needs_guard(node)) == [false, true, false, false]
+  expect List.filled_by(4, node => contamination.needs_guard(node, is_occupied: false))
+    == [false, true, false, false]
 }
 
 test "a member blocks only the end of the edge that they walk into" {

@@ -68,11 +68,12 @@ pub fn Replay.is_clear(self, edge: Size) -> Bool {
   @contamination.is_clear[edge]
 }
 
-// Whether someone has to stay at this node, because a clear edge meets a contaminated one there.
+// Whether someone has to stay at this node. That's so where a clear edge meets a contaminated one,
+// and where a member stands and two or more ends of contaminated edges meet.
 pub fn Replay.needs_guard(self, node: Size) -> Bool {
   require node < @network.node_count()
 
-  @contamination.needs_guard(node)
+  @contamination.needs_guard(node, is_occupied: @team.headcounts[node] > 0)
 }
 
 // Makes one move, and returns the leak that it causes, if any. An illegal move changes nothing.

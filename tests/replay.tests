@@ -90,7 +90,8 @@ fn compare_with_model(edges: [(Int, Int)], entry: Int, team_size: Size, choices:
     for other in 0..team_size { expect replay.position(other) == world.positions[other] }
     for node in 0..few {
       states = model.halves_at(edges, node).map(beside => world.is_dirty[beside])
-      expect replay.needs_guard(node) == (states.has(true) and states.has(false))
+      is_held = world.positions.has(node) and states.count(is_dirty => is_dirty) >= 2
+      expect replay.needs_guard(node) == (is_held or (states.has(true) and states.has(false)))
     }
   }
 
