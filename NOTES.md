@@ -36,6 +36,8 @@ None.
     with the least walking time. They wait only beside an edge that isn't clear yet, or as a guard
     whose leaving would cause a leak.
 22. If the replay says that a member's node needs no guard, no legal move from that node leaks.
+23. On half a million edges, the default steps take about 15 seconds at most, however the nodes and
+    edges are numbered. Listing the moves of a plan that has many millions can take longer.
 
 ## Other rules
 - It's a leak if contamination follows a member into the edge that they're walking, even if nothing

@@ -58,7 +58,7 @@ what. `stet build demo/main.stet -o tmp/demo && tmp/demo` runs it.
 | `Network(node_count, edges)` | Builds a network from pairs of nodes. |
 | `plan(network, entry, max_steps)` | Plans for the smallest team that it finds within `max_steps`, which has the same meaning and default as in `plan_exact`. That can take some seconds. If it finds no team smaller than the greedy one, it returns the greedy plan. A small network always gets the smallest team, whatever `max_steps` is. |
 | `is_small(network, entry)` | Says whether the entry reaches at most 20 nodes and 200 edges. |
-| `plan_exact(network, entry, max_steps)` | Finds the smallest team, or fails with `TooHard` after `max_steps`. The default allows several seconds, which is often enough well past 20 nodes. The search takes at most a byte of memory for each step, besides what's in proportion to the network's size. |
+| `plan_exact(network, entry, max_steps)` | Finds the smallest team, or fails with `TooHard` after `max_steps`. The default takes [up to about 15 seconds](#team-size-and-time), and is often enough well past 20 nodes. The search takes at most a byte of memory for each step, besides what's in proportion to the network's size. |
 | `plan_greedy(network, entry)` | Plans quickly. The team is the smallest if the network is a tree, and may be larger otherwise. |
 | `replay(network, plan)` | Returns a `Report`, with `is_clean()`, `first_leak()`, all the `leaks`, any `illegal_move`, and the reachable `dirty_edges` that are left. |
 | `Replay(network, entry, team_size)` | Replays by `step(move)`. Between moves, ask for `position(member)`, `is_clear(edge)` and `needs_guard(node)`. |
@@ -83,11 +83,24 @@ to a gigabyte. For a quick answer, pass fewer steps. With `max_steps: 0`, a netw
 gets the greedy plan, and `plan_greedy` gives that for any network. A tree is always quick, since
 its greedy team is already the smallest.
 
-The greedy search takes one to three seconds for half a million edges, and usually makes two to
-five moves for each. On random networks of 20 nodes, its teams were about a tenth larger than the
-smallest. On some shapes they're far larger, and grow with the network. If 2,000 long pipes with
-dead ends run between the same two nodes, and the entry is partway along one, the greedy team can be
-2,001 where `plan` finds 4. With 10,000 such pipes, the default steps find nothing better.
+These times were measured on about half a million edges, by
+[slow/search_time.stet](slow/search_time.stet). A shuffled network has its nodes and edges in no
+order, as in an export from a database. The ranges are from several runs on a busy machine.
+
+| Network | Greedy, in order | Greedy, shuffled | Default steps, in order | Default steps, shuffled |
+|-|-|-|-|-|
+| 20 by 20 junctions, with streets of 600 edges | 1 to 2 s | 1 to 2 s | 2 to 4 s | 3 to 6 s |
+| A grid of 500 by 500 | 1 s | 1 to 2 s | 4 to 10 s | 7 to 10 s |
+| Twelve other shapes | 0.5 to 4 s | 1 to 4 s | 0.5 to 5 s | 1 to 8 s |
+
+A step of the search is one look at an edge, or one byte that it keeps. Looks are slower on a large
+network, so most count as two steps if the entry reaches 200,000 edges, and three from 400,000.
+
+The greedy search usually makes two to five moves for each edge. On random networks of 20 nodes, its
+teams were about a tenth larger than the smallest. On some shapes they're far larger, and grow with
+the network. If 2,000 long pipes with dead ends run between the same two nodes, and the entry is
+partway along one, the greedy team can be 2,001 where `plan` finds 4. With 10,000 such pipes, the
+default steps find nothing better.
 
 A plan lists every move, so it can take gigabytes if a large team has to go far from the entry, or
 if a small one has to walk back and forth. `plan` takes a smaller team however far it has to walk.
@@ -243,8 +256,8 @@ suppose that memory doesn't run out. They don't say how much time or memory a ca
 code without them, run `stet doc FILE --code`.
 
 **Only tested:**
-- That the greedy search is quick. A script runs it on networks of 200,000 nodes and prints the
-  times, but sets no limit on them.
+- That the greedy search is quick. Scripts print its times on large networks, but set no limit on
+  them. They do set one for the default steps on half a million edges, in order and shuffled.
 - That the exact search gives up only when its steps are spent, and that the default is enough for
   sample networks, including some at both limits of `is_small`.
 - That more steps never give `plan` a larger team, and that with none it returns the greedy plan for

@@ -8,6 +8,7 @@ import ./src/exact { Outcome }
 import ./src/front { Schedule }
 import ./src/greedy
 import ./src/in_turn { clearing_of, no_plan_is_quicker, time_in_turn }
+import ./src/layout { Layout }
 import ./src/limits { too_large }
 import ./src/network as networks { can_reach, is_rising }
 import ./src/plan as plans
@@ -68,7 +69,8 @@ pub fn is_small(network: Network, entry: Int) -> Bool fails NoSuchNode {
     and network.reachable_edges(entry).size <= max_small_edges
 }
 
-// This many steps take several seconds, and less than a gigabyte of memory.
+// This many steps take about 15 seconds at most on half a million edges, and less than a gigabyte
+// of memory.
 pub const default_max_steps = 1_000_000_000
 
 // Plans a sweep with the smallest team that the exact search finds within `max_steps`, which can
@@ -103,21 +105,24 @@ pub fn plan(network: Network, entry: Int, max_steps: Int = default_max_steps) ->
     result.team_size == e.team_size
   }
 
-  checked_plan(network, entry, best_schedule(network, entry, max_steps))
+  layout = Layout(network, entry)
+  checked_plan(network, entry, layout, best_schedule(network, entry, layout, max_steps))
 }
 
-fn best_schedule(network: Network, entry: Int, max_steps: Int) -> Schedule fails NoSuchNode {
+// Like the other schedules here, this is for the layout's copy of the network.
+fn best_schedule(network: Network, entry: Int, layout: Layout, max_steps: Int) -> Schedule
+    fails NoSuchNode {
+  proved require layout.is_of(network, entry)
+
   if is_small(network, entry) {
-    return exact_schedule(network, entry, Int.max_value()) catch TooHard(e) {
+    return exact_schedule(network, entry, layout, Int.max_value()) catch TooHard(e) {
       too_large(:count(i128(e.max_steps) + 1))
     }
   }
 
-  nodes = network.reachable_nodes(entry)
-  var best = greedy.schedule(network, nodes)
-  if not greedy.is_tree(network, nodes) { best = exact.improve(network, best, max_steps).best }
-
-  best
+  quick = greedy.schedule(layout.network, layout.nodes)
+  if greedy.is_tree(network, network.reachable_nodes(entry)) { return quick }
+  exact.improve(layout.network, layout.names, quick, max_steps).best
 }
 
 // Plans a sweep quickly, for a network of any size. The team may be larger than it has to be.
@@ -129,11 +134,13 @@ pub fn plan_greedy(network: Network, entry: Int) -> Plan fails NoSuchNode {
     result.entry == entry and is_clean_sweep(network.edges, result)
   }
 
-  checked_plan(network, entry, greedy.schedule(network, network.reachable_nodes(entry)))
+  layout = Layout(network, entry)
+  checked_plan(network, entry, layout, greedy.schedule(layout.network, layout.nodes))
 }
 
 // Plans a sweep with the smallest possible team. The work can double with each extra node, so the
 // search gives up after `max_steps` steps. A step is one look at an edge, or one byte that's kept.
+// On a large network, a look can count as up to three.
 pub fn plan_exact(network: Network, entry: Int, max_steps: Int = default_max_steps) -> Plan
     fails NoSuchNode | TooHard {
   claim never panics except [too_large]
@@ -146,37 +153,42 @@ pub fn plan_exact(network: Network, entry: Int, max_steps: Int = default_max_ste
 
   claim if succeeds { no_fewer_will_do(network.edges, entry, result.team_size) }
 
-  checked_plan(network, entry, exact_schedule(network, entry, max_steps))
+  layout = Layout(network, entry)
+  checked_plan(network, entry, layout, exact_schedule(network, entry, layout, max_steps))
 }
 
-fn exact_schedule(network: Network, entry: Int, max_steps: Int) -> Schedule
-    fails NoSuchNode | TooHard {
+fn exact_schedule(network: Network, entry: Int, layout: Layout, max_steps: Int) -> Schedule
+    fails TooHard {
+  proved require layout.is_of(network, entry)
   claim if succeeds { no_fewer_will_do(network.edges, entry, result.team_size) }
 
-  nodes = network.reachable_nodes(entry)
-  Outcome { best, is_smallest } = exact.improve(network, greedy.schedule(network, nodes), max_steps)
+  quick = greedy.schedule(layout.network, layout.nodes)
+  Outcome { best, is_smallest } = exact.improve(layout.network, layout.names, quick, max_steps)
   if not is_smallest { fail TooHard { max_steps, team_size: best.team_size } }
 
   prove every other: Plan {
-    if other.entry == entry and is_clean_sweep(network.edges, other) {
+    if other.entry == layout.nodes[0] and is_clean_sweep(layout.network.edges, other) {
       other.team_size >= best.team_size
     }
   } by {
-    no_plan_beats_the_orders(network, nodes, other, best.team_size - 1)
+    no_plan_beats_the_orders(layout.network, layout.nodes, other, best.team_size - 1)
   }
 
+  proof layout.keeps_smallest_team(network, entry, best.team_size)
   best
 }
 
 // Every plan is replayed before it's returned, so a bug in a planner can't send out a bad one.
-fn checked_plan(network: Network, entry: Int, schedule: Schedule) -> Plan {
-  proved require is_workable(network, schedule), schedule.entry == entry
+fn checked_plan(network: Network, entry: Int, layout: Layout, schedule: Schedule) -> Plan {
+  proved require layout.is_of(network, entry)
+  proved require is_workable(layout.network, schedule), schedule.entry == layout.nodes[0]
   claim never panics except [too_large]
   claim terminates
   claim result.entry == entry and is_clean_sweep(network.edges, result)
   claim result.team_size == schedule.team_size
 
-  proposed = dispatch.assign_moves(network, schedule)
+  proposed =
+    layout.named_plan(dispatch.assign_moves(layout.network, schedule), proof_only(network.edges))
   report = replay(network, proposed) catch e { panic("a planner lost its entry: {e}") }
   if not report.is_clean() { panic("a planner made a bad plan: {report}") }
   proposed
@@ -304,7 +316,8 @@ fn timed_sweep(
   }
 
   edge_times.check_times(network, times)
-  schedule = best_schedule(network, entry, max_steps)
+  layout = Layout(network, entry)
+  schedule = best_schedule(network, entry, layout, max_steps)
   team = team_size else schedule.team_size
   if team < schedule.team_size {
     fail TeamTooSmall { team_size: team, needed: schedule.team_size }
@@ -313,7 +326,7 @@ fn timed_sweep(
   var proposed = Timetable {
     entry,
     team_size: team,
-    moves: roster.timed_moves(network, times, schedule, team),
+    moves: roster.timed_moves(network, times, layout.named_schedule(schedule), team),
   }
 
   // Any plan has to clear each edge in turn. If that alone takes as long, its moves aren't needed.
@@ -328,7 +341,7 @@ fn timed_sweep(
   }
 
   if proposed.finish() > in_turn.clearing_time(reachable, times) {
-    untimed = checked_plan(network, entry, schedule)
+    untimed = checked_plan(network, entry, layout, schedule)
     if in_turn.finish(untimed, times) < proposed.finish() {
       proposed.moves = in_turn.timed_moves(untimed, times)
     }

@@ -21,7 +21,10 @@ TooHard is Shown {
 }
 
 // A step is one look at an edge, or one byte that's kept, so they limit memory as well as time.
-type Budget { steps_left: Int }
+// The front's looks count as more on a large network, which doesn't fit in the processor's caches.
+type Budget { steps_left: Int, steps_per_look: Int = 1 } where 1 <= steps_per_look <= 3
+
+fn steps_per_look(reachable_edges: Size) -> Int { min(1 + reachable_edges / 200_000, 3) }
 
 type OutOfSteps {}
 
@@ -35,9 +38,9 @@ fn Budget.spend(edit self, steps: Int) fails OutOfSteps {
 // A point at which the front has a choice to make.
 type Fork {
   mark: Mark = Mark {},
-  // The new nodes that are beside the front, lowest first. They wall in the cleared part, so two
-  // forks with the same choices have cleared the same edges. The search remembers them by sharing
-  // this list, since a second copy would take more memory than `bytes_kept` allows.
+  // The new nodes that are beside the front, lowest name first. They wall in the cleared part, so
+  // two forks with the same choices have cleared the same edges. The search remembers them by
+  // sharing this list, since a second copy would take more memory than `bytes_kept` allows.
   choices: Frozen<List<Size>> = Frozen.of([]),
   // How many of the choices are yet to be tried.
   untried: Size = 0,
@@ -51,9 +54,10 @@ fn Fork.bytes_kept(self) -> Size { 64 + 16 * @choices.size }
 // The best schedule that a search found, and whether it showed that no smaller team will do.
 pub data Outcome { best: Schedule, is_smallest: Bool }
 
-// Improves on a schedule until no smaller team can do the job, or the steps run out.
-pub fn improve(network: Network, take known: Schedule, max_steps: Int) -> Outcome {
-  proved require is_workable(network, known)
+// Improves on a schedule until no smaller team can do the job, or the steps run out. The nodes are
+// tried in the order of their `names`, highest first.
+pub fn improve(network: Network, names: [Size], take known: Schedule, max_steps: Int) -> Outcome {
+  proved require is_workable(network, known), names.size == network.links.size
   claim never panics except [too_large]
   claim terminates
   claim is_workable(network, result.best) and result.best.entry == known.entry
@@ -62,11 +66,16 @@ pub fn improve(network: Network, take known: Schedule, max_steps: Int) -> Outcom
     not stage_after(network, known.entry, []).can_finish(result.best.team_size - 1)
   }
 
-  var best = known, budget = Budget { steps_left: max_steps }
+  var budget = Budget {
+    steps_left: max_steps,
+    steps_per_look: steps_per_look(known.crossings.size),
+  }
+
+  var best = known
   loop {
     decreases best.team_size
 
-    better = within(network, best.entry, best.team_size - 1, edit budget) catch _ {
+    better = within(network, names, best.entry, best.team_size - 1, edit budget) catch _ {
       return Outcome { best, is_smallest: false }
     }
 
@@ -75,8 +84,14 @@ pub fn improve(network: Network, take known: Schedule, max_steps: Int) -> Outcom
 }
 
 // Returns a schedule for a team of at most `limit`, or none if there isn't one.
-fn within(network: Network, entry: Size, limit: Int, edit budget: Budget) -> Schedule? {
-  proved require entry < network.links.size
+fn within(
+  network: Network,
+  names: [Size],
+  entry: Size,
+  limit: Int,
+  edit budget: Budget,
+) -> Schedule? {
+  proved require entry < network.links.size, names.size == network.links.size
   claim never panics except [too_large]
   claim terminates
   claim if succeeds and result is some(found) {
@@ -93,7 +108,7 @@ fn within(network: Network, entry: Size, limit: Int, edit budget: Budget) -> Sch
   if front.is_finished() { return front.schedule() }
 
   proof first_choices(front)
-  var forks: List<Fork> = [next_fork(network, front, Fork {}, edit budget)]
+  var forks: List<Fork> = [next_fork(network, names, front, Fork {}, edit budget)]
   proof has_hope_if_it_can_finish(network, entry, limit, forks[0])
   var seen = Set<Frozen<List<Size>>>()
   while edit forks.last() is some(fork) {
@@ -133,7 +148,7 @@ fn within(network: Network, entry: Size, limit: Int, edit budget: Budget) -> Sch
     }
 
     proof next_choices(at_fork, fork.choices, front)
-    next = next_fork(network, front, fork, edit budget)
+    next = next_fork(network, names, front, fork, edit budget)
     proof has_hope_if_it_can_finish(network, entry, limit, next)
     prove every earlier in forks { earlier.choices != next.choices } by {
       choices_differ(network, entry, limit, earlier, at_fork.crossings, next)
@@ -194,7 +209,7 @@ fn try_entering(
 
     links_seen = front.links_seen
     front.advance(way_in)
-    budget.spend(front.links_seen - links_seen)
+    for _ in 0..budget.steps_per_look { budget.spend(front.links_seen - links_seen) }
     proof counts_agree(front)
     proof next_crossing_takes(front.stage(), limit)
     proof any_way_in_will_do(stage, node, link, limit)
@@ -206,8 +221,16 @@ fn try_entering(
 }
 
 // Returns the fork that the front has come to since it was at `previous`.
-fn next_fork(network: Network, front: Front, previous: Fork, edit budget: Budget) -> Fork {
-  proved require front.is_at_rest(), identical(front.network, network)
+fn next_fork(
+  network: Network,
+  names: [Size],
+  front: Front,
+  previous: Fork,
+  edit budget: Budget,
+) -> Fork {
+  proved require front.is_at_rest(),
+    identical(front.network, network),
+    names.size == network.links.size
   proved require previous.mark.node_count <= front.reached.size
   proved require every node in previous.choices { node < network.links.size }
   claim never panics
@@ -251,7 +274,7 @@ fn next_fork(network: Network, front: Front, previous: Fork, edit budget: Budget
 
   budget.spend(choices.size)
   choices.retain(node => not front.has_reached(node))
-  choices.sort()
+  choices.sort_by_int(node => names[node])
   choices.dedup()
   choices.shrink_to_fit()
   Fork {

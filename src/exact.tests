@@ -33,6 +33,10 @@ fn smallest_by_every_order(edges: [(Int, Int)], node_count: Size) -> Int {
   answer
 }
 
+fn as_numbered(network: Network) -> List<Size> {
+  List.filled_by(network.node_count(), node => node)
+}
+
 test "the search finds a schedule for the smallest team, and none for one fewer" {
   seed = each(0..400)
   var rng = random.new(u64(seed))
@@ -42,11 +46,11 @@ test "the search finds a schedule for the smallest team, and none for one fewer"
   team_size = smallest_by_every_order(edges, node_count)
 
   var budget = Budget { steps_left: Int.max_value() }
-  expect within(network, 0, team_size, edit budget)?.team_size == team_size
-  expect within(network, 0, team_size - 1, edit budget) is none
+  expect within(network, as_numbered(network), 0, team_size, edit budget)?.team_size == team_size
+  expect within(network, as_numbered(network), 0, team_size - 1, edit budget) is none
 
   wasteful = Schedule { entry: 0, team_size: 99, crossings: [] }
-  outcome = improve(network, wasteful, Int.max_value())
+  outcome = improve(network, as_numbered(network), wasteful, Int.max_value())
   expect outcome.is_smallest and outcome.best.team_size == team_size
 }
 
@@ -54,5 +58,10 @@ test "dead ends aren't tried in every combination" {
   complete = [(0, 1), (0, 2), (0, 3), (1, 2), (1, 3), (2, 3)]
   network = Network(44, complete + List.filled_by(40, at => (Int(at % 4), at + 4)))
   var budget = Budget { steps_left: 1_000_000 }
-  expect within(network, 0, 3, edit budget) is none
+  expect within(network, as_numbered(network), 0, 3, edit budget) is none
+}
+
+test "a look counts as more steps only on a large network, and never as more than three" {
+  expect [0, 199_999, 200_000, 400_000, 1 << 40].map(edges => steps_per_look(edges))
+    == [1, 1, 2, 3, 3]
 }

@@ -57,6 +57,19 @@ pub fn Network.new(node_count: Size, edges: [(Int, Int)]) -> Network fails NoSuc
 
 pub fn Network.node_count(self) -> Size { @links.size }
 
+// The same network, with node `names[place]` as node `place`. `places` goes the other way. The
+// links are laid out in memory in the new order.
+internal fn Network.renumbered(self, names: [Size], places: [Size]) -> Network {
+  proved require names.size == @links.size, are_inverse(names, places)
+  claim never panics
+  claim terminates
+  claim result.links.size == @links.size and is_renumbered(@edges, result.edges, places)
+
+  edges = @edges.map(edge => Edge { a: places[edge.a], b: places[edge.b] })
+  links = names.map(name => @links[name].map(link => Link { ..link, to: places[link.to] }))
+  Network { edges, links }
+}
+
 // Returns the nodes that can be reached from the entry, nearest first, starting with the entry.
 pub fn Network.reachable_nodes(self, entry: Int) -> List<Size> fails NoSuchNode {
   claim never panics
@@ -214,4 +227,21 @@ internal spec fn marks_just(flags: [Bool], numbers: [Size]) -> Bool {
         any number in numbers { number == at }
       }
     }
+}
+
+// Each list has the numbers below its size in some order, and undoes the other.
+internal spec fn are_inverse(one: [Size], other: [Size]) -> Bool {
+  one.size == other.size
+    and (every at, number in one { number < other.size and other[number] == at })
+    and every at, number in other { number < one.size and one[number] == at }
+}
+
+// Whether `after` has the same edges, with `numbers[node]` in place of each node.
+internal spec fn is_renumbered(before: [Edge], after: [Edge], numbers: [Size]) -> Bool {
+  after.size == before.size and every at, edge in before {
+    edge.a < numbers.size
+      and edge.b < numbers.size
+      and after[at].a == numbers[edge.a]
+      and after[at].b == numbers[edge.b]
+  }
 }
