@@ -42,3 +42,28 @@ pub fn grid(width: Size, height: Size) -> Shape {
 
   Shape { node_count: width * height, edges }
 }
+
+// A strip of triangles, whose tips are each joined to two depots, nodes 0 and 1. It's entered
+// halfway along.
+pub fn strip(count: Size) -> Shape {
+  var edges = List<(Int, Int)>()
+  for i in 0..count {
+    (a, b) = (2 + 2 * i, 3 + 2 * i)
+    edges.push((a, b))
+    if i + 1 < count { edges.extend([(b, a + 2), (b, b + 2)]) }
+    edges.extend([(a, 0), (a, 1)])
+  }
+
+  Shape { node_count: 2 + 2 * count, edges, entry: 2 + count }
+}
+
+// Rings of loops, each of which leads to the same two depots.
+pub fn ring(count: Size) -> Shape {
+  var edges = List<(Int, Int)>()
+  for i in 0..count {
+    (a, b) = (2 + 2 * i, 3 + 2 * i)
+    edges.extend([(a, b), (b, b), (b, 3 + 2 * ((i + 2) % count)), (a, 0), (a, 1)])
+  }
+
+  Shape { node_count: 2 + 2 * count, edges, entry: 2 }
+}

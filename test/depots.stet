@@ -1,0 +1,30 @@
+// Makes small timetables for networks whose depots have thousands of edges, and checks that they
+// take little time and memory.
+import sweep { EdgeTime }
+import unix
+import ../tests/shapes { Shape }
+
+// The peak memory never falls, so the calls have to come in the order of their limits.
+fn check(name: Str, shape: Shape, team_size: Size?, max_time: Duration, max_megabytes: Int) -> Int {
+  (network, times) = (shape.network(), shape.edges.map(_ => EdgeTime { clearing: 10, walking: 2 }))
+  start = Clock.monotonic()
+  timetable = sweep.plan_timetable(network, times, shape.entry, team_size, max_steps: 0)
+  taken = Clock.monotonic() - start
+  :ok(_, _, bytes) = Process.resource_usage() else panic("the peak memory can't be read")
+  Console.print("{name}: {timetable.moves.size} moves, {taken}, {bytes.with_commas()} bytes")
+  if not sweep.replay_timetable(network, times, timetable).is_clean() { panic("{name}: not clean") }
+  if taken >= max_time { panic("{name}: it took {taken}") }
+  if bytes >= max_megabytes * 1_000_000 { panic("{name}: it took {bytes.with_commas()} bytes") }
+  timetable.team_size
+}
+
+fn main() {
+  teams = [
+    check("ring", shapes.ring(16_000), none, 3s, max_megabytes: 300),
+    check("strip", shapes.strip(32_000), none, 3s, max_megabytes: 300),
+    check("longer strip", shapes.strip(64_000), none, 6s, max_megabytes: 600),
+    check("strip for 8", shapes.strip(100_000), 8, 10s, max_megabytes: 900),
+  ]
+
+  if teams != [6, 6, 6, 8] { panic("the teams are {teams}") }
+}
