@@ -67,3 +67,54 @@ pub fn ring(count: Size) -> Shape {
 
   Shape { node_count: 2 + 2 * count, edges, entry: 2 }
 }
+
+// `count` copies of a small piece that's drawn at random, in a line or a ring. Each is joined to
+// the next few, and to the same depots. The entry may have one or two long ways in.
+pub fn repeated_piece(count: Size, seed: u64) -> Shape {
+  var rng = random.new(seed)
+  (size, depot_count, is_ring) = (1 + rng.below(4), rng.below(4), rng.below(3) == 0)
+
+  // A join is a node of the piece, how many pieces ahead it leads, and the node there.
+  var joins = List<(Int, Int, Int)>()
+  for node in 1..size { joins.push((rng.below(node), 0, node)) }
+  joins.push((rng.below(size), 1 + rng.below(2), rng.below(size)))
+  for _ in 0..rng.below(4) { joins.push((rng.below(size), rng.below(3), rng.below(size))) }
+
+  tips = List.filled_by(depot_count, _ => rng.below(size))
+  var edges = List<(Int, Int)>()
+  for piece in 0..count {
+    first = depot_count + piece * size
+    for (from, ahead, to) in joins {
+      if is_ring or piece + ahead < count {
+        edges.push((first + from, depot_count + (piece + ahead) % count * size + to))
+      }
+    }
+
+    for depot, tip in tips { edges.push((first + tip, depot)) }
+  }
+
+  entry = [0, depot_count, depot_count + count / 2 * size][rng.below(3)]
+  var shape = Shape { node_count: depot_count + count * size, edges, entry }
+  if rng.below(2) == 0 {
+    shape.entry = shape.node_count
+    shape.node_count += 1
+    shape.add_way_in(entry, count)
+    if rng.below(3) > 0 {
+      shape.add_way_in(rng.below(depot_count + size), [1, count][rng.below(2)])
+    }
+  }
+
+  if rng.below(4) == 0 { shape.shuffled() } else { shape }
+}
+
+// Adds a line of new edges from the entry to a node.
+pub fn Shape.add_way_in(edit self, node: Int, length: Size) {
+  var last = @entry
+  for _ in 1..length {
+    @edges.push((last, @node_count))
+    last = @node_count
+    @node_count += 1
+  }
+
+  @edges.push((last, node))
+}
