@@ -59,6 +59,7 @@ fn Crew.any_trip(edit self, job: Job) -> Trip {
   if @spares.first_at(job.node) is some(stay) { return @trip(stay, []) }
   if @nearest_trip(job, first_search_links, Int.max_value()) is some(trip) { return trip }
   known = @trip_from(@spares.most_recent() else @newcomer(), job)
+  @trails.charge(known.route.size, job.node)
   @shortened(job, known)
 }
 

@@ -86,8 +86,12 @@ fn route_for_spare(
   }
 
   known = routes.along_tree(posts.latest_spare(), goal)
-  routes.from_nearest(goal, search_links_per_step * known.size, node => posts.has_spare(node))
-    else known
+  max_links = search_links_per_step * known.size
+  route = routes.from_nearest(goal, max_links, node => posts.has_spare(node)) else known
+
+  // The moves earn some credit, so the tree is left alone while its cost is in proportion to them.
+  routes.charge(known.size - search_links_per_step * route.size, goal)
+  route
 }
 
 fn Posts.new(network: Network, schedule: Schedule) -> Posts {

@@ -5,11 +5,24 @@ import ./front { Crossing }
 import ./limits { add_counts, too_large }
 import ./network { Link }
 
+// The tree is left alone until its routes have cost this many steps, besides what a new one would.
+const first_patience = 100_000
+
+// Between regrowths, a node passes on this many shortcuts, which keeps that work in proportion to
+// its links.
+const max_shortcuts = 8
+
 internal type Routes {
   internal readonly clear_links: List<List<Link>>,
-  // A tree of clear edges. Each reached node but the entry has a link to one of smaller depth.
+  // A tree of clear edges, whose root is at first the entry. Each other reached node has a link to
+  // one of smaller depth.
   uplinks: List<Link?>,
   depths: List<Size>,
+  // How many more shortcuts each node may pass on to its neighbors.
+  shortcuts_left: List<u8>,
+  // The steps that have been charged since the tree was last grown, and how many may be.
+  charged: Int = 0,
+  patience: Int,
   // The latest search that found each node, which saves resetting a flag for every node each time.
   found_in: List<Int>,
   search_count: Int = 0,
@@ -25,6 +38,8 @@ internal fn Routes.new(node_count: Size) -> Routes {
     clear_links: List.filled(node_count, List<Link>()),
     uplinks: List.filled(node_count, none),
     depths: List.filled(node_count, 0),
+    shortcuts_left: List.filled(node_count, 0),
+    patience: first_patience + node_count,
     found_in: List.filled(node_count, 0),
   }
 }
@@ -42,21 +57,112 @@ internal fn Routes.add(edit self, crossing: Crossing) {
   Crossing { edge, from, to } = crossing
   if from == to { return }
 
-  if @clear_links[to].is_empty() or @depths[from] + 1 < @depths[to] {
+  var risen: Size? = none
+  if @clear_links[to].is_empty() {
     @hang(to, Link { edge, to: from })
+  } else if @depths[from] + 1 < @depths[to] {
+    @hang(to, Link { edge, to: from })
+    risen = to
   } else if @depths[to] + 1 < @depths[from] {
     @hang(from, Link { edge, to })
+    risen = from
   }
 
   @clear_links[from].push(Link { edge, to })
   @clear_links[to].push(Link { edge, to: from })
+  @patience = add_counts(@patience, 1)
+  if risen is some(node) { @pass_on_shortcut(node) }
 }
 
 // The nodes below keep their depths. Those may now be too large, but they still fall on the way up.
 fn Routes.hang(edit self, node: Size, uplink: Link) {
   @uplinks[node] = uplink
-  depth = @depths[uplink.to] + 1
-  @depths[node] = Size.of(depth) else too_large(:count(depth))
+  @depths[node] = deeper(@depths[uplink.to], 1)
+}
+
+inline fn deeper(depth: Size, more: Int) -> Size {
+  Size.of(depth + more) else too_large(:count(depth + more))
+}
+
+// Hangs nodes from one whose depth has fallen, wherever that makes theirs fall too.
+fn Routes.pass_on_shortcut(edit self, first: Size) {
+  proved require @is_valid(), first < @clear_links.size
+  claim never panics except [too_large]
+  claim terminates
+  claim @is_valid() and @clear_links == old @clear_links
+
+  if @shortcuts_left[first] == 0 { return }
+  var risen = Deque<Size>()
+  risen.push_back(first)
+  while risen.pop_front() is some(node) {
+    invariant @is_valid() and every waiting in risen.items() { waiting < @clear_links.size }
+    decreases (@shortcuts_left.sum(), risen.size)
+
+    if @shortcuts_left[node] == 0 { continue }
+    @shortcuts_left[node] -= 1
+    for at in 0..@clear_links[node].size {
+      invariant @is_valid() and every waiting in risen.items() { waiting < @clear_links.size }
+
+      link = @clear_links[node][at]
+      if @depths[node] + 1 < @depths[link.to] {
+        @hang(link.to, Link { edge: link.edge, to: node })
+        risen.push_back(link.to)
+      }
+    }
+  }
+}
+
+// Notes that a route to `goal` along the tree has cost `steps`. The tree can go a long way round
+// between nodes that are close, as it can through a large junction that no search gets past. So
+// once its routes have cost as much as a new tree would, one is grown from where the work is.
+internal fn Routes.charge(edit self, steps: Int, goal: Size) {
+  proved require @is_valid(), goal < @clear_links.size
+  claim never panics except [too_large]
+  claim terminates
+  claim @is_valid() and @clear_links == old @clear_links
+
+  @charged = add_counts(@charged, steps)
+  if @charged <= @patience or @depths[goal] == 0 { return }
+  @charged = 0
+  @move_root(goal)
+  @shortcuts_left.fill(max_shortcuts)
+  @pass_on_shortcut(goal)
+}
+
+// Turns the tree to hang from `goal`, and leaves every other node deeper than it has to be.
+fn Routes.move_root(edit self, goal: Size) {
+  proved require @is_valid(), goal < @clear_links.size, @depths[goal] > 0
+  claim never panics except [too_large]
+  claim terminates
+  claim @is_valid() and @clear_links == old @clear_links
+
+  var root = goal
+  while @depths[root] > 0 {
+    invariant @is_linked(root)
+    decreases @depths[root]
+
+    root = @uplink(root).to
+  }
+
+  route = @along_tree(root, goal)
+  for node in 0..@depths.size {
+    invariant @depths.size == old @depths.size and every other, before in old @depths {
+      @depths[other] == before + if other < node and before > 0 { route.size + 1 } else { 0 }
+    }
+
+    if @depths[node] > 0 { @depths[node] = deeper(@depths[node], route.size + 1) }
+  }
+
+  for done, step in route {
+    spec top = if done == 0 { root } else { route[done - 1].to }
+
+    invariant @is_valid() and @is_linked(top) and @depths[top] == 0
+    invariant every depth in @depths { depth == 0 or depth > route.size + 1 - done }
+
+    @uplinks[step.from] = Link { edge: step.edge, to: step.to }
+    @depths[step.from] = deeper(route.size - done, 1)
+    @depths[step.to] = 0
+  }
 }
 
 // Returns the shortest route to `goal` from another node that passes `is_start`, or none if no such
@@ -156,5 +262,5 @@ internal fn Routes.along_tree(self, start: Size, goal: Size) -> List<Crossing> {
 }
 
 fn Routes.uplink(self, node: Size) -> Link {
-  @uplinks[node] else panic("the deeper of two reached nodes isn't the entry")
+  @uplinks[node] else panic("the deeper of two reached nodes isn't the root")
 }

@@ -26,3 +26,25 @@ test "a search finds the nearest start, unless it runs out of links" {
   expect routes.from_nearest(2, 3, node => node == 6) is none
   expect routes.from_nearest(2, 99, node => node == 7) is none
 }
+
+// Two lines from node 0, whose far ends are joined. The tree goes all the way round between those.
+fn horseshoe() -> Routes {
+  cleared([(0, 1), (1, 2), (2, 3), (0, 4), (4, 5), (5, 6), (3, 6)])
+}
+
+test "a tree whose routes have cost too much is grown again from the work" {
+  var routes = horseshoe()
+  routes.charge(1000, 3)
+  expect nodes_of(routes.along_tree(6, 3)) == [6, 5, 4, 0, 1, 2, 3]
+  routes.charge(first_patience, 3)
+  expect nodes_of(routes.along_tree(6, 3)) == [6, 3]
+  expect nodes_of(routes.along_tree(4, 3)) == [4, 5, 6, 3]
+  expect nodes_of(routes.along_tree(0, 3)) == [0, 1, 2, 3]
+}
+
+test "a tree that has been grown again passes a shortcut on" {
+  var routes = cleared([(0, 1), (1, 2), (2, 3), (3, 4), (4, 5), (5, 6), (6, 7)])
+  routes.charge(2 * first_patience, 1)
+  routes.add(Crossing { edge: 7, from: 7, to: 1 })
+  expect nodes_of(routes.along_tree(5, 1)) == [5, 6, 7, 1]
+}

@@ -68,3 +68,10 @@ internal fn Trails.between(self, start: Size, goal: Size) -> List<Crossing> {
 
   @routes.along_tree(start, goal)
 }
+
+// Notes that a route from `between` had to be used, so that later ones can be made shorter.
+internal fn Trails.charge(edit self, steps: Size, goal: Size) {
+  require goal < @routes.clear_links.size
+
+  @routes.charge(steps, goal)
+}

@@ -33,6 +33,7 @@ internal spec fn Routes.is_empty(self) -> Bool {
 internal spec fn Routes.is_valid(self) -> Bool {
   @uplinks.size == @clear_links.size
     and @depths.size == @clear_links.size
+    and @shortcuts_left.size == @clear_links.size
     and @found_in.size == @clear_links.size
     and goes_both_ways(@clear_links)
     and is_one_tree(@clear_links, @uplinks, @depths)
