@@ -323,11 +323,12 @@ fn timed_sweep(
     fail TeamTooSmall { team_size: team, needed: schedule.team_size }
   }
 
-  var proposed = Timetable {
-    entry,
-    team_size: team,
-    moves: roster.timed_moves(network, times, layout.named_schedule(schedule), team),
-  }
+  at_once = roster.timed_moves(network, times, layout.named_schedule(schedule), team, () => {
+    checked_plan(network, entry, layout, schedule).moves.size
+  })
+
+  is_given_up = at_once is none
+  var proposed = Timetable { entry, team_size: team, moves: at_once else [] }
 
   // Any plan has to clear each edge in turn. If that alone takes as long, its moves aren't needed.
   reachable = network.reachable_edges(entry)
@@ -340,9 +341,9 @@ fn timed_sweep(
     no_plan_is_quicker(times, other, reachable)
   }
 
-  if proposed.finish() > in_turn.clearing_time(reachable, times) {
+  if is_given_up or proposed.finish() > in_turn.clearing_time(reachable, times) {
     untimed = checked_plan(network, entry, layout, schedule)
-    if in_turn.finish(untimed, times) < proposed.finish() {
+    if is_given_up or in_turn.finish(untimed, times) < proposed.finish() {
       proposed.moves = in_turn.timed_moves(untimed, times)
     }
   }

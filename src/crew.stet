@@ -33,6 +33,9 @@ internal type Crew {
   // starts as its guard.
   next_member: Int = 1,
   allowance: Int = first_allowance,
+  // The steps of the routes that were tried when nobody was near. All other work is rationed, or
+  // limited for each crossing.
+  internal readonly needed_steps: Int = 0,
 }
 
 internal fn Crew.new(node_count: Size, times: [EdgeTime], entry: Size, team_size: Size) -> Crew {
@@ -59,6 +62,7 @@ fn Crew.any_trip(edit self, job: Job) -> Trip {
   if @spares.first_at(job.node) is some(stay) { return @trip(stay, []) }
   if @nearest_trip(job, first_search_links, Int.max_value()) is some(trip) { return trip }
   known = @trip_from(@spares.most_recent() else @newcomer(), job)
+  @needed_steps = add_counts(@needed_steps, known.route.size)
   @trails.charge(known.route.size, job.node)
   @shortened(job, known)
 }

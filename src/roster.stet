@@ -32,13 +32,18 @@ type Roster {
   moves: List<TimedMove> = [],
 }
 
-// The team mustn't be smaller than the schedule's.
+// How many steps of routes the crew may need, for a network and plan of this many edges and moves.
+fn max_needed_steps(size: Int) -> Int { 1_000_000 + 8 * size }
+
+// Returns none if fetching the members takes far more work than the plan does. `count_plan_moves`
+// is only called if that's in doubt. The team mustn't be smaller than the schedule's.
 pub fn timed_moves(
   network: Network,
   times: [EdgeTime],
   schedule: Schedule,
   team_size: Size,
-) -> List<TimedMove> {
+  count_plan_moves: fn() -> Size,
+) -> List<TimedMove>? {
   var roster = Roster {
     network,
     crew: Crew(network.node_count(), times, schedule.entry, team_size),
@@ -48,7 +53,13 @@ pub fn timed_moves(
 
   roster.arrive(Stay { member: 0, node: schedule.entry, since: 0 })
   roster.relieve_guard(schedule.entry)
+  var plan_moves: Size? = none
   for crossing in schedule.crossings {
+    if roster.crew.needed_steps > max_needed_steps(schedule.crossings.size + (plan_moves else 0)) {
+      if plan_moves is not none { return none }
+      plan_moves = count_plan_moves()
+    }
+
     roster.make_slides()
     if not roster.crew.trails.has(crossing.edge) { roster.clear(roster.from_earlier_end(crossing)) }
   }

@@ -27,4 +27,7 @@ fn main() {
   ]
 
   if teams != [6, 6, 6, 8] { panic("the teams are {teams}") }
+
+  // No tree has short routes for this one, so working at once has to be given up.
+  _ = check("tangled", shapes.repeated_piece(100_000, 1746), none, 10s, max_megabytes: 900)
 }
