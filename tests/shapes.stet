@@ -118,3 +118,18 @@ pub fn Shape.add_way_in(edit self, node: Int, length: Size) {
 
   @edges.push((last, node))
 }
+
+// A line from node 0, with a dead end at each of its other nodes. A huge team would send a member
+// down it for every dead end, so a long one uses up the ration on fetching members.
+pub fn comb(length: Size) -> Shape {
+  line = List.filled_by(length, i => (Int(i), i + 1))
+  teeth = List.filled_by(length, i => (i + 1, length + 1 + i))
+  Shape { node_count: 2 * length + 1, edges: line + teeth }
+}
+
+// Joins a new node to `from`, and returns it.
+pub fn Shape.add_branch(edit self, from: Int) -> Int {
+  @edges.push((from, @node_count))
+  @node_count += 1
+  @node_count - 1
+}
