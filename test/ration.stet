@@ -1,5 +1,6 @@
 // Uses up the ration on fetching members from far away, and checks that those who are near some
 // slow work still do it side by side.
+import random
 import sweep { EdgeTime }
 import ../tests/shapes { Shape }
 
@@ -30,4 +31,63 @@ fn check_slow_edges_beside_the_entry() {
   }
 }
 
-fn main() { check_slow_edges_beside_the_entry() }
+// Adds a line of edges, and returns its far end.
+fn add_line(edit shape: Shape, from: Int, length: Int) -> Int {
+  var end = from
+  for _ in 0..length { end = shape.add_branch(end) }
+  end
+}
+
+// The members wait at the entry, which may be a large junction. The slow edges are a few edges from
+// it, perhaps by a shortcut to a place that also has a long way to it.
+fn beside_the_entry(slow_count: Int, edit rng: random.Rng) -> Shape {
+  var shape = shapes.comb(1500 + rng.below(1000))
+  var start = 0
+  if rng.below(2) == 0 {
+    start = add_line(edit shape, 0, 200)
+    shape.edges.push((start, 0))
+    start -= rng.below(4)
+  }
+
+  for _ in 0..[0, 1000][rng.below(2)] { _ = shape.add_branch(0) }
+  junction = add_line(edit shape, start, rng.below(20))
+  for _ in 0..slow_count { _ = shape.add_branch(junction) }
+  shape
+}
+
+// The ration goes on bringing members to the dead ends of a large junction that's far from the
+// entry. The slow edges are a few edges from them. Others are left behind, and are free before
+// them.
+fn far_from_the_entry(slow_count: Int, edit rng: random.Rng) -> Shape {
+  var shape = Shape { node_count: 1, edges: [] }
+  for _ in 0..2000 { _ = shape.add_branch(0) }
+  junction = add_line(edit shape, 0, 1000 + rng.below(500))
+  for _ in 0..2000 { _ = shape.add_branch(junction) }
+  site = add_line(edit shape, junction, rng.below(8))
+  for _ in 0..slow_count { _ = shape.add_branch(site) }
+  shape
+}
+
+// Two slow edges in turn would take twice as long as one, and all the rest takes far less.
+fn check_drawn_networks() {
+  var late = 0
+  for seed in 0..16 {
+    var rng = random.new(u64(seed))
+    slow_count = 100 + rng.below(200)
+    shape = if seed % 2 == 0 {
+      beside_the_entry(slow_count, edit rng)
+    } else {
+      far_from_the_entry(slow_count, edit rng)
+    }
+
+    (finish, _) = outcome(shape, slow_count, 1_000_000_000)
+    if finish >= 2 * slow { late += 1 }
+  }
+
+  if late > 0 { panic("members were held back on {late} of 16 networks") }
+}
+
+fn main() {
+  check_drawn_networks()
+  check_slow_edges_beside_the_entry()
+}
