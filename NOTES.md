@@ -38,6 +38,10 @@ None.
 22. If the replay says that a member's node needs no guard, no legal move from that node leaks.
 23. On half a million edges, the default steps take about 15 seconds at most, however the nodes and
     edges are numbered. Listing the moves of a plan that has many millions can take longer.
+24. A timetable doesn't take far more time or memory than its network, the plan and its own moves call
+    for.
+25. The ration on fetching members never holds back someone who's near the work, as README.md defines
+    that.
 
 ## Other rules
 - It's a leak if contamination follows a member into the edge that they're walking, even if nothing
@@ -57,9 +61,8 @@ None.
   quick.
 - A member is called from the entry when they could start an edge sooner than the others who were
   tried, even if that turns out not to change the finish.
-- Fetching members from far away, when someone nearer could do the job later, is rationed to about a
-  million moves and 32 more for each edge. So on a long network, part of a huge team may stay behind
-  although it could have helped.
+- A tenth of the million moves in the ration on fetching members is shared out among the edges by
+  clearing time, so slow edges get some of it however late they come.
 - During the sweep, members' routes are found by counting edges, and then compared by time. So a
   member may take a slow edge where a detour would be quicker.
 - If a node needs a guard to stay behind, it's the first to arrive of those whose sweep ends there, or

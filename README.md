@@ -157,6 +157,15 @@ finish sooner, though now and then a larger team finishes later than a smaller o
 an edge and 2 to walk it, a town of 957 edges takes 12,464 one move at a time. Its smallest team of 4
 takes about 11,000, a team of 8 about 3,000, and one of 16 about 1,400.
 
+**Fetching members from far away is rationed,** if someone nearer could do the job later. The ration is
+about a million moves, and 32 more for each edge. So on a long network, part of a huge team may stay
+behind although it could have helped. **It never holds back those who are near.** However much has
+been spent, an edge that would have to wait is offered to:
+- those who haven't left the entry, if that's within 32 cleared edges.
+- whoever has been free longest of those within 8 edges, or else someone within 32 who has been free
+  longer. These edges are counted along the ways by which the nodes were first reached.
+- those who turn up in a search of the nearest 64 ends of cleared edges.
+
 Members who aren't needed stay at the entry and cost no memory, so the team can be huge. Each move
 takes just the time that it needs, and the same call always gives the same timetable.
 

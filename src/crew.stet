@@ -1,6 +1,6 @@
 // Chooses who goes to clear an edge, and how they get to it.
 import ./dispatch { first_search_links, search_links_per_step }
-import ./front { Crossing }
+import ./front { Crossing, Schedule }
 import ./limits { add_counts }
 import ./spares { Spares, Stay }
 import ./times { EdgeTime }
@@ -10,14 +10,18 @@ import ./trails { Trails }
 // this many steps in all, and this many more for each crossing. Otherwise a huge team would send a
 // member from the entry for every little gain, and the moves would grow with the square of the
 // network. These numbers affect the finish, but never whether a timetable is found.
-const first_allowance = 1_000_000
+const first_allowance = 900_000
 const allowance_per_crossing = 32
+
+// This many more are shared out by clearing time, so that quick edges can't use up what slow ones
+// will need.
+const allowance_by_time = 100_000
 
 // A way for a member to come to a node.
 internal data Trip { origin: Stay, route: List<Crossing>, arrival: Int }
 
-// An edge that's waiting at `node` from `ready` on.
-internal data Job { node: Size, ready: Int }
+// An edge that's waiting at `node` from `ready` on, and the time that it takes to clear.
+internal data Job { node: Size, ready: Int, clearing: Int }
 
 // On a tie, this keeps the trip that was found first, which is the nearer.
 fn sooner(take best: Trip, take other: Trip) -> Trip {
@@ -26,9 +30,11 @@ fn sooner(take best: Trip, take other: Trip) -> Trip {
 
 internal type Crew {
   internal trails: Trails,
-  internal spares: Spares,
+  spares: Spares,
   entry: Size,
   team_size: Size,
+  // The clearing time of all the jobs together.
+  total_clearing: Int,
   // The members from this one on haven't left the entry, and nothing is kept about them. Member 0
   // starts as its guard.
   next_member: Int = 1,
@@ -38,8 +44,25 @@ internal type Crew {
   internal readonly needed_steps: Int = 0,
 }
 
-internal fn Crew.new(node_count: Size, times: [EdgeTime], entry: Size, team_size: Size) -> Crew {
-  Crew { trails: Trails(node_count, times), spares: Spares(node_count), entry, team_size }
+internal fn Crew.new(
+  node_count: Size,
+  times: [EdgeTime],
+  schedule: Schedule,
+  team_size: Size,
+) -> Crew {
+  from times
+
+  Crew {
+    trails: Trails(node_count, times, schedule.entry),
+    spares: Spares(node_count),
+    entry: schedule.entry,
+    team_size,
+    total_clearing: schedule.crossings.sum(crossing => times[crossing.edge].clearing),
+  }
+}
+
+internal fn Crew.release(edit self, stay: Stay) {
+  @spares.add(stay, @trails.vicinity.districts(stay.node))
 }
 
 // Takes whoever is found that can start a job soonest, and returns their trip. If the node's guard
@@ -82,7 +105,8 @@ fn Crew.hurried(edit self, job: Job, take first: Trip) -> Trip {
     best = sooner(best, trip)
   }
 
-  @allowance = add_counts(@allowance, allowance_per_crossing)
+  share = allowance_by_time * job.clearing / @total_clearing
+  @allowance = add_counts(@allowance, allowance_per_crossing + share)
 
   // This may be someone who was just tried. That route favored the newest edges, which may still be
   // being cleared, so the older way is worth a try too.
@@ -91,6 +115,32 @@ fn Crew.hurried(edit self, job: Job, take first: Trip) -> Trip {
   }
 
   if @next_member < @team_size { best = @or_from_afar(job, best, @newcomer()) }
+  @or_from_nearby(job, best)
+}
+
+// Tries those who are near, whom the allowance never holds back. Their steps still count against
+// it, but they're no more than the crossing has added.
+fn Crew.or_from_nearby(edit self, job: Job, take first: Trip) -> Trip {
+  if first.arrival <= job.ready { return first }
+
+  late = first.arrival
+  var stays =
+    @trails.vicinity.districts(job.node).filter_map(district => @spares.first_in(district))
+  if @spares.first() is some(stay) { stays.push_unique(stay) }
+
+  var best = first
+  for stay in stays {
+    route = @trails.vicinity.between(stay.node, job.node) else continue
+    best = sooner(best, @trip(stay, route))
+  }
+
+  if best.arrival > job.ready
+      and @next_member < @team_size
+      and @trails.vicinity.from_entry(job.node) is some(route) {
+    best = sooner(best, @trip(@newcomer(), route))
+  }
+
+  if best.arrival < late { @allowance -= best.route.size }
   best
 }
 

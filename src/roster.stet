@@ -46,7 +46,7 @@ pub fn timed_moves(
 ) -> List<TimedMove>? {
   var roster = Roster {
     network,
-    crew: Crew(network.node_count(), times, schedule.entry, team_size),
+    crew: Crew(network.node_count(), times, schedule, team_size),
     posts: network.links.map(links => Post { dirty_ends: links.size }),
     slides: Heap(),
   }
@@ -103,7 +103,8 @@ fn Roster.clear(edit self, crossing: Crossing) {
     none
   }
 
-  trip = @crew.send(Job { node: crossing.from, ready: guard.since }, slide)
+  clearing = @crew.trails.times[crossing.edge].clearing
+  trip = @crew.send(Job { node: crossing.from, ready: guard.since, clearing }, slide)
   member = trip.origin.member
   if member == guard.member { @posts[crossing.from].guard = none }
 
@@ -134,9 +135,9 @@ fn Roster.add_move(edit self, member: Int, step: Crossing, start: Int, end: Int)
 fn Roster.arrive(edit self, stay: Stay) {
   edit post = @posts[stay.node]
   match post.guard {
-    some(guard) if guard.since <= stay.since => @crew.spares.add(stay)
+    some(guard) if guard.since <= stay.since => @crew.release(stay)
     some(guard) => {
-      @crew.spares.add(guard)
+      @crew.release(guard)
       post.guard = stay
     }
     none => post.guard = stay
@@ -151,6 +152,6 @@ fn Roster.relieve_guard(edit self, node: Size) {
   }
 
   if post.dirty_ends == 0 and post.guard.take() is some(guard) {
-    @crew.spares.add(Stay { ..guard, since: post.threatened_until })
+    @crew.release(Stay { ..guard, since: post.threatened_until })
   }
 }

@@ -3,10 +3,12 @@ import ./front { Crossing }
 import ./limits { add_counts }
 import ./routes { Routes }
 import ./times { EdgeTime }
+import ./vicinity { Vicinity }
 
 internal type Trails {
-  times: [EdgeTime],
+  internal readonly times: [EdgeTime],
   routes: Routes,
+  internal readonly vicinity: Vicinity,
   // When someone sets out to clear each edge.
   internal readonly clearing_starts: List<Int?>,
   // Whether the routes have no links yet. A loop doesn't give them one.
@@ -14,8 +16,13 @@ internal type Trails {
 }
   claim @routes.is_valid() and (not @is_empty or @routes.is_empty())
 
-internal fn Trails.new(node_count: Size, times: [EdgeTime]) -> Trails {
-  Trails { times, routes: Routes(node_count), clearing_starts: List.filled(times.size, none) }
+internal fn Trails.new(node_count: Size, times: [EdgeTime], entry: Size) -> Trails {
+  Trails {
+    times,
+    routes: Routes(node_count),
+    vicinity: Vicinity(node_count, entry),
+    clearing_starts: List.filled(times.size, none),
+  }
 }
 
 internal fn Trails.has(self, edge: Size) -> Bool { @clearing_starts[edge] is not none }
@@ -28,6 +35,7 @@ internal fn Trails.add(edit self, crossing: Crossing, start: Int) -> Int {
   require @is_empty or @reaches(crossing.from)
 
   @routes.add(crossing)
+  @vicinity.add(crossing, @routes.clear_links)
   if crossing.from != crossing.to { @is_empty = false }
   @clearing_starts[crossing.edge] = start
   add_counts(start, @times[crossing.edge].clearing)

@@ -1,0 +1,33 @@
+const usual = EdgeTime { clearing: 10, walking: 2 }
+
+// Node 0 leads along a line to node 100, which has the dead ends 101 to 399. All of that is clear
+// by time 10, and the allowance is far overdrawn.
+fn without_allowance(times: [EdgeTime], team_size: Size) -> Crew {
+  crossings = List.filled_by(399, edge => Crossing { edge, from: min(edge, 100), to: edge + 1 })
+  var crew = Crew(400, times, Schedule { entry: 0, team_size, crossings }, team_size)
+  for crossing in crossings { _ = crew.trails.add(crossing, 0) }
+
+  crew.allowance = -1_000_000_000
+  crew
+}
+
+// Sends someone to a job whose guard could only start it very late.
+fn Crew.member_sent_to(edit self, node: Size) -> Int {
+  slide = Trip { origin: Stay { member: 0, node, since: 100 }, route: [], arrival: 1_000_000 }
+  @send(Job { node, ready: 100, clearing: 10 }, slide).origin.member
+}
+
+test "with no allowance, a member still comes from the entry if that's within 32 edges" {
+  times = List.filled(399, usual)
+  var crew = without_allowance(times, team_size: 9)
+  expect crew.member_sent_to(32) == 1 and crew.member_sent_to(33) == 0
+}
+
+test "with no allowance, a member still comes from the far side of a large junction" {
+  times = List.filled(399, usual)
+  var crew = without_allowance(times, team_size: 3)
+  crew.next_member = 3
+  crew.release(Stay { member: 1, node: 1, since: 10 })
+  crew.release(Stay { member: 2, node: 101, since: 20 })
+  expect crew.member_sent_to(each(93..=100)) == 2 and crew.member_sent_to(100) == 0
+}
