@@ -132,6 +132,16 @@ test "a timetable can begin with loops at the entry" {
   expect clean_timetable(Network(1, [(0, 0), (0, 0)]), [usual, usual], 2).finish() == 20
 }
 
+// With `n` = 3, the edges are (0, 1), (1, 2), (2, 3), (3, 4), (4, 5), (4, 6), (3, 7) and (0, 4).
+test "a member goes round a slow edge, when that's quicker" {
+  (n, max_finish) = each((3, 1028), (40, 1102))
+  edges = samples.grid(1, n + 3) + [(n + 1, n + 3), (n, n + 4), (0, n + 1)]
+  var times = edges.map(_ => usual)
+  times[n] = EdgeTime { clearing: 1000, walking: 1000 }
+  timetable = clean_timetable(Network(n + 5, edges), times, none)
+  expect timetable.team_size == 3 and timetable.finish() <= max_finish
+}
+
 // Makes a timetable for `extra` more members than `plan` needs, and has the model check it.
 fn expect_good(node_count: Size, site: Site, extra: Size, max_steps: Int) {
   network = Network(node_count, site.edges)
