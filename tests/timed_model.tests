@@ -78,11 +78,13 @@ pub fn Site.one_at_a_time(self, plan: Plan) -> Timetable {
   Timetable { entry: plan.entry, team_size: plan.team_size, moves }
 }
 
-// The least walking time from each node to the entry. Each round tries every edge both ways.
-fn Site.times_to_entry(self) -> Map<Int, Int> {
-  var least = Map.of_pairs([(@entry, 0)])
+// The least walking time from each node to `goal`, over the edges that are open. Each round tries
+// every edge both ways.
+fn Site.times_to(self, goal: Int, is_open: [Bool]) -> Map<Int, Int> {
+  var least = Map.of_pairs([(goal, 0)])
   for _ in @edges {
     for edge, (a, b) in @edges {
+      if not is_open[edge] { continue }
       for (near, far) in [(a, b), (b, a)] {
         through = (least.get(near) else continue) + @times[edge].walking
         least[far] = min(least.get(far) else through, through)
@@ -91,6 +93,13 @@ fn Site.times_to_entry(self) -> Map<Int, Int> {
   }
 
   least
+}
+
+// Whether a move is along a clear edge, and the other clear edges have a quicker way to its end.
+pub fn Site.has_quicker_way(self, moves: [TimedMove], move: TimedMove) -> Bool {
+  if not is_clear(moves, move.edge, move.start) { return false }
+  is_open = List.filled_by(@edges.size, edge => is_clear(moves, edge, move.start))
+  @times_to(move.to, is_open).get(move.from) is some(least) and least < move.end - move.start
 }
 
 // The lowest edge at a node that begins a quickest route to the entry, and its other end.
@@ -108,7 +117,7 @@ fn Site.first_step(self, least: Map<Int, Int>, node: Int) -> (Int, Int) {
 
 // Adds the walk back to a sweep's moves, with each member setting out at their time in `sets_out`.
 pub fn Site.with_walk_back(self, moves: [TimedMove], sets_out: [Int]) -> List<TimedMove> {
-  least = @times_to_entry()
+  least = @times_to(@entry, @edges.map(_ => true))
   var ranked = List.filled_by(moves.size, at => ((moves[at].start, 0, Int(at)), moves[at]))
   for member, time in sets_out {
     var from = @last_stop(moves, member).0, now = time

@@ -1,3 +1,4 @@
+import random
 import sweep {
   BadTime, EdgeTime, Finished, Network, NoSuchNode, TeamTooSmall, Timetable, WrongTimeCount,
 }
@@ -153,6 +154,7 @@ fn expect_good(node_count: Size, site: Site, extra: Size, max_steps: Int) {
     == :finished(Finished { finish: timetable.finish(), dirty_edges: [] })
   for move in timetable.moves {
     expect move.end - move.start == site.time_needed(timetable.moves, move.edge, move.start)
+    expect not site.has_quicker_way(timetable.moves, move)
   }
 
   expect timetable.finish() <= site.one_at_a_time(plan).finish()
@@ -196,4 +198,13 @@ test "a timetable keeps every rule on larger networks, with ties and with huge t
   edges = samples.tangle(26, 24 + seed / 2, u64(seed))
   times = samples.random_times(edges.size, longest, u64(seed))
   expect_good(26, Site { edges, times, entry: edges[0].0 }, [0, 0, 1, 3, 20][seed % 5], 2000 * seed)
+}
+
+test "a timetable keeps every rule on street mains with a few slow edges" {
+  seed = each(0..24)
+  var rng = random.new(u64(seed))
+  edges = samples.grid(5, 6).filter(_ => rng.below(8) > 0)
+  slow = EdgeTime { clearing: 1000, walking: [1000, 30][seed % 2] }
+  times = edges.map(_ => if rng.below(8) == 0 { slow } else { usual })
+  expect_good(30, Site { edges, times, entry: edges[0].0 }, [0, 2, 20][seed % 3], max_steps: 0)
 }
