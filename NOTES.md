@@ -42,6 +42,8 @@ None.
     for.
 25. The ration on fetching members never holds back someone who's near the work, as README.md defines
     that.
+26. No move takes a clear edge when other clear edges have a quicker way to its end, unless the search
+    for that runs into its limit.
 
 ## Other rules
 - It's a leak if contamination follows a member into the edge that they're walking, even if nothing
@@ -63,7 +65,10 @@ None.
   tried, even if that turns out not to change the finish.
 - A tenth of the million moves in the ration on fetching members is shared out among the edges by
   clearing time, so slow edges get some of it however late they come.
-- During the sweep, members' routes are found by counting edges, and then compared by time. So a
-  member may take a slow edge where a detour would be quicker.
+- During the sweep, a route is found by counting edges, and then changed wherever one step takes longer
+  than another way to a later node of it. So it needn't be the quickest as a whole.
+- A way round can include an edge that's still being cleared, as any route can.
+- A way round that only turns up once the whole sweep is timed gets its member there early. The later
+  moves are only brought forward if nobody at all would be moving.
 - If a node needs a guard to stay behind, it's the first to arrive of those whose sweep ends there, or
   on a tie the highest-numbered. They aren't relieved by others who are walking back.

@@ -166,6 +166,11 @@ been spent, an edge that would have to wait is offered to:
   longer. These edges are counted along the ways by which the nodes were first reached.
 - those who turn up in a search of the nearest 64 ends of cleared edges.
 
+**A member goes round a slow edge** when that's quicker, over edges that have been cleared. Each search
+for a way round looks at up to 1,000 ends of edges, nearest first, and can't go through or set out
+from a junction that has more. Who goes is decided before that search, so it may not be whoever could
+get there soonest.
+
 Members who aren't needed stay at the entry and cost no memory, so the team can be huge. Each move
 takes just the time that it needs, and the same call always gives the same timetable.
 

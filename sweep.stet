@@ -14,6 +14,7 @@ import ./src/network as networks { can_reach, is_rising }
 import ./src/plan as plans
 import ./src/replay as replays
 import ./src/report as reports
+import ./src/rerouting { with_ways_round }
 import ./src/roster
 import ./src/rules { is_clean_sweep, is_legal, is_walked, leaks_at, no_fewer_will_do }
 import ./src/stage { is_workable, no_plan_beats_the_orders }
@@ -348,6 +349,7 @@ fn timed_sweep(
     }
   }
 
+  proposed.moves = with_ways_round(network, times, take proposed.moves)
   proposed
 }
 

@@ -1,7 +1,9 @@
 // Chooses who goes to clear an edge, and how they get to it.
+import ./detours { Detours }
 import ./dispatch { first_search_links, search_links_per_step }
 import ./front { Crossing, Schedule }
 import ./limits { add_counts }
+import ./network { Network }
 import ./spares { Spares, Stay }
 import ./times { EdgeTime }
 import ./trails { Trails }
@@ -31,6 +33,7 @@ fn sooner(take best: Trip, take other: Trip) -> Trip {
 internal type Crew {
   internal trails: Trails,
   spares: Spares,
+  detours: Detours,
   entry: Size,
   team_size: Size,
   // The clearing time of all the jobs together.
@@ -45,16 +48,17 @@ internal type Crew {
 }
 
 internal fn Crew.new(
-  node_count: Size,
+  network: Network,
   times: [EdgeTime],
   schedule: Schedule,
   team_size: Size,
 ) -> Crew {
-  from times
+  from network, times
 
   Crew {
-    trails: Trails(node_count, times, schedule.entry),
-    spares: Spares(node_count),
+    trails: Trails(network.node_count(), times, schedule.entry),
+    spares: Spares(network.node_count()),
+    detours: Detours(network),
     entry: schedule.entry,
     team_size,
     total_clearing: schedule.crossings.sum(crossing => times[crossing.edge].clearing),
@@ -76,7 +80,7 @@ internal fn Crew.send(edit self, job: Job, take slide: Trip?) -> Trip {
     @spares.remove_first_at(trip.origin.node)
   }
 
-  trip
+  @quickened(trip)
 }
 
 // A schedule's team has a spare member for every crossing that isn't a slide. So if nobody who has
@@ -176,8 +180,13 @@ fn Crew.trip_from(self, origin: Stay, job: Job) -> Trip {
 }
 
 fn Crew.trip(self, origin: Stay, take route: List<Crossing>) -> Trip {
-  var arrival = origin.since
-  for step in route { arrival = @trails.soonest_walk(step.edge, arrival).1 }
+  Trip { origin, arrival: @trails.openings.arrival(route, origin.since), route }
+}
 
-  Trip { origin, route, arrival }
+// Only this trip is searched for ways round, since doing that for all who are tried takes too long.
+fn Crew.quickened(edit self, take trip: Trip) -> Trip {
+  @trip(
+    trip.origin,
+    @detours.quicker(trip.route, trip.origin.since, @trails.openings) else return trip,
+  )
 }

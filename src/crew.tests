@@ -1,10 +1,14 @@
 const usual = EdgeTime { clearing: 10, walking: 2 }
 
-// Node 0 leads along a line to node 100, which has the dead ends 101 to 399. All of that is clear
-// by time 10, and the allowance is far overdrawn.
-fn without_allowance(times: [EdgeTime], team_size: Size) -> Crew {
+// Node 0 leads along a line to node 100, which has the dead ends 101 to 399.
+fn broom() -> Network {
+  Network(400, List.filled_by(399, edge => (min(Int(edge), 100), edge + 1)))
+}
+
+// All of the broom is clear by time 10, and the allowance is far overdrawn.
+fn without_allowance(network: Network, times: [EdgeTime], team_size: Size) -> Crew {
   crossings = List.filled_by(399, edge => Crossing { edge, from: min(edge, 100), to: edge + 1 })
-  var crew = Crew(400, times, Schedule { entry: 0, team_size, crossings }, team_size)
+  var crew = Crew(network, times, Schedule { entry: 0, team_size, crossings }, team_size)
   for crossing in crossings { _ = crew.trails.add(crossing, 0) }
 
   crew.allowance = -1_000_000_000
@@ -18,14 +22,14 @@ fn Crew.member_sent_to(edit self, node: Size) -> Int {
 }
 
 test "with no allowance, a member still comes from the entry if that's within 32 edges" {
-  times = List.filled(399, usual)
-  var crew = without_allowance(times, team_size: 9)
+  (network, times) = (broom(), List.filled(399, usual))
+  var crew = without_allowance(network, times, team_size: 9)
   expect crew.member_sent_to(32) == 1 and crew.member_sent_to(33) == 0
 }
 
 test "with no allowance, a member still comes from the far side of a large junction" {
-  times = List.filled(399, usual)
-  var crew = without_allowance(times, team_size: 3)
+  (network, times) = (broom(), List.filled(399, usual))
+  var crew = without_allowance(network, times, team_size: 3)
   crew.next_member = 3
   crew.release(Stay { member: 1, node: 1, since: 10 })
   crew.release(Stay { member: 2, node: 101, since: 20 })

@@ -35,8 +35,9 @@ type Roster {
 // How many steps of routes the crew may need, for a network and plan of this many edges and moves.
 fn max_needed_steps(size: Int) -> Int { 1_000_000 + 8 * size }
 
-// Returns none if fetching the members takes far more work than the plan does. `count_plan_moves`
-// is only called if that's in doubt. The team mustn't be smaller than the schedule's.
+// The moves come in the order that they were handed out. Returns none if fetching the members takes
+// far more work than the plan does. `count_plan_moves` is only called if that's in doubt. The team
+// mustn't be smaller than the schedule's.
 pub fn timed_moves(
   network: Network,
   times: [EdgeTime],
@@ -46,7 +47,7 @@ pub fn timed_moves(
 ) -> List<TimedMove>? {
   var roster = Roster {
     network,
-    crew: Crew(network.node_count(), times, schedule, team_size),
+    crew: Crew(network, times, schedule, team_size),
     posts: network.links.map(links => Post { dirty_ends: links.size }),
     slides: Heap(),
   }
@@ -64,17 +65,14 @@ pub fn timed_moves(
     if not roster.crew.trails.has(crossing.edge) { roster.clear(roster.from_earlier_end(crossing)) }
   }
 
-  // The sort has to be stable. Of those who leave a node at one moment, its guard was sent last.
-  var moves = take roster.moves
-  moves.sort_by_int(move => move.start)
-  moves
+  take roster.moves
 }
 
 // In any order, the slides clear the same edges as the schedule's do. Taking the soonest first has
 // the guards at the two ends of a line meet partway, where the schedule has one walk all of it.
 fn Roster.make_slides(edit self) {
   while @slides.pop(is_sooner) is some(slide) {
-    decreases (@crew.trails.clearing_starts.count(start => start is none), @slides.size)
+    decreases (@crew.trails.openings.clearing_starts.count(start => start is none), @slides.size)
 
     if @posts[slide.node].dirty_ends != 1 { continue }
     link = @network.links[slide.node].first_where(link => not @crew.trails.has(link.edge))
@@ -103,31 +101,22 @@ fn Roster.clear(edit self, crossing: Crossing) {
     none
   }
 
-  clearing = @crew.trails.times[crossing.edge].clearing
+  clearing = @crew.trails.openings.times[crossing.edge].clearing
   trip = @crew.send(Job { node: crossing.from, ready: guard.since, clearing }, slide)
   member = trip.origin.member
   if member == guard.member { @posts[crossing.from].guard = none }
 
-  var now = trip.origin.since
-  for step in trip.route {
-    (sets_out, arrives) = @crew.trails.soonest_walk(step.edge, now)
-    @add_move(member, step, sets_out, arrives)
-    now = arrives
-  }
-
+  @crew.trails.openings.add_walk(member, trip.route, trip.origin.since, edit @moves)
   start = max(trip.arrival, guard.since)
   end = @crew.trails.add(crossing, start)
-  @add_move(member, crossing, start, end)
+  Crossing { edge, from, to } = crossing
+  @moves.push(TimedMove { member, edge, from, to, start, end })
   @arrive(Stay { member, node: crossing.to, since: end })
   for (node, until) in [(crossing.from, start), (crossing.to, end)] {
     @posts[node].dirty_ends -= 1
     @posts[node].threatened_until = max(@posts[node].threatened_until, until)
     @relieve_guard(node)
   }
-}
-
-fn Roster.add_move(edit self, member: Int, step: Crossing, start: Int, end: Int) {
-  @moves.push(TimedMove { member, edge: step.edge, from: step.from, to: step.to, start, end })
 }
 
 // Whoever gets to a node first is its guard, even if they were sent later. So anyone else who comes

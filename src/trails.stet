@@ -1,16 +1,14 @@
-// The edges that a timetable has cleared so far, and how soon a member can get along them.
+// The edges that a timetable has cleared so far, and the routes along them.
 import ./front { Crossing }
-import ./limits { add_counts }
+import ./openings { Openings }
 import ./routes { Routes }
 import ./times { EdgeTime }
 import ./vicinity { Vicinity }
 
 internal type Trails {
-  internal readonly times: [EdgeTime],
+  internal readonly openings: Openings,
   routes: Routes,
   internal readonly vicinity: Vicinity,
-  // When someone sets out to clear each edge.
-  internal readonly clearing_starts: List<Int?>,
   // Whether the routes have no links yet. A loop doesn't give them one.
   is_empty: Bool = true,
 }
@@ -18,14 +16,13 @@ internal type Trails {
 
 internal fn Trails.new(node_count: Size, times: [EdgeTime], entry: Size) -> Trails {
   Trails {
-    times,
+    openings: Openings(node_count, times),
     routes: Routes(node_count),
     vicinity: Vicinity(node_count, entry),
-    clearing_starts: List.filled(times.size, none),
   }
 }
 
-internal fn Trails.has(self, edge: Size) -> Bool { @clearing_starts[edge] is not none }
+internal fn Trails.has(self, edge: Size) -> Bool { @openings.has(edge) }
 
 fn Trails.reaches(self, node: Size) -> Bool { @routes.clear_links[node].size > 0 }
 
@@ -37,24 +34,7 @@ internal fn Trails.add(edit self, crossing: Crossing, start: Int) -> Int {
   @routes.add(crossing)
   @vicinity.add(crossing, @routes.clear_links)
   if crossing.from != crossing.to { @is_empty = false }
-  @clearing_starts[crossing.edge] = start
-  add_counts(start, @times[crossing.edge].clearing)
-}
-
-// The start and end of the soonest walk along an edge, for a member who is beside it at `now`. They
-// go in with whoever clears it, or just behind, unless it's quicker to wait until it's clear. So
-// they never get out first, and the edge is clear when `add` said that it would be.
-internal fn Trails.soonest_walk(self, edge: Size, now: Int) -> (Int, Int) {
-  opened = @clearing_starts[edge] else panic("a route keeps to the trails")
-  EdgeTime { clearing, walking } = @times[edge]
-  (earliest, needed) = if now - opened < walking {
-    (opened, clearing)
-  } else {
-    (add_counts(opened, clearing), walking)
-  }
-
-  start = max(now, earliest)
-  (start, add_counts(start, needed))
+  @openings.add(crossing, start)
 }
 
 // The route with the fewest edges to `goal` from another node that passes `is_start`, or none if no

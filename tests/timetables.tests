@@ -170,10 +170,17 @@ test "a timetable is no later than the plan, when the newest way back is slow" {
   expect clean_timetable(Network(3, edges), times, none).finish() <= 1006
 }
 
-// Working at once would finish at 284 here.
-test "the plan is walked one move at a time, in the rare case where that's sooner" {
+test "a timetable is no later than the plan, when each way back is slow" {
   edges: List<(Int, Int)> = [(0, 1), (1, 2), (2, 3), (1, 3), (0, 2), (0, 2)]
   times = [(7, 4), (95, 82), (13, 1), (13, 9), (96, 76), (40, 26)].map(
+    ((clearing, walking)) => EdgeTime { clearing, walking }
+  )
+  expect_good(4, Site { edges, times, entry: 0 }, extra: 0, max_steps: 0)
+}
+
+test "the plan is walked one move at a time, in the rare case where that's sooner" {
+  edges: List<(Int, Int)> = [(0, 2), (0, 1), (1, 3), (0, 2), (2, 3), (2, 2), (3, 1), (2, 3)]
+  times = [(5, 2), (1, 1), (2, 1), (5, 3), (2, 1), (2, 2), (2, 2), (1, 1)].map(
     ((clearing, walking)) => EdgeTime { clearing, walking }
   )
   (network, site) = (Network(4, edges), Site { edges, times, entry: 0 })

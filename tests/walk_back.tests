@@ -175,10 +175,10 @@ test "the walk back keeps every rule on larger networks, with ties and with huge
   expect 0 < with_guards < 60
 }
 
-// This is the network where working at once is slower than the plan.
+// This is a network where working at once is slower than the plan.
 test "the walk back follows a sweep that's walked one move at a time" {
-  edges: List<(Int, Int)> = [(0, 1), (1, 2), (2, 3), (1, 3), (0, 2), (0, 2)]
-  times = [(7, 4), (95, 82), (13, 1), (13, 9), (96, 76), (40, 26)].map(
+  edges: List<(Int, Int)> = [(0, 2), (0, 1), (1, 3), (0, 2), (2, 3), (2, 2), (3, 1), (2, 3)]
+  times = [(5, 2), (1, 1), (2, 1), (5, 3), (2, 1), (2, 2), (2, 2), (1, 1)].map(
     ((clearing, walking)) => EdgeTime { clearing, walking }
   )
   _ = expect_good(4, Site { edges, times, entry: 0 }, extra: 0)
