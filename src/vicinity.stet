@@ -15,7 +15,7 @@ const district_levels = 8
 type Place { uplink: Link?, depth: Int, districts: [Size; 2] }
 
 // The first link of the route with the fewest edges to the entry, and how many it has.
-type WayIn { link: Link?, steps: Int }
+type WayIn { link: Link?, steps: Size }
 
 internal type Vicinity {
   places: List<Place?>,
@@ -48,15 +48,20 @@ internal fn Vicinity.add(edit self, crossing: Crossing, clear_links: [List<Link>
   @offer_way_in(from, Link { edge, to }, edit nearer)
   @offer_way_in(to, Link { edge, to: from }, edit nearer)
   while nearer.pop_front() is some(node) {
-    decreases nearer.size + @ways_in.sum(way => max(way?.steps else max_near_steps + 1, 0))
+    decreases nearer.size + offers_left(@ways_in)
 
+    spec work_left = nearer.size + offers_left(@ways_in)
     for link in clear_links[node] {
+      invariant nearer.size + offers_left(@ways_in) <= work_left
+
       @offer_way_in(link.to, Link { edge: link.edge, to: node }, edit nearer)
     }
   }
 }
 
 fn Vicinity.offer_way_in(edit self, node: Size, link: Link, edit nearer: Deque<Size>) {
+  claim nearer.size + offers_left(@ways_in) <= old nearer.size + offers_left(old @ways_in)
+
   steps = (@ways_in[link.to] else return).steps + 1
   if steps > max_near_steps or (@ways_in[node] is some(known) and known.steps <= steps) { return }
   @ways_in[node] = WayIn { link, steps }
@@ -102,4 +107,11 @@ internal fn Vicinity.between(self, start: Size, goal: Size) -> List<Crossing>? {
 
 fn Vicinity.uplink(self, node: Size) -> Link {
   @place(node).uplink else panic("the deeper of two nodes isn't the entry")
+}
+
+// How many more times the ways in could get shorter. This is for the proofs, and is never compiled.
+spec fn offers_left(ways_in: [WayIn?]) -> Int {
+  claim result >= 0
+
+  ways_in.sum(way => way?.steps else max_near_steps + 1)
 }
