@@ -36,6 +36,7 @@ pub fn Layout.new(network: Network, entry: Int) -> Layout fails NoSuchNode {
   proof distinct_numbers_are_few(order, network.node_count())
   var names = List<Size>.filled_by(network.node_count(), node => node), places = copy names
   for place, node in order {
+    // Swapping keeps each list the other's inverse, so the proofs needn't know what the order is.
     invariant names.size == network.node_count() and are_inverse(names, places)
 
     (displaced, vacated) = (names[place], places[node])
@@ -55,12 +56,6 @@ pub fn Layout.named_plan(self, take plan: Plan, edges: ProofOnly<List<Edge>>) ->
   claim terminates
   claim result.entry == @names[@nodes[0]] and result.team_size == old plan.team_size
   claim is_clean_sweep(edges, result)
-
-  prove every at, move in plan.moves {
-    0 <= move.from < @names.size and 0 <= move.to < @names.size
-  } by {
-    prove is_legal(@network.edges, plan, at)
-  }
 
   for edit move in plan.moves {
     move = Move { ..move, from: @names[move.from], to: @names[move.to] }

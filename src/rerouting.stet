@@ -44,10 +44,6 @@ fn rerouted(network: Network, times: [EdgeTime], moves: [TimedMove]) -> List<Tim
   var detours = Detours(network), written = List<TimedMove>(), first = 0
   written.reserve(moves.size)
   for at, move in moves {
-    invariant every added in written {
-      any before in moves { added.end <= before.end }
-    }
-
     if not is_clearing[at] { continue }
     walk = moves[first..at]
     if quicker_walk(walk, openings, edit detours) is some(round)

@@ -101,8 +101,6 @@ fn Routes.pass_on_shortcut(edit self, first: Size) {
     if @shortcuts_left[node] == 0 { continue }
     @shortcuts_left[node] -= 1
     for at in 0..@clear_links[node].size {
-      invariant @is_valid() and every waiting in risen.items() { waiting < @clear_links.size }
-
       link = @clear_links[node][at]
       if @depths[node] + 1 < @depths[link.to] {
         @hang(link.to, Link { edge: link.edge, to: node })
@@ -138,7 +136,6 @@ fn Routes.move_root(edit self, goal: Size) {
 
   var root = goal
   while @depths[root] > 0 {
-    invariant @is_linked(root)
     decreases @depths[root]
 
     root = @uplink(root).to

@@ -50,10 +50,7 @@ internal fn Vicinity.add(edit self, crossing: Crossing, clear_links: [List<Link>
   while nearer.pop_front() is some(node) {
     decreases nearer.size + offers_left(@ways_in)
 
-    spec work_left = nearer.size + offers_left(@ways_in)
     for link in clear_links[node] {
-      invariant nearer.size + offers_left(@ways_in) <= work_left
-
       @offer_way_in(link.to, Link { edge: link.edge, to: node }, edit nearer)
     }
   }

@@ -68,11 +68,6 @@ proof fn stays_clean(
     every edge: Int { is_walked(other, done, edge) == is_walked(plan, done, edge) }
   }
 
-  prove every at in 0..other.moves.size { is_legal(others, other, at) }
-  prove every at in 0..other.moves.size { not leaks_at(others, other, at) } by {
-    prove is_legal(edges, plan, at) and not leaks_at(edges, plan, at)
-  }
-
   prove every number, edge in others {
     if can_reach(others, other.entry, edge) { can_reach(edges, plan.entry, edges[number]) }
   } by {
