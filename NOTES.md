@@ -38,12 +38,12 @@ None.
 22. If the replay says that a member's node needs no guard, no legal move from that node leaks.
 23. On half a million edges, the default steps take about 15 seconds at most, however the nodes and
     edges are numbered. Listing the moves of a plan that has many millions can take longer.
-24. A timetable doesn't take far more time or memory than its network, the plan and its own moves call
-    for.
-25. The ration on fetching members never holds back someone who's near the work, as README.md defines
-    that.
-26. No move takes a clear edge when other clear edges have a quicker way to its end, unless the search
-    for that runs into its limit.
+24. A timetable doesn't take far more time or memory than its network, the plan and its own moves
+    call for.
+25. The ration on fetching members never holds back someone who's near the work, as README.md
+    defines that.
+26. No move takes a clear edge when other clear edges have a quicker way to its end, unless the
+    search for that runs into its limit.
 
 ## Other rules
 - It's a leak if contamination follows a member into the edge that they're walking, even if nothing
@@ -57,7 +57,8 @@ None.
 - The replay of a whole plan carries on after a leak, and stops at an illegal move. A plan that
   leaked isn't clean, even if it goes on to clear everything.
 - An entry that has no edges gets a plan with no moves and a team of 0.
-- Times are checked for every edge, even one that can't be reached, and before the entry or the team.
+- Times are checked for every edge, even one that can't be reached, and before the entry or the
+  team.
 - A timed move with several faults is given the first of these: out of order, no such member, still
   walking, the other faults of an untimed move, too quick. A move that ends before it starts is too
   quick.
@@ -65,10 +66,10 @@ None.
   tried, even if that turns out not to change the finish.
 - A tenth of the million moves in the ration on fetching members is shared out among the edges by
   clearing time, so slow edges get some of it however late they come.
-- During the sweep, a route is found by counting edges, and then changed wherever one step takes longer
-  than another way to a later node of it. So it needn't be the quickest as a whole.
+- During the sweep, a route is found by counting edges, and then changed wherever one step takes
+  longer than another way to a later node of it. So it needn't be the quickest as a whole.
 - A way round can include an edge that's still being cleared, as any route can.
-- A way round that only turns up once the whole sweep is timed gets its member there early. The later
-  moves are only brought forward if nobody at all would be moving.
-- If a node needs a guard to stay behind, it's the first to arrive of those whose sweep ends there, or
-  on a tie the highest-numbered. They aren't relieved by others who are walking back.
+- A way round that only turns up once the whole sweep is timed gets its member there early. The
+  later moves are only brought forward if nobody at all would be moving.
+- If a node needs a guard to stay behind, it's the first to arrive of those whose sweep ends there,
+  or on a tie the highest-numbered. They aren't relieved by others who are walking back.

@@ -91,7 +91,7 @@ order, as in an export from a database. The ranges are from several runs on a bu
 |-|-|-|-|-|
 | 20 by 20 junctions, with streets of 600 edges | 1 to 2 s | 1 to 2 s | 2 to 4 s | 3 to 6 s |
 | A grid of 500 by 500 | 1 s | 1 to 2 s | 4 to 10 s | 7 to 10 s |
-| Twelve other shapes | 0.5 to 4 s | 1 to 4 s | 0.5 to 5 s | 1 to 8 s |
+| Twelve other shapes | 0.5 to 3 s | 1 to 4 s | 0.5 to 4 s | 1 to 8 s |
 
 A step of the search is one look at an edge, or one byte that it keeps. Looks are slower on a large
 network, so most count as two steps if the entry reaches 200,000 edges, and three from 400,000.
@@ -157,26 +157,28 @@ finish sooner, though now and then a larger team finishes later than a smaller o
 an edge and 2 to walk it, a town of 957 edges takes 12,464 one move at a time. Its smallest team of 4
 takes about 11,000, a team of 8 about 3,000, and one of 16 about 1,400.
 
-**Fetching members from far away is rationed,** if someone nearer could do the job later. The ration is
-about a million moves, and 32 more for each edge. So on a long network, part of a huge team may stay
-behind although it could have helped. **It never holds back those who are near.** However much has
-been spent, an edge that would have to wait is offered to:
+**Fetching members from far away is rationed,** if someone nearer could do the job later. The ration
+is about a million moves, and 32 more for each edge. So on a long network, part of a huge team may
+stay behind although it could have helped. **It never holds back those who are near.** However much
+has been spent, an edge that would have to wait is offered to:
 - those who haven't left the entry, if that's within 32 cleared edges.
 - whoever has been free longest of those within 8 edges, or else someone within 32 who has been free
   longer. These edges are counted along the ways by which the nodes were first reached.
 - those who turn up in a search of the nearest 64 ends of cleared edges.
 
-**A member goes round a slow edge** when that's quicker, over edges that have been cleared. Each search
-for a way round looks at up to 1,000 ends of edges, nearest first, and can't go through or set out
-from a junction that has more. Who goes is decided before that search, so it may not be whoever could
-get there soonest.
+**A member goes round a slow edge** when that's quicker, over edges that have been cleared. Each
+search for a way round looks at up to 1,000 ends of edges, nearest first, and can't go through or
+set out from a junction that has more. Who goes is decided before that search, so it may not be
+whoever could get there soonest.
 
 Members who aren't needed stay at the entry and cost no memory, so the team can be huge. Each move
 takes just the time that it needs, and the same call always gives the same timetable.
 
 `plan_timetable` searches as `plan` does, so pass fewer steps for a quick answer. With none, a grid
-of 200 by 200 takes about a second for a team of 400, and has a million moves. Like a plan, a
-timetable can take gigabytes.
+of 200 by 200 takes about a second for a team of 400, and has a million moves. Besides the search,
+its time and memory are roughly in proportion to the network, the plan and its own moves. So like a
+plan, a timetable of many millions of moves can take gigabytes. On a rare network, working at once
+would take far longer than that to work out, and you get the plan walked one move at a time.
 
 ### The walk back
 A timetable leaves each member where their last move ends, unless you ask for the walk back:
@@ -289,7 +291,10 @@ code without them, run `stet doc FILE --code`.
 - The routes, times and order of the moves back, that those who end at the entry get none, and that
   a guard stays behind no longer than it takes to prevent a leak. These are compared with a slow
   model.
-- How quick `plan_timetable` is, and how many moves a huge team makes. A script sets limits on both,
-  for a few shapes of network. On some others it takes far more time and memory than `plan`, even
-  when the timetable is small ([REVIEWS.md](REVIEWS.md)).
+- That no move takes a clear edge when a quicker way is clear, on networks too small to reach the
+  search's limit. That's compared with a slow model.
+- That the ration doesn't hold back members who are near the work.
+- The time and memory that `plan_timetable` takes, and how many moves a huge team makes. Scripts set
+  limits on those for a few shapes of network, and
+  [slow/timetable_cost.stet](slow/timetable_cost.stet) on the first two for hundreds more.
 - Which fault an illegal move is given, and the wording of the messages.

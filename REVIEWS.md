@@ -1,5 +1,8 @@
 # Reviews
 
+Since these reviews, both bugs have been fixed, and so have gap 3 of the first and both gaps of the
+second. The owner has accepted gap 5. Gaps 1, 2 and 4 of the first stay as they are.
+
 ## 2027-01-09, after the walk back was added
 One bug was found, in the memory and time that a timetable takes. No wrong answer or panic was found.
 

@@ -1,5 +1,5 @@
 // Draws large networks of one repeated piece, and checks that each timetable takes time and memory
-// in proportion to its network, the plan and its own moves. It takes a few minutes, so run it by
+// in proportion to its network, the plan and its own moves. It takes some minutes, so run it by
 // hand:
 //
 //     stet build slow/timetable_cost.stet -o tmp/timetable_cost && tmp/timetable_cost

@@ -18,7 +18,7 @@ internal type Routes {
   // one of smaller depth.
   uplinks: List<Link?>,
   depths: List<Size>,
-  // How many more shortcuts each node may pass on to its neighbors.
+  // How many more shortcuts each node may pass on to its neighbors. The first tree passes on none.
   shortcuts_left: List<u8>,
   // The steps that have been charged since the tree was last grown, and how many may be.
   charged: Int = 0,
@@ -74,7 +74,8 @@ internal fn Routes.add(edit self, crossing: Crossing) {
   if risen is some(node) { @pass_on_shortcut(node) }
 }
 
-// The nodes below keep their depths. Those may now be too large, but they still fall on the way up.
+// Until it's passed on, the nodes below keep their depths. Those may now be too large, but they
+// still fall on the way up.
 fn Routes.hang(edit self, node: Size, uplink: Link) {
   @uplinks[node] = uplink
   @depths[node] = deeper(@depths[uplink.to], 1)
