@@ -50,7 +50,10 @@ what. `stet build demo/main.stet -o tmp/demo && tmp/demo` runs it.
   nodes where they stand. Members and moves are numbered from 0.
 - A move *leaks* if it leaves a node empty while contamination touches that node from anywhere but
   straight ahead of the walker. Contamination then follows the walker, and spreads at once through
-  every node where nobody stands.
+  every node where nobody stands. That counts even if nothing else was clear yet, so a path that's
+  entered in its middle takes two members.
+- The replay of a plan carries on after a leak, and stops at an illegal move. A plan that leaked
+  isn't clean, even if it goes on to clear everything.
 
 ## Calls
 | Call | What it does |
