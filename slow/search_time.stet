@@ -5,17 +5,10 @@
 import random
 import sweep
 import ../tests/pipes
+import ../tests/samples
 import ../tests/shapes { Shape }
 
 const edge_count = 500_000
-
-// A random tree of junctions, with more edges between any of them.
-fn tangle(junctions: Size, joins: Size, edit rng: random.Rng) -> Shape {
-  var edges = List.filled_by(junctions - 1, at => (Int(rng.below(at + 1)), at + 1))
-  while edges.size < joins { edges.push((rng.below(junctions), rng.below(junctions))) }
-
-  Shape { node_count: junctions, edges }
-}
 
 fn is_in_time(name: Str, shape: Shape) -> Bool {
   network = shape.network()
@@ -30,9 +23,9 @@ fn is_in_time(name: Str, shape: Shape) -> Bool {
 
 fn main() {
   var rng = random.new(1), all = List<(Text, Shape)>()
-  all.push(("streets", shapes.grid(20, 20).cut_into(600)))
-  all.push(("grid", shapes.grid(500, 500)))
-  all.push(("corridor", shapes.grid(10, 26_000)))
+  all.push(("streets", shapes.sorted_grid(20, 20).cut_into(600)))
+  all.push(("grid", shapes.sorted_grid(500, 500)))
+  all.push(("corridor", shapes.sorted_grid(10, 26_000)))
   all.push(
     ("pipes", Shape { node_count: 420_002, edges: pipes.between_two_nodes(60_000), entry: 6 })
   )
@@ -40,8 +33,11 @@ fn main() {
     joins = edge_count / pieces
     width = (joins / 2).isqrt() / (1 + rng.below(3))
     junctions = joins * (4 + rng.below(4)) / 10
-    all.push(("grid cut in {pieces}", shapes.grid(width, joins / 2 / width).cut_into(pieces)))
-    all.push(("tangle cut in {pieces}", tangle(junctions, joins, edit rng).cut_into(pieces)))
+    all.push(
+      ("grid cut in {pieces}", shapes.sorted_grid(width, joins / 2 / width).cut_into(pieces))
+    )
+    edges = samples.draw_connected(junctions, joins, edit rng)
+    all.push(("tangle cut in {pieces}", Shape { node_count: junctions, edges }.cut_into(pieces)))
   }
 
   var late = 0

@@ -1,10 +1,11 @@
+import /tests/samples
 import ./times { EdgeTime }
 
 // Everyone sets out long after a ring has been cleared. Its `slow` edges take a long time to walk.
 // Returns the nodes of the quicker route, if there's one, for a walk along its first `length`
 // edges.
 fn way_round(size: Size, slow: [Size], length: Size) -> List<Size>? {
-  network = Network(size, List.filled_by(size, node => (Int(node), (node + 1) % size)))
+  network = Network(size, samples.ring(size))
   times = List.filled_by(size, edge => {
     EdgeTime { clearing: 10_000, walking: if slow.has(edge) { 10_000 } else { 1 } }
   })

@@ -1,6 +1,6 @@
 // The greedy search is usually right on networks as small as the model can handle, which leaves the
 // exact one little to do. So these tests give it no help, and use larger networks.
-import random
+import /tests/samples
 
 // The smallest team, by trying every order of the edges. A state is a set of clear edges, as bits.
 fn smallest_by_every_order(edges: [(Int, Int)], node_count: Size) -> Int {
@@ -39,9 +39,8 @@ fn as_numbered(network: Network) -> List<Size> {
 
 test "the search finds a schedule for the smallest team, and none for one fewer" {
   seed = each(0..400)
-  var rng = random.new(u64(seed))
   node_count = 5 + seed % 8
-  edges = List.filled_by(13, _ => (Int(rng.below(node_count)), Int(rng.below(node_count))))
+  edges = samples.random_edges(node_count, 13, u64(seed))
   network = Network(node_count, edges)
   team_size = smallest_by_every_order(edges, node_count)
 

@@ -1,4 +1,4 @@
-import random
+import /tests/samples
 import ./dispatch
 import ./exact
 import ./greedy
@@ -10,9 +10,7 @@ fn best_plan(network: Network, nodes: [Size], names: [Size], max_steps: Int) -> 
 
 test "the copy gets just the plan that the network would, wherever the steps run out" {
   seed = each(0..60)
-  var rng = random.new(u64(seed))
-  network =
-    Network(30, List.filled_by(20 + seed / 2, _ => (Int(rng.below(30)), Int(rng.below(30)))))
+  network = Network(30, samples.random_edges(30, 20 + seed / 2, u64(seed)))
   (entry, max_steps) = (network.edges[0].a, 1000 * seed)
   layout = Layout(network, entry)
   on_copy = best_plan(layout.network, layout.nodes, layout.names, max_steps)

@@ -1,10 +1,8 @@
-import random
+import /tests/samples
 
 test "every order has each reachable node once, after one of its neighbors" {
   seed = each(0..20)
-  var rng = random.new(u64(seed))
-  edges = List.filled_by(300 + 20 * seed, _ => (Int(rng.below(400)), Int(rng.below(400))))
-  network = Network(400, edges)
+  network = Network(400, samples.random_edges(400, 300 + 20 * seed, u64(seed)))
   nodes = network.reachable_nodes(seed)
   order = each(
     wedge_by_wedge(network, nodes),

@@ -20,7 +20,7 @@ fn check(name: Str, shape: Shape, team_size: Size?, max_time: Duration, max_mega
 
 fn main() {
   teams = [
-    check("ring", shapes.ring(16_000), none, 3s, max_megabytes: 300),
+    check("ring", shapes.ring_of_loops(16_000), none, 3s, max_megabytes: 300),
     check("strip", shapes.strip(32_000), none, 3s, max_megabytes: 300),
     check("longer strip", shapes.strip(64_000), none, 6s, max_megabytes: 600),
     check("strip for 8", shapes.strip(100_000), 8, 10s, max_megabytes: 900),

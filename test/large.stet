@@ -2,18 +2,9 @@
 // Then checks that `plan` does at least as well.
 import random
 import sweep { Network }
+import ../tests/samples
 
 const node_count = 200_000
-
-fn grid(width: Size) -> List<(Int, Int)> {
-  var edges = List<(Int, Int)>()
-  for node in 0..node_count {
-    if node % width > 0 { edges.push((node - 1, node)) }
-    if node >= width { edges.push((node - width, node)) }
-  }
-
-  edges
-}
 
 fn check(shape: Str, edges: [(Int, Int)], entry: Int, max_team: Int) {
   start = Clock.monotonic()
@@ -35,16 +26,14 @@ fn check(shape: Str, edges: [(Int, Int)], entry: Int, max_team: Int) {
 fn main() {
   var rng = random.new(1)
   half = node_count / 2
-  ring = List.filled_by(half, node => (Int(node), (node + 1) % half))
-  dead_ends = List.filled_by(half, node => (Int(node), node + half))
-  tree = List.filled_by(node_count - 1, at => (Int(rng.below(at + 1)), at + 1))
+  tree = samples.draw_connected(node_count, node_count - 1, edit rng)
   shortcuts = List.filled_by(node_count, node => (Int(node), Int(rng.below(node_count))))
 
-  check("path", grid(1), 0, max_team: 1)
-  check("star", List.filled_by(node_count - 1, at => (0, at + 1)), 1, max_team: 2)
+  check("path", samples.grid(1, node_count), 0, max_team: 1)
+  check("star", samples.star(node_count), 1, max_team: 2)
   check("tree", tree, 0, max_team: 18)  // No tree needs more than 1 + log2 of its size.
-  check("ring with dead ends", ring + dead_ends, 0, max_team: 3)
-  check("grid", grid(400), 0, max_team: 401)
-  check("corridor, from its middle", grid(10), half + 5, max_team: 21)
+  check("ring with dead ends", samples.ring_with_dead_ends(half), 0, max_team: 3)
+  check("grid", samples.grid(400, node_count / 400), 0, max_team: 401)
+  check("corridor, from its middle", samples.grid(10, node_count / 10), half + 5, max_team: 21)
   check("tangle", tree + shortcuts, 0, max_team: node_count / 4)
 }

@@ -2,18 +2,9 @@
 // at most a byte for each step.
 import sweep { Network, TooHard }
 import unix
+import ../tests/samples
 
 const node_count = 20_000
-
-// An edge between every two of the `size` nodes that start at `first`.
-fn knot(first: Int, size: Int) -> List<(Int, Int)> {
-  var edges = List<(Int, Int)>()
-  for b in first..first + size {
-    for a in first..b { edges.push((a, b)) }
-  }
-
-  edges
-}
 
 fn peak_bytes() -> Int {
   :ok(_, _, bytes) = Process.resource_usage() else panic("the peak memory can't be read")
@@ -38,11 +29,11 @@ fn check(shape: Str, network: Network, max_steps: Int, baseline: Int) {
 
 fn main() {
   // The search remembers a great many forks, each with a few choices.
-  around = List.filled_by(node_count, node => (Int(node), (node + 1) % node_count))
-  ring = Network(node_count, around + around + knot(node_count / 2, 6))
+  around = samples.ring(node_count)
+  ring = Network(node_count, around + around + samples.complete(6, first: node_count / 2))
 
   // It's inside thousands of forks at once, each with thousands of choices.
-  star = Network(node_count, List.filled_by(node_count - 1, at => (0, at + 1)) + knot(1, 3))
+  star = Network(node_count, samples.star(node_count) + samples.complete(3, first: 1))
 
   baseline = peak_bytes()
   check("ring", ring, 100_000_000, baseline)

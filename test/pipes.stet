@@ -2,6 +2,7 @@
 import sweep { Network, TooHard }
 import unix
 import ../tests/pipes
+import ../tests/samples
 
 fn check(shape: Str, network: Network, entry: Int, team_size: Int) {
   plan = sweep.plan(network, entry)
@@ -24,14 +25,8 @@ fn check_long_way_in() {
 
 // The search soon gets the pipes right, but can't tell whether fewer could sweep the grid.
 fn check_unfinished_search() {
-  var edges = pipes.between_two_nodes(200)
-  for at in 0..400 {
-    node = 1402 + at
-    if at % 20 > 0 { edges.push((node - 1, node)) }
-    if at >= 20 { edges.push((node - 20, node)) }
-  }
-
-  network = Network(1802, edges + [(1, 1402)])
+  grid = samples.grid(20, 20).map(((a, b)) => (1402 + a, 1402 + b))
+  network = Network(1802, pipes.between_two_nodes(200) + grid + [(1, 1402)])
   check("pipes and a grid", network, 6, team_size: 21)
   _ = sweep.plan_exact(network, 6) catch TooHard(e) {
     if e.team_size != 21 { panic("pipes and a grid: {e}") }

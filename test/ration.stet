@@ -31,26 +31,19 @@ fn check_slow_edges_beside_the_entry() {
   }
 }
 
-// Adds a line of edges, and returns its far end.
-fn add_line(edit shape: Shape, from: Int, length: Int) -> Int {
-  var end = from
-  for _ in 0..length { end = shape.add_branch(end) }
-  end
-}
-
 // The members wait at the entry, which may be a large junction. The slow edges are a few edges from
 // it, perhaps by a shortcut to a place that also has a long way to it.
 fn beside_the_entry(slow_count: Int, edit rng: random.Rng) -> Shape {
   var shape = shapes.comb(1500 + rng.below(1000))
   var start = 0
   if rng.below(2) == 0 {
-    start = add_line(edit shape, 0, 200)
+    start = shape.add_line(0, 200)
     shape.edges.push((start, 0))
     start -= rng.below(4)
   }
 
   for _ in 0..[0, 1000][rng.below(2)] { _ = shape.add_branch(0) }
-  junction = add_line(edit shape, start, rng.below(20))
+  junction = shape.add_line(start, rng.below(20))
   for _ in 0..slow_count { _ = shape.add_branch(junction) }
   shape
 }
@@ -61,9 +54,9 @@ fn beside_the_entry(slow_count: Int, edit rng: random.Rng) -> Shape {
 fn far_from_the_entry(slow_count: Int, edit rng: random.Rng) -> Shape {
   var shape = Shape { node_count: 1, edges: [] }
   for _ in 0..2000 { _ = shape.add_branch(0) }
-  junction = add_line(edit shape, 0, 1000 + rng.below(500))
+  junction = shape.add_line(0, 1000 + rng.below(500))
   for _ in 0..2000 { _ = shape.add_branch(junction) }
-  site = add_line(edit shape, junction, rng.below(8))
+  site = shape.add_line(junction, rng.below(8))
   for _ in 0..slow_count { _ = shape.add_branch(site) }
   shape
 }

@@ -17,9 +17,9 @@ fn check(name: Str, shape: Shape, max_team: Int) {
 }
 
 fn main() {
-  streets = shapes.grid(20, 20).cut_into(600)
+  streets = shapes.sorted_grid(20, 20).cut_into(600)
   check("streets", streets, max_team: 21)
   check("shuffled streets", streets.shuffled(), max_team: 21)
-  check("grid", shapes.grid(500, 500), max_team: 501)
-  check("shuffled grid", shapes.grid(500, 500).shuffled(), max_team: 501)
+  check("grid", shapes.sorted_grid(500, 500), max_team: 501)
+  check("shuffled grid", shapes.sorted_grid(500, 500).shuffled(), max_team: 501)
 }

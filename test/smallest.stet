@@ -1,7 +1,8 @@
 // Checks the exact team at the sizes that the package offers it for.
 import random
 import sweep { Network }
-import ../tests/haystack { Haystack }
+import ../tests/samples
+import ../tests/shapes { Shape }
 
 // Whether this team can sweep a connected network from node 0. It tries every order of the edges,
 // with none of the exact search's shortcuts. A state is a set of clear edges, as bits.
@@ -37,9 +38,8 @@ fn can_sweep(node_count: Size, edges: [(Int, Int)], team_size: Int) -> Bool {
 fn check_largest_small_network(seed: Int) {
   node_count = sweep.max_small_nodes
   var rng = random.new(u64(seed))
-  var edges = List.filled_by(node_count - 1, at => (rng.below(at + 1), at + 1))
-  for _ in 0..4 + seed % 12 { edges.push((rng.below(node_count), rng.below(node_count))) }
-
+  shortcuts = 4 + seed % 12
+  edges = samples.draw_connected(node_count, node_count - 1 + shortcuts, edit rng)
   team_size = sweep.plan(Network(node_count, edges), 0).team_size
   if can_sweep(node_count, edges, team_size - 1) { panic("seed {seed}: a smaller team would do") }
   if not can_sweep(node_count, edges, team_size) { panic("seed {seed}: the two searches disagree") }
@@ -49,11 +49,7 @@ fn check_largest_small_network(seed: Int) {
 // no limit on its steps there, so it relies on the search being short for every such network.
 fn check_small_network_is_quick(bundle_size: Int) {
   node_count = sweep.max_small_nodes
-  var rng = random.new(u64(bundle_size)), pairs = List<(Int, Int)>()
-  for b in 0..node_count {
-    for a in 0..b { pairs.push((a, b)) }
-  }
-
+  var rng = random.new(u64(bundle_size)), pairs = samples.complete(node_count)
   rng.shuffle(edit pairs)
   pairs.truncate(sweep.max_small_edges - bundle_size)
   network = Network(node_count, pairs + List.filled(bundle_size, (0, 1)))
@@ -62,8 +58,8 @@ fn check_small_network_is_quick(bundle_size: Int) {
   }
 }
 
-fn check_long_search(haystack: Haystack) {
-  network = Network(haystack.node_count, haystack.edges)
+fn check_long_search(haystack: Shape) {
+  network = haystack.network()
   if sweep.plan_greedy(network, haystack.entry).team_size == 8 { panic("there's nothing to find") }
 
   team_size = sweep.plan_exact(network, haystack.entry).team_size
@@ -75,6 +71,6 @@ fn main() {
   for bundle_size in [10, 60, 110] { check_small_network_is_quick(bundle_size) }
 
   // Each of these takes a good part of the default steps.
-  check_long_search(Haystack(8, 21))
-  check_long_search(Haystack(8, 16).mirrored())
+  check_long_search(shapes.haystack(8, 21))
+  check_long_search(shapes.haystack(8, 16).mirrored())
 }

@@ -1,21 +1,11 @@
 // Makes timetables for large networks and huge teams, and checks their time, moves and memory.
-import random
 import sweep { EdgeTime, Network, TeamTooSmall }
 import unix
 import ../tests/pipes
+import ../tests/samples
 
 const usual = EdgeTime { clearing: 10, walking: 2 }
 const huge_team = 1_000_000_000
-
-fn grid(width: Size, height: Size) -> List<(Int, Int)> {
-  var edges = List<(Int, Int)>()
-  for node in 0..width * height {
-    if node % width > 0 { edges.push((node - 1, node)) }
-    if node >= width { edges.push((node - width, node)) }
-  }
-
-  edges
-}
 
 // The pipes lead to a ring that's numbered alternately down its two sides, with each edge tripled.
 // `plan` has 4 members make 64 million moves here, which a larger or smaller team mustn't pay for.
@@ -41,7 +31,7 @@ fn check_plan_is_not_written_out() {
 }
 
 fn check_grid_in_ten_seconds() {
-  network = Network(40_000, grid(200, 200))
+  network = Network(40_000, samples.grid(200, 200))
   times = network.edges.map(_ => EdgeTime { clearing: 1_000_000_000, walking: 1000 })
   start = Clock.monotonic()
   timetable = sweep.plan_timetable(network, times, 0, team_size: 400, max_steps: 0)
@@ -66,7 +56,7 @@ fn check_huge_team(shape: Str, node_count: Size, edges: [(Int, Int)], max_finish
 }
 
 fn check_walk_back_in_ten_seconds() {
-  network = Network(131_071, List.filled_by(131_070, at => (Int(at / 2), at + 1)))
+  network = Network(131_071, samples.binary_tree(16))
   times = network.edges.map(_ => usual)
   start = Clock.monotonic()
   whole = sweep.plan_timetable(network, times, 0, huge_team, walk_back: true)
@@ -86,18 +76,14 @@ fn main() {
   check_grid_in_ten_seconds()
   check_walk_back_in_ten_seconds()
 
-  var rng = random.new(1)
   half = 25_000
-  ring = List.filled_by(half, node => (Int(node), (node + 1) % half))
-  dead_ends = List.filled_by(half, node => (Int(node), node + half))
+  ring = samples.ring_with_dead_ends(half)
   bristles = List.filled_by(half, at => (half - 1, half + at))
-  star = List.filled_by(199_999, at => (0, at + 1))
-  tree = List.filled_by(199_999, at => (Int(rng.below(at + 1)), at + 1))
 
   // Each limit is within a tenth of the time that it takes to get to the furthest edge and clear
   // it.
-  check_huge_team("ring with dead ends", 2 * half, ring + dead_ends, max_finish: 137_500)
-  check_huge_team("broom", 2 * half, grid(1, half) + bristles, max_finish: 275_000)
-  check_huge_team("star", 200_000, star, max_finish: 10)
-  check_huge_team("tree", 200_000, tree, max_finish: 300)
+  check_huge_team("ring with dead ends", 2 * half, ring, max_finish: 137_500)
+  check_huge_team("broom", 2 * half, samples.grid(1, half) + bristles, max_finish: 275_000)
+  check_huge_team("star", 200_000, samples.star(200_000), max_finish: 10)
+  check_huge_team("tree", 200_000, samples.tree(200_000, seed: 1), max_finish: 300)
 }

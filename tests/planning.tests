@@ -19,7 +19,7 @@ test "a greedy plan keeps every rule" (edges: List<(FewNodes, FewNodes)>, entry:
 
 test "a greedy plan keeps every rule on larger networks" {
   seed = each(0..60)
-  edges = samples.tangle(24, 20 + seed / 2, u64(seed))
+  edges = samples.random_edges(24, 20 + seed / 2, u64(seed))
   expect_good(edges, seed % 24, sweep.plan_greedy(Network(24, edges), seed % 24))
 }
 
@@ -55,7 +55,7 @@ test "no smaller team can sweep any simple network of five nodes" {
 test "no smaller team can sweep a network with loops and repeated edges" {
   seed = each(0..200)
   node_count = 3 + seed % 6
-  expect_smallest(node_count, samples.tangle(node_count, 6 + seed % 5, u64(seed)), 0)
+  expect_smallest(node_count, samples.random_edges(node_count, 6 + seed % 5, u64(seed)), 0)
 }
 
 test "a complete network takes a member for each node" {
@@ -111,9 +111,7 @@ test "the greedy team doesn't grow with the number of side branches, whatever th
 }
 
 test "a spare member isn't sent back and forth between the two sides of a ring" {
-  ring = List.filled_by(2000, node => (Int(node), (node + 1) % 2000))
-  dead_ends = List.filled_by(2000, node => (Int(node), node + 2000))
-  plan = sweep.plan_greedy(Network(4000, ring + dead_ends), 0)
+  plan = sweep.plan_greedy(Network(4000, samples.ring_with_dead_ends(2000)), 0)
   expect plan.team_size == 3 and plan.moves.size < 15 * 4000
 }
 
@@ -123,7 +121,7 @@ test "a plan keeps every rule" (edges: List<(FewNodes, FewNodes)>, entry: FewNod
 }
 
 test "a network is small up to both limits, whatever lies out of reach" {
-  out_of_reach = samples.complete(30).map(((a, b)) => (a + 50, b + 50))
+  out_of_reach = samples.complete(30, first: 50)
   expect sweep.is_small(Network(80, samples.grid(1, 20) + out_of_reach), 0)
   expect not sweep.is_small(Network(80, samples.grid(1, 21)), 0)
   expect sweep.is_small(Network(2, List.filled(200, (0, 1))), 0)
@@ -133,7 +131,7 @@ test "a network is small up to both limits, whatever lies out of reach" {
 test "with no steps, a small network gets the exact search, and a large one the greedy search" {
   var improved = 0
   for seed in 0..20 {
-    edges = samples.tree(20, u64(seed)) + samples.tangle(20, 12, u64(seed + 100))
+    edges = samples.tree(20, u64(seed)) + samples.random_edges(20, 12, u64(seed + 100))
     small = Network(20, edges)
     large = Network(21, edges + [(0, 20)])
     expect sweep.plan(small, 0) == sweep.plan_exact(small, 0)
@@ -238,7 +236,7 @@ test "more steps never give a larger team, and the plan is clean wherever they r
 test "a plan keeps what the search has found when it's stopped between two improvements" {
   var stopped_between = 0
   for seed in 0..10 {
-    edges = samples.tree(40, u64(seed)) + samples.tangle(40, 20, u64(seed + 100))
+    edges = samples.tree(40, u64(seed)) + samples.random_edges(40, 20, u64(seed + 100))
     stopped_between += Int(teams_on_the_way(40, edges, 0).size > 2)
   }
 

@@ -115,7 +115,7 @@ test "the replay agrees with the model on long random walks" {
   seed = each(0..300)
   var rng = random.new(u64(seed))
   choices = List.filled_by(80, _ => (u8(rng.below(256)), u8(rng.below(256))))
-  compare_with_model(samples.tangle(few, 4 + seed % 6, u64(seed)), 0, 1 + seed % 5, choices)
+  compare_with_model(samples.random_edges(few, 4 + seed % 6, u64(seed)), 0, 1 + seed % 5, choices)
 }
 
 test "the entry needs a guard before any move, if two contaminated ends meet there" {

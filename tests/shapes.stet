@@ -1,6 +1,7 @@
-// Large networks for the scripts, each with its entry.
+// Networks for the tests and scripts that come with their own node count and entry.
 import random
 import sweep { Network }
+import ./samples
 
 pub data Shape { node_count: Size, edges: List<(Int, Int)>, entry: Int = 0 }
 
@@ -15,32 +16,42 @@ pub fn Shape.shuffled(self) -> Shape {
   Shape { ..self, edges: edges.map(((a, b)) => (names[a], names[b])), entry: names[@entry] }
 }
 
-// The same network with each edge cut into a line of shorter ones.
-pub fn Shape.cut_into(self, pieces: Size) -> Shape {
-  var edges = List<(Int, Int)>(), node_count = @node_count
-  for (from, to) in @edges {
-    var last = from
-    for _ in 1..pieces {
-      edges.push((last, node_count))
-      last = node_count
-      node_count += 1
-    }
-
-    edges.push((last, to))
-  }
-
-  Shape { ..self, node_count, edges }
+// The same network with its nodes numbered from the other end.
+pub fn Shape.mirrored(self) -> Shape {
+  last = @node_count - 1
+  Shape { ..self, edges: @edges.map(((a, b)) => (last - a, last - b)), entry: last - @entry }
 }
 
-// It's entered at a corner, and the nodes are numbered a row at a time.
-pub fn grid(width: Size, height: Size) -> Shape {
-  var edges = List<(Int, Int)>()
-  for node in 0..width * height {
-    if node % width < width - 1 { edges.push((node, node + 1)) }
-    if node + width < width * height { edges.push((node, node + width)) }
-  }
+// The same network with each edge cut into a line of shorter ones.
+pub fn Shape.cut_into(self, pieces: Size) -> Shape {
+  var cut = Shape { ..self, edges: [] }
+  for (from, to) in @edges { cut.join_by_line(from, to, pieces) }
 
-  Shape { node_count: width * height, edges }
+  cut
+}
+
+// Joins a new node to `from`, and returns it.
+pub fn Shape.add_branch(edit self, from: Int) -> Int {
+  @edges.push((from, @node_count))
+  @node_count += 1
+  @node_count - 1
+}
+
+// Adds a line of new edges and nodes, and returns its far end.
+pub fn Shape.add_line(edit self, from: Int, length: Int) -> Int {
+  var end = from
+  for _ in 0..length { end = @add_branch(end) }
+  end
+}
+
+fn Shape.join_by_line(edit self, from: Int, to: Int, length: Size) {
+  last = @add_line(from, length - 1)
+  @edges.push((last, to))
+}
+
+// `samples.grid`, with its edges in order of their lower node. It's entered at a corner.
+pub fn sorted_grid(width: Size, height: Size) -> Shape {
+  Shape { node_count: width * height, edges: samples.grid(width, height).sorted() }
 }
 
 // A strip of triangles, whose tips are each joined to two depots, nodes 0 and 1. It's entered
@@ -58,7 +69,7 @@ pub fn strip(count: Size) -> Shape {
 }
 
 // Rings of loops, each of which leads to the same two depots.
-pub fn ring(count: Size) -> Shape {
+pub fn ring_of_loops(count: Size) -> Shape {
   var edges = List<(Int, Int)>()
   for i in 0..count {
     (a, b) = (2 + 2 * i, 3 + 2 * i)
@@ -98,25 +109,13 @@ pub fn repeated_piece(count: Size, seed: u64) -> Shape {
   if rng.below(2) == 0 {
     shape.entry = shape.node_count
     shape.node_count += 1
-    shape.add_way_in(entry, count)
+    shape.join_by_line(shape.entry, entry, count)
     if rng.below(3) > 0 {
-      shape.add_way_in(rng.below(depot_count + size), [1, count][rng.below(2)])
+      shape.join_by_line(shape.entry, rng.below(depot_count + size), [1, count][rng.below(2)])
     }
   }
 
   if rng.below(4) == 0 { shape.shuffled() } else { shape }
-}
-
-// Adds a line of new edges from the entry to a node.
-pub fn Shape.add_way_in(edit self, node: Int, length: Size) {
-  var last = @entry
-  for _ in 1..length {
-    @edges.push((last, @node_count))
-    last = @node_count
-    @node_count += 1
-  }
-
-  @edges.push((last, node))
 }
 
 // A line from node 0, with a dead end at each of its other nodes. A huge team would send a member
@@ -127,9 +126,25 @@ pub fn comb(length: Size) -> Shape {
   Shape { node_count: 2 * length + 1, edges: line + teeth }
 }
 
-// Joins a new node to `from`, and returns it.
-pub fn Shape.add_branch(edit self, from: Int) -> Int {
-  @edges.push((from, @node_count))
-  @node_count += 1
-  @node_count - 1
+// A network whose smallest team is known, but takes a long search to find.
+//
+// The entry leads to a side room, and through `decoys` nodes to a hall. Both rooms have an edge
+// between every two of their nodes, so each takes a member for every node. The hall takes the whole
+// team, and the side room all but the entry's guard.
+//
+// So the side room has to come first. Any decoy that's entered before it ties up a guard, but the
+// search only learns that by trying the decoys in every combination. Whichever end of the numbers a
+// search starts from, either this or its `mirrored` form has it try the side room last.
+pub fn haystack(team_size: Size, decoys: Size) -> Shape {
+  require team_size >= 5
+
+  (side_room, hall, first_decoy) = (1, team_size, 2 * team_size)
+  var edges: List<(Int, Int)> = [(0, side_room)]
+  edges.append(samples.complete(team_size - 1, first: side_room))
+  edges.append(samples.complete(team_size, first: hall))
+  for decoy in first_decoy..first_decoy + decoys {
+    edges.extend([(0, decoy), (decoy, hall), (decoy, hall + 1)])
+  }
+
+  Shape { node_count: first_decoy + decoys, edges }
 }

@@ -1,13 +1,13 @@
 // The exact search on networks that are too large for brute force, and take it a long time.
 import random
 import sweep { Network, TooHard }
-import ./haystack { Haystack }
 import ./samples { FewNodes, few }
+import ./shapes
 
 test "the smallest team is found after many thousands of wrong turns" {
   (team_size, decoys) = each((5, 6), (6, 8), (7, 12))
-  haystack = each(Haystack(team_size, decoys), Haystack(team_size, decoys).mirrored())
-  network = Network(haystack.node_count, haystack.edges)
+  haystack = each(shapes.haystack(team_size, decoys), shapes.haystack(team_size, decoys).mirrored())
+  network = haystack.network()
 
   // Otherwise the exact search would have nothing to find.
   expect sweep.plan_greedy(network, haystack.entry).team_size > team_size
@@ -15,8 +15,8 @@ test "the smallest team is found after many thousands of wrong turns" {
 }
 
 test "with too few steps the search gives up, and never settles for a larger team" {
-  haystack = Haystack(6, 8)
-  network = Network(haystack.node_count, haystack.edges)
+  haystack = shapes.haystack(6, 8)
+  network = haystack.network()
   var max_steps = -1, best_known = 7
   loop {
     plan = sweep.plan_exact(network, haystack.entry, max_steps) catch TooHard(e) {
@@ -33,7 +33,7 @@ test "with too few steps the search gives up, and never settles for a larger tea
 
 test "the smallest team doesn't depend on how the nodes and edges are numbered" {
   seed = each(0..12)
-  edges = samples.tree(26, u64(seed)) + samples.tangle(26, 22, u64(seed + 100))
+  edges = samples.tree(26, u64(seed)) + samples.random_edges(26, 22, u64(seed + 100))
 
   var rng = random.new(u64(seed)), names = List.filled_by(26, node => Int(node))
   rng.shuffle(edit names)

@@ -135,7 +135,7 @@ test "the replay refuses bad times, and an entry that isn't a node" {
 }
 
 fn random_site(seed: u64) -> Site {
-  edges = samples.tangle(few, 3 + Int(seed % 6), seed)
+  edges = samples.random_edges(few, 3 + Int(seed % 6), seed)
   Site { times: samples.random_times(edges.size, 5, seed), entry: edges[0].0, edges }
 }
 

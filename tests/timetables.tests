@@ -202,7 +202,7 @@ test "a timetable keeps every rule" (
 test "a timetable keeps every rule on larger networks, with ties and with huge times" {
   seed = each(0..40)
   longest = each(1, 6, 1_000_000_000)
-  edges = samples.tangle(26, 24 + seed / 2, u64(seed))
+  edges = samples.random_edges(26, 24 + seed / 2, u64(seed))
   times = samples.random_times(edges.size, longest, u64(seed))
   expect_good(26, Site { edges, times, entry: edges[0].0 }, [0, 0, 1, 3, 20][seed % 5], 2000 * seed)
 }

@@ -165,7 +165,7 @@ test "the walk back keeps every rule on larger networks, with ties and with huge
   longest = each(1, 6, 1_000_000_000)
   var with_guards = 0
   for seed in 0..60 {
-    edges = samples.tangle(16, 14 + seed / 4, u64(seed))
+    edges = samples.random_edges(16, 14 + seed / 4, u64(seed))
     times = samples.random_times(edges.size, longest, u64(seed))
     site = Site { edges, times, entry: edges[0].0 }
     if expect_good(16, site, [0, 0, 1, 3, 12][seed % 5]) { with_guards += 1 }

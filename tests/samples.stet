@@ -1,4 +1,4 @@
-// Networks for the tests, as lists of edges, and times for them.
+// Networks for the tests and scripts, as lists of edges, and times for them.
 import random
 import sweep { EdgeTime }
 
@@ -12,7 +12,7 @@ pub fn plain(edges: [(FewNodes, FewNodes)]) -> List<(Int, Int)> {
 }
 
 // Edges between nodes that are drawn at random, so it may have loops and several parts.
-pub fn tangle(node_count: Size, edge_count: Size, seed: u64) -> List<(Int, Int)> {
+pub fn random_edges(node_count: Size, edge_count: Size, seed: u64) -> List<(Int, Int)> {
   var rng = random.new(seed)
   List.filled_by(edge_count, _ => (Int(rng.below(node_count)), Int(rng.below(node_count))))
 }
@@ -20,7 +20,33 @@ pub fn tangle(node_count: Size, edge_count: Size, seed: u64) -> List<(Int, Int)>
 // A tree on the nodes 0..node_count, in which each node hangs from an earlier one.
 pub fn tree(node_count: Size, seed: u64) -> List<(Int, Int)> {
   var rng = random.new(seed)
-  List.filled_by(node_count - 1, at => (Int(rng.below(at + 1)), at + 1))
+  draw_connected(node_count, node_count - 1, edit rng)
+}
+
+// Such a tree, and then edges between any of its nodes, until there are `edge_count` in all.
+pub fn draw_connected(
+  node_count: Size,
+  edge_count: Size,
+  edit rng: random.Rng,
+) -> List<(Int, Int)> {
+  var edges = List.filled_by(node_count - 1, at => (Int(rng.below(at + 1)), at + 1))
+  while edges.size < edge_count { edges.push((rng.below(node_count), rng.below(node_count))) }
+
+  edges
+}
+
+// Node 0 is joined to each of the others.
+pub fn star(node_count: Size) -> List<(Int, Int)> {
+  List.filled_by(node_count - 1, at => (0, at + 1))
+}
+
+pub fn ring(node_count: Size) -> List<(Int, Int)> {
+  List.filled_by(node_count, node => (Int(node), (node + 1) % node_count))
+}
+
+// A ring of `size` nodes, each of which has a dead end.
+pub fn ring_with_dead_ends(size: Size) -> List<(Int, Int)> {
+  ring(size) + List.filled_by(size, node => (Int(node), node + size))
 }
 
 // A full binary tree whose root is node 0.
@@ -53,11 +79,11 @@ pub fn town() -> List<(Int, Int)> {
   edges
 }
 
-// An edge between every two nodes.
-pub fn complete(node_count: Size) -> List<(Int, Int)> {
+// An edge between every two of the `node_count` nodes that start at `first`.
+pub fn complete(node_count: Size, first: Int = 0) -> List<(Int, Int)> {
   var edges = List<(Int, Int)>()
-  for b in 0..node_count {
-    for a in 0..b { edges.push((a, b)) }
+  for b in first..first + node_count {
+    for a in first..b { edges.push((a, b)) }
   }
 
   edges
