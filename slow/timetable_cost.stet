@@ -5,7 +5,8 @@
 //     stet build slow/timetable_cost.stet -o tmp/timetable_cost && tmp/timetable_cost
 import random
 import sweep { EdgeTime }
-import unix
+import ../tests/peak_memory { peak_bytes }
+import ../tests/samples { usual }
 import ../tests/shapes
 
 // All alike, or all at random, or alike but for one slow edge in twenty.
@@ -19,13 +20,8 @@ fn draw_times(edge_count: Size, seed: u64) -> List<EdgeTime> {
     }
 
     if kind == 1 and clearing <= 5 { return EdgeTime { clearing: 1000, walking: 1000 } }
-    EdgeTime { clearing: 10, walking: 2 }
+    usual
   })
-}
-
-fn peak_bytes() -> Int {
-  :ok(_, _, bytes) = Process.resource_usage() else panic("the peak memory can't be read")
-  bytes
 }
 
 fn main() {

@@ -1,4 +1,4 @@
-const usual = EdgeTime { clearing: 10, walking: 2 }
+import /tests/samples { usual }
 
 // Node 0 leads along a line to node 100, which has the dead ends 101 to 399.
 fn broom() -> Network {

@@ -1,15 +1,8 @@
-// Each member's node and time. A move is written (member, edge, from, to, start, end).
-fn released(edges: [(Int, Int)], moves: [(Int, Int, Int, Int, Int, Int)]) -> List<(Int, Int)> {
-  timed = moves.map(((member, edge, from, to, start, end)) => TimedMove {
-    member,
-    edge,
-    from,
-    to,
-    start,
-    end,
-  })
+import /tests/tuples { TimedTuple, to_timed_moves }
 
-  sweep = Timetable { entry: 0, team_size: 1_000_000_000, moves: timed }
+// Each member's node and time.
+fn released(edges: [(Int, Int)], moves: [TimedTuple]) -> List<(Int, Int)> {
+  sweep = Timetable { entry: 0, team_size: 1_000_000_000, moves: to_timed_moves(moves) }
   releases(Network(4, edges), sweep).map(stay => (Int(stay.node), stay.since))
 }
 

@@ -1,14 +1,10 @@
-// A move is written (member, edge, from, to, start, end).
-fn rerouted_moves(moves: [(Int, Int, Int, Int, Int, Int)]) -> List<(Int, Int, Int, Int, Int, Int)> {
-  network = Network(3, [(0, 1), (0, 1), (0, 2)])
-  times =
-    [(100, 100), (10, 2), (10, 2)].map(((clearing, walking)) => EdgeTime { clearing, walking })
-  written = moves.map(((member, edge, from, to, start, end)) => {
-    TimedMove { member, edge, from, to, start, end }
-  })
+import /tests/samples
+import /tests/tuples { TimedTuple, from_timed_moves, to_timed_moves }
 
-  with_ways_round(network, times, written)
-    .map(move => (move.member, move.edge, move.from, move.to, move.start, move.end))
+fn rerouted_moves(moves: [TimedTuple]) -> List<TimedTuple> {
+  network = Network(3, [(0, 1), (0, 1), (0, 2)])
+  times = samples.times([(100, 100), (10, 2), (10, 2)])
+  from_timed_moves(with_ways_round(network, times, to_timed_moves(moves)))
 }
 
 test "a member goes round by an edge that was handed out later, and the job ends sooner" {

@@ -1,4 +1,4 @@
-const usual = EdgeTime { clearing: 10, walking: 2 }
+import /tests/samples { usual }
 
 fn star() -> Network { Network(4, [(0, 1), (0, 2), (0, 3)]) }
 

@@ -1,16 +1,17 @@
 // Makes small timetables for networks whose depots have thousands of edges, and checks that they
 // take little time and memory.
-import sweep { EdgeTime }
-import unix
+import sweep
+import ../tests/peak_memory { peak_bytes }
+import ../tests/samples { usual }
 import ../tests/shapes { Shape }
 
 // The peak memory never falls, so the calls have to come in the order of their limits.
 fn check(name: Str, shape: Shape, team_size: Size?, max_time: Duration, max_megabytes: Int) -> Int {
-  (network, times) = (shape.network(), shape.edges.map(_ => EdgeTime { clearing: 10, walking: 2 }))
+  (network, times) = (shape.network(), shape.edges.map(_ => usual))
   start = Clock.monotonic()
   timetable = sweep.plan_timetable(network, times, shape.entry, team_size, max_steps: 0)
   taken = Clock.monotonic() - start
-  :ok(_, _, bytes) = Process.resource_usage() else panic("the peak memory can't be read")
+  bytes = peak_bytes()
   Console.print("{name}: {timetable.moves.size} moves, {taken}, {bytes.with_commas()} bytes")
   if not sweep.replay_timetable(network, times, timetable).is_clean() { panic("{name}: not clean") }
   if taken >= max_time { panic("{name}: it took {taken}") }

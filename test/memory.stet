@@ -1,15 +1,10 @@
 // Runs the exact search until it gives up, in `plan` and in `plan_exact`, and checks that it took
 // at most a byte for each step.
 import sweep { Network, TooHard }
-import unix
+import ../tests/peak_memory { peak_bytes }
 import ../tests/samples
 
 const node_count = 20_000
-
-fn peak_bytes() -> Int {
-  :ok(_, _, bytes) = Process.resource_usage() else panic("the peak memory can't be read")
-  bytes
-}
 
 // The peak never falls, so the calls have to come in the order of their limits.
 fn check(shape: Str, network: Network, max_steps: Int, baseline: Int) {

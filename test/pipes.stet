@@ -1,6 +1,6 @@
 // Runs `plan` with its default steps on large networks whose greedy team is far too large.
 import sweep { Network, TooHard }
-import unix
+import ../tests/peak_memory { peak_bytes }
 import ../tests/pipes
 import ../tests/samples
 
@@ -19,7 +19,7 @@ fn check_long_way_in() {
   for node in 14_002..34_001 { edges.push((node, node + 1)) }
 
   check("a long way in", Network(34_002, edges), 34_001, team_size: 4)
-  :ok(_, _, bytes) = Process.resource_usage() else panic("the peak memory can't be read")
+  bytes = peak_bytes()
   if bytes > 150_000_000 { panic("a long way in took {bytes.with_commas()} bytes") }
 }
 

@@ -1,10 +1,9 @@
 // Makes timetables for large networks and huge teams, and checks their time, moves and memory.
 import sweep { EdgeTime, Network, TeamTooSmall }
-import unix
+import ../tests/peak_memory { peak_bytes }
 import ../tests/pipes
-import ../tests/samples
+import ../tests/samples { usual }
 
-const usual = EdgeTime { clearing: 10, walking: 2 }
 const huge_team = 1_000_000_000
 
 // The pipes lead to a ring that's numbered alternately down its two sides, with each edge tripled.
@@ -26,7 +25,7 @@ fn check_plan_is_not_written_out() {
     panic("pipes and a ring: a team of 3 should be refused, naming 4")
   }
 
-  :ok(_, _, bytes) = Process.resource_usage() else panic("the peak memory can't be read")
+  bytes = peak_bytes()
   if bytes > 250_000_000 { panic("pipes and a ring took {bytes.with_commas()} bytes") }
 }
 

@@ -2,14 +2,13 @@ import random
 import sweep { IllegalMove, Leak, Move, Network, Plan, Replay, Report }
 import ./model { World }
 import ./samples { FewNodes, few }
+import ./tuples { MoveTuple, to_moves }
 
 // Node 1 is a junction, with dead ends at 0, 2 and 3. Edge 3 is out of reach.
 fn fork() -> Network { Network(6, [(0, 1), (1, 2), (1, 3), (4, 5)]) }
 
-// Each move is (member, edge, from, to).
-fn report_on(team_size: Size, moves: [(Int, Int, Int, Int)]) -> Report {
-  written = moves.map(((member, edge, from, to)) => Move { member, edge, from, to })
-  sweep.replay(fork(), Plan { entry: 0, team_size, moves: written })
+fn report_on(team_size: Size, moves: [MoveTuple]) -> Report {
+  sweep.replay(fork(), Plan { entry: 0, team_size, moves: to_moves(moves) })
 }
 
 test "a good plan is clean, although an edge is out of reach" {

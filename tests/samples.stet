@@ -107,6 +107,13 @@ pub fn main_line(length: Size, side: [(FewNodes, FewNodes)]) -> List<(Int, Int)>
   edges
 }
 
+pub const usual = EdgeTime { clearing: 10, walking: 2 }
+
+// Each edge's times are written (clearing, walking).
+pub fn times(written: [(Int, Int)]) -> List<EdgeTime> {
+  written.map(((clearing, walking)) => EdgeTime { clearing, walking })
+}
+
 // Times that are drawn at random, with none above `longest`.
 pub fn random_times(edge_count: Size, longest: Size, seed: u64) -> List<EdgeTime> {
   var rng = random.new(seed)

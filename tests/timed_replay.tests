@@ -4,27 +4,20 @@ import sweep {
   TimedLeak, TimedMove, TimedReport, Timetable, WrongTimeCount,
 }
 import ./model
-import ./samples { few }
+import ./samples { few, usual }
 import ./timed_model { Site }
+import ./tuples { TimedTuple, to_timed_moves }
 
-// A move is (member, edge, from, to, start, end).
-type Written = (Int, Int, Int, Int, Int, Int)
-
-const usual = EdgeTime { clearing: 10, walking: 2 }
 const star: List<(Int, Int)> = [(0, 1), (0, 2), (0, 3)]
 const twins: List<(Int, Int)> = [(0, 1), (0, 1), (1, 2)]
 
-fn report_on(edges: [(Int, Int)], team_size: Size, written: [Written]) -> TimedReport {
-  moves = written.map(((member, edge, from, to, start, end)) => {
-    TimedMove { member, edge, from, to, start, end }
-  })
-
-  timetable = Timetable { entry: 0, team_size, moves }
+fn report_on(edges: [(Int, Int)], team_size: Size, moves: [TimedTuple]) -> TimedReport {
+  timetable = Timetable { entry: 0, team_size, moves: to_timed_moves(moves) }
   sweep.replay_timetable(Network(4, edges), edges.map(_ => usual), timetable)
 }
 
-fn after_both_twins(more: [Written]) -> TimedReport {
-  first: List<Written> = [(0, 0, 0, 1, 0, 10), (1, 1, 0, 1, 0, 15)]
+fn after_both_twins(more: [TimedTuple]) -> TimedReport {
+  first: List<TimedTuple> = [(0, 0, 0, 1, 0, 10), (1, 1, 0, 1, 0, 15)]
   report_on(twins, 2, first + more)
 }
 
@@ -80,7 +73,7 @@ test "departures at one moment come in the order listed" {
 }
 
 test "members may pass each other inside an edge" {
-  moves: List<Written> = [
+  moves: List<TimedTuple> = [
     (0, 0, 0, 1, 0, 10),
     (1, 2, 0, 2, 0, 10),
     (0, 1, 1, 2, 10, 20),

@@ -3,10 +3,8 @@ import sweep {
   BadTime, EdgeTime, Finished, Network, NoSuchNode, TeamTooSmall, Timetable, WrongTimeCount,
 }
 import ./pipes
-import ./samples { FewNodes, few }
+import ./samples { FewNodes, few, usual }
 import ./timed_model { Site }
-
-const usual = EdgeTime { clearing: 10, walking: 2 }
 
 fn star() -> Network { Network(4, [(0, 1), (0, 2), (0, 3)]) }
 
@@ -172,17 +170,13 @@ test "a timetable is no later than the plan, when the newest way back is slow" {
 
 test "a timetable is no later than the plan, when each way back is slow" {
   edges: List<(Int, Int)> = [(0, 1), (1, 2), (2, 3), (1, 3), (0, 2), (0, 2)]
-  times = [(7, 4), (95, 82), (13, 1), (13, 9), (96, 76), (40, 26)].map(
-    ((clearing, walking)) => EdgeTime { clearing, walking }
-  )
+  times = samples.times([(7, 4), (95, 82), (13, 1), (13, 9), (96, 76), (40, 26)])
   expect_good(4, Site { edges, times, entry: 0 }, extra: 0, max_steps: 0)
 }
 
 test "the plan is walked one move at a time, in the rare case where that's sooner" {
   edges: List<(Int, Int)> = [(0, 2), (0, 1), (1, 3), (0, 2), (2, 3), (2, 2), (3, 1), (2, 3)]
-  times = [(5, 2), (1, 1), (2, 1), (5, 3), (2, 1), (2, 2), (2, 2), (1, 1)].map(
-    ((clearing, walking)) => EdgeTime { clearing, walking }
-  )
+  times = samples.times([(5, 2), (1, 1), (2, 1), (5, 3), (2, 1), (2, 2), (2, 2), (1, 1)])
   (network, site) = (Network(4, edges), Site { edges, times, entry: 0 })
   expect clean_timetable(network, times, none) == site.one_at_a_time(sweep.plan(network, 0))
 }

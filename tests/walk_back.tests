@@ -1,13 +1,7 @@
 import sweep { EdgeTime, Finished, Network, TeamTooSmall, TimedMove, Timetable }
-import ./samples { FewNodes, few }
+import ./samples { FewNodes, few, usual }
 import ./timed_model { Site }
-
-const usual = EdgeTime { clearing: 10, walking: 2 }
-
-// A move is written (member, edge, from, to, start, end).
-fn written(moves: [TimedMove]) -> List<(Int, Int, Int, Int, Int, Int)> {
-  moves.map(move => (move.member, move.edge, move.from, move.to, move.start, move.end))
-}
+import ./tuples { TimedTuple, from_timed_moves }
 
 data Job { network: Network, times: List<EdgeTime> }
 
@@ -19,9 +13,9 @@ fn Job.there_and_back(self, team_size: Size?) -> Timetable {
   sweep.plan_timetable(@network, @times, 0, team_size, walk_back: true)
 }
 
-fn Job.moves_back(self, team_size: Size?) -> List<(Int, Int, Int, Int, Int, Int)> {
+fn Job.moves_back(self, team_size: Size?) -> List<TimedTuple> {
   there = sweep.plan_timetable(@network, @times, 0, team_size)
-  written(@there_and_back(team_size).moves.filter(move => not there.moves.has(move)))
+  from_timed_moves(@there_and_back(team_size).moves.filter(move => not there.moves.has(move)))
 }
 
 fn star() -> Job { Job(4, [(0, 1), (0, 2), (0, 3)]) }
@@ -31,7 +25,7 @@ fn ring() -> Job { Job(6, [(0, 1), (1, 2), (2, 3), (3, 4), (4, 5), (5, 0)]) }
 test "the moves back are added to the sweep's, and count towards the finish" {
   timetable = star().there_and_back(none)
   expect timetable.team_size == 2 and timetable.finish() == 24
-  expect written(timetable.moves) == [
+  expect from_timed_moves(timetable.moves) == [
     (1, 0, 0, 1, 0, 10),
     (1, 0, 1, 0, 10, 12),
     (1, 1, 0, 2, 12, 22),
@@ -48,7 +42,7 @@ test "the team and its failure are as without the walk back" {
 }
 
 test "a member is out while another is still at work" {
-  expect written(Job(5, [(0, 1), (0, 2), (2, 3), (3, 4)]).there_and_back(2).moves) == [
+  expect from_timed_moves(Job(5, [(0, 1), (0, 2), (2, 3), (3, 4)]).there_and_back(2).moves) == [
     (1, 0, 0, 1, 0, 10),
     (0, 1, 0, 2, 0, 10),
     (0, 2, 2, 3, 10, 20),
@@ -178,8 +172,6 @@ test "the walk back keeps every rule on larger networks, with ties and with huge
 // This is a network where working at once is slower than the plan.
 test "the walk back follows a sweep that's walked one move at a time" {
   edges: List<(Int, Int)> = [(0, 2), (0, 1), (1, 3), (0, 2), (2, 3), (2, 2), (3, 1), (2, 3)]
-  times = [(5, 2), (1, 1), (2, 1), (5, 3), (2, 1), (2, 2), (2, 2), (1, 1)].map(
-    ((clearing, walking)) => EdgeTime { clearing, walking }
-  )
+  times = samples.times([(5, 2), (1, 1), (2, 1), (5, 3), (2, 1), (2, 2), (2, 2), (1, 1)])
   _ = expect_good(4, Site { edges, times, entry: 0 }, extra: 0)
 }
