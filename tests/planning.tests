@@ -34,6 +34,29 @@ test "the entry has to be a node" {
   expect sweep.plan_exact(Network(2, [(0, 1)]), entry) fails NoSuchNode { node: entry }
 }
 
+test "a network may have no nodes, but then it has no entry" {
+  empty = Network(0, [])
+  expect sweep.plan_greedy(empty, 0) fails NoSuchNode { node: 0 }
+  expect sweep.plan(empty, 0) fails NoSuchNode { node: 0 }
+  expect sweep.plan_exact(empty, 0) fails NoSuchNode { node: 0 }
+  expect sweep.is_small(empty, 0) fails NoSuchNode { node: 0 }
+  expect sweep.replay(empty, Plan { entry: 0, team_size: 0, moves: [] }) fails NoSuchNode {
+    node: 0,
+  }
+
+  expect sweep.plan_timetable(empty, [], 0) fails NoSuchNode { node: 0 }
+}
+
+test "a network names the first end of an edge that isn't a node" {
+  expect Network(3, [(0, 1), (7, 5), (4, 0)]) fails NoSuchNode { node: 7 }
+}
+
+test "a path that's entered in its middle takes two members" {
+  path = Network(3, [(0, 1), (1, 2)])
+  plan = each(sweep.plan(path, 1), sweep.plan_exact(path, 1), sweep.plan_greedy(path, 1))
+  expect plan.team_size == 2
+}
+
 test "a binary tree takes one more member for each level" {
   depth = each(1..=8)
   expect sweep.plan_greedy(Network(512, samples.binary_tree(depth)), 0).team_size == depth + 1

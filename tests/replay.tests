@@ -57,6 +57,38 @@ test "an illegal move spoils a plan that had finished" {
   expect "{report}" == "move 4 can't be made: the team has no such member"
 }
 
+// Each leak's move and node, and its edges with the lowest first.
+fn leaks_of(report: Report) -> List<(Size, Size, List<Size>)> {
+  report.leaks.map(leak => (leak.move_index, leak.node, leak.edges.sorted()))
+}
+
+test "contamination that follows a member is a leak, though nothing was clear yet" {
+  alone = Plan { entry: 1, team_size: 1, moves: to_moves([(0, 0, 1, 0)]) }
+  expect leaks_of(sweep.replay(Network(3, [(0, 1), (1, 2)]), alone)) == [(0, 1, [0])]
+}
+
+test "a member doesn't guard the node ahead of them until they get there" {
+  network = Network(4, [(0, 1), (0, 1), (1, 2), (0, 3)])
+  moves = to_moves([(1, 0, 0, 1), (2, 1, 0, 1), (1, 2, 1, 2), (2, 2, 1, 2), (0, 0, 0, 1)])
+  var plan = Plan { entry: 0, team_size: 3, moves }
+  expect leaks_of(sweep.replay(network, plan)) == [(4, 0, [0, 1, 2])]
+
+  // Without this move, member 2 stays at node 1.
+  _ = plan.moves.remove(3)
+  report = sweep.replay(network, plan)
+  expect leaks_of(report) == [(3, 0, [0, 1])] and not report.dirty_edges.has(2)
+}
+
+test "a team of nobody clears nothing, and can't make a move" {
+  path = Network(3, [(0, 1), (1, 2)])
+  idle = sweep.replay(path, Plan { entry: 0, team_size: 0, moves: [] })
+  expect idle == Report { leaks: [], illegal_move: none, dirty_edges: [0, 1] }
+  expect not idle.is_clean()
+
+  moved = sweep.replay(path, Plan { entry: 0, team_size: 0, moves: to_moves([(0, 0, 0, 1)]) })
+  expect moved.illegal_move == IllegalMove { move_index: 0, fault: :no_such_member }
+}
+
 // Makes a legal move for each choice, which is a member and one of the edges beside them, and
 // compares the package with the model after each move and at the end.
 fn compare_with_model(edges: [(Int, Int)], entry: Int, team_size: Size, choices: [(u8, u8)]) {

@@ -101,6 +101,25 @@ test "a timed move can have any fault of an untimed one" {
   expect "{report_on(twins, 2, [move])}" == "move 0 can't be made: {fault.explanation}"
 }
 
+test "a move with several faults is given just the first" {
+  (second, fault) = each(
+    ((5, 9, 2, 3, -1, 0), TimedFault.out_of_order),
+    ((5, 9, 2, 3, 5, 6), TimedFault.untimed(:no_such_member)),
+    ((0, 9, 2, 3, 5, 6), TimedFault.still_walking),
+    ((0, 9, 2, 3, 10, 11), TimedFault.untimed(:member_elsewhere)),
+    ((0, 9, 1, 3, 10, 11), TimedFault.untimed(:no_such_edge)),
+    ((0, 1, 1, 3, 10, 11), TimedFault.untimed(:not_along_edge)),
+    ((0, 0, 1, 0, 10, 11), TimedFault.too_quick),
+  )
+
+  expect report_on(star, 2, [(0, 0, 0, 1, 0, 10), second]) == illegal(1, fault)
+}
+
+test "a timetable for nobody finishes at 0, and isn't clean" {
+  report = report_on([(0, 1), (1, 2)], 0, [])
+  expect report == :finished(Finished { finish: 0, dirty_edges: [0, 1] }) and not report.is_clean()
+}
+
 test "no start or end makes the replay panic" {
   (low, high) = (Int.min_value(), Int.max_value())
   start = each(low, -1, 0, 1, high - 10, high - 9, high)

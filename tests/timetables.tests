@@ -40,6 +40,18 @@ test "bad times are refused, and so is an entry that isn't a node" {
   expect sweep.plan_timetable(star(), [usual, usual, usual], 4) fails NoSuchNode { node: 4 }
 }
 
+test "the times are checked first, even out of reach, and then the entry, and then the team" {
+  network = Network(4, [(0, 1), (2, 3)])
+  bad = [usual, EdgeTime { ..usual, walking: 0 }]
+  expect sweep.plan_timetable(network, bad, 0) fails BadTime { edge: 1 }
+  expect sweep.plan_timetable(network, bad, 9, team_size: 0) fails BadTime { edge: 1 }
+  expect sweep.plan_timetable(network, [usual, usual], 9, team_size: 0) fails NoSuchNode { node: 9 }
+  expect sweep.plan_timetable(network, [usual, usual], 0, team_size: 0) fails TeamTooSmall {
+    team_size: 0,
+    needed: 1,
+  }
+}
+
 test "an entry with no edges gets an empty timetable" {
   network = Network(3, [(1, 2)])
   expect sweep.plan_timetable(network, [usual], 0)
@@ -83,6 +95,13 @@ test "three members clear a star at once, and any others stay at the entry" {
   timetable = clean_timetable(star(), [usual, usual, usual], team_size)
   expect timetable.team_size == team_size and timetable.finish() == 10
   expect timetable.moves.map(move => move.member).sorted() == [0, 1, 2]
+}
+
+test "a larger team can finish later" {
+  (team_size, finish) = each((4, 220), (5, 300), (6, 200))
+  network = Network(5, [(0, 1), (1, 2), (2, 3), (2, 4), (4, 0), (0, 2), (1, 4)])
+  times = List.filled(4, EdgeTime { clearing: 100, walking: 100 }) + List.filled(3, usual)
+  expect clean_timetable(network, times, team_size).finish() == finish
 }
 
 test "nobody follows the one member that a path needs" {

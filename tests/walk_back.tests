@@ -41,6 +41,20 @@ test "the team and its failure are as without the walk back" {
   expect star().there_and_back(1) fails TeamTooSmall { team_size: 1, needed: 2 }
 }
 
+test "two members clear a path from its middle, and come back at once" {
+  (path, times) = (Network(3, [(0, 1), (1, 2)]), [usual, usual])
+  expect sweep.plan_timetable(path, times, 1).finish() == 10
+  expect sweep.plan_timetable(path, times, 1, walk_back: true).finish() == 12
+}
+
+test "a timetable can last longer than any edge may take" {
+  var job = Job(3, [(0, 1), (1, 2)])
+  job.times.fill(EdgeTime { clearing: 1_000_000_000, walking: 1_000_000_000 })
+  there = sweep.plan_timetable(job.network, job.times, 0)
+  expect there.team_size == 1 and there.finish() == 2_000_000_000
+  expect job.there_and_back(none).finish() == 4_000_000_000
+}
+
 test "a member is out while another is still at work" {
   expect from_timed_moves(Job(5, [(0, 1), (0, 2), (2, 3), (3, 4)]).there_and_back(2).moves) == [
     (1, 0, 0, 1, 0, 10),
