@@ -1,4 +1,6 @@
 fn with_clear(network: Network, edges: [Size]) -> Contamination {
+  require every edge in edges { edge < network.edges.size }
+
   var contamination = Contamination(network)
   for edge in edges { contamination.clear(edge) }
   contamination

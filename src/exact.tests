@@ -1,6 +1,7 @@
 // The greedy search is usually right on networks as small as the model can handle, which leaves the
 // exact one little to do. So these tests give it no help, and use larger networks.
 import /tests/samples
+import ./greedy
 
 // The smallest team, by trying every order of the edges. A state is a set of clear edges, as bits.
 fn smallest_by_every_order(edges: [(Int, Int)], node_count: Size) -> Int {
@@ -48,7 +49,8 @@ test "the search finds a schedule for the smallest team, and none for one fewer"
   expect within(network, as_numbered(network), 0, team_size, edit budget)?.team_size == team_size
   expect within(network, as_numbered(network), 0, team_size - 1, edit budget) is none
 
-  wasteful = Schedule { entry: 0, team_size: 99, crossings: [] }
+  // The search only looks at the size of the team that it has to beat.
+  wasteful = Schedule { ..greedy.schedule(network, network.reachable_nodes(0)), team_size: 99 }
   outcome = improve(network, as_numbered(network), wasteful, Int.max_value())
   expect outcome.is_smallest and outcome.best.team_size == team_size
 }

@@ -109,7 +109,7 @@ test "nobody follows the one member that a path needs" {
   expect timetable.moves.size == 49 and timetable.finish() == 490
 }
 
-// Today's plan from node 0 with the usual times, as the model would walk it.
+// `plan`'s plan from node 0 with the usual times, as the model would walk it one move at a time.
 fn walked_in_turn(network: Network, edges: [(Int, Int)]) -> Timetable {
   Site { edges, times: edges.map(_ => usual), entry: 0 }.one_at_a_time(sweep.plan(network, 0))
 }
@@ -128,8 +128,8 @@ test "a larger team finishes a binary tree sooner" {
 test "sixteen members finish a town in a fifth of the time" {
   edges = samples.town()
   network = Network(900, edges)
-  today = walked_in_turn(network, edges)
-  expect edges.size == 957 and today.team_size == 4 and today.finish() == 12_464
+  in_turn = walked_in_turn(network, edges)
+  expect edges.size == 957 and in_turn.team_size == 4 and in_turn.finish() == 12_464
   expect clean_timetable(network, edges.map(_ => usual), 16).finish() <= 2500
 }
 
