@@ -21,10 +21,12 @@ TooHard is Shown {
 }
 
 // A step is one look at an edge, or one byte that's kept, so they limit memory as well as time.
-// The front's looks count as more on a large network, which doesn't fit in the processor's caches.
 type Budget { steps_left: Int, steps_per_look: Int = 1 } where 1 <= steps_per_look <= 3
 
-fn steps_per_look(reachable_edges: Size) -> Int { min(1 + reachable_edges / 200_000, 3) }
+// The front's looks count as more on a large network, which doesn't fit in the processor's caches.
+fn Budget.new(max_steps: Int, reachable_edges: Size) -> Budget {
+  Budget { steps_left: max_steps, steps_per_look: min(1 + reachable_edges / 200_000, 3) }
+}
 
 type OutOfSteps {}
 
@@ -34,6 +36,18 @@ fn Budget.spend(edit self, steps: Int) fails OutOfSteps {
   if steps > @steps_left { fail OutOfSteps {} }
   @steps_left -= steps
 }
+
+fn Budget.spend_on_front(edit self, looks: Int) fails OutOfSteps {
+  proved require looks >= 0
+
+  // A product that's too large for an Int is more than any budget has.
+  @spend(looks.checked_mul(@steps_per_look) else fail OutOfSteps {})
+}
+
+// What all the rounds of one search share. The network is a layout's copy, and `names` has the
+// caller's number for each of its nodes.
+type Search { network: read Network, names: [Size], budget: Budget }
+  claim @names.size == @network.links.size
 
 // A point at which the front has a choice to make.
 type Fork {
@@ -66,16 +80,12 @@ pub fn improve(network: Network, names: [Size], take known: Schedule, max_steps:
     not stage_after(network, known.entry, []).can_finish(result.best.team_size - 1)
   }
 
-  var budget = Budget {
-    steps_left: max_steps,
-    steps_per_look: steps_per_look(known.crossings.size),
-  }
-
+  var search = Search { network, names, budget: Budget(max_steps, known.crossings.size) }
   var best = known
   loop {
     decreases best.team_size
 
-    better = within(network, names, best.entry, best.team_size - 1, edit budget) catch _ {
+    better = search.within(best.entry, best.team_size - 1) catch _ {
       return Outcome { best, is_smallest: false }
     }
 
@@ -84,48 +94,42 @@ pub fn improve(network: Network, names: [Size], take known: Schedule, max_steps:
 }
 
 // Returns a schedule for a team of at most `limit`, or none if there isn't one.
-fn within(
-  network: Network,
-  names: [Size],
-  entry: Size,
-  limit: Int,
-  edit budget: Budget,
-) -> Schedule? {
-  proved require entry < network.links.size, names.size == network.links.size
+fn Search.within(edit self, entry: Size, limit: Int) -> Schedule? {
+  proved require entry < @network.links.size
   claim never panics except [too_large]
   claim terminates
   claim if succeeds and result is some(found) {
-    is_workable(network, found) and found.entry == entry and found.team_size <= limit
+    is_workable(@network, found) and found.entry == entry and found.team_size <= limit
   }
 
-  spec has_way = limit >= 0 and stage_after(network, entry, []).can_finish(limit)
+  spec has_way = limit >= 0 and stage_after(old @network, entry, []).can_finish(limit)
   claim if succeeds and has_way { result is not none }
 
-  var front = Front(network, entry)
+  var front = Front(@network, entry)
   proof counts_agree(front)
   proof next_crossing_takes(front.stage(), limit)
   if front.team_size() > limit { return none }
   if front.is_finished() { return front.schedule() }
 
   proof first_choices(front)
-  var forks: List<Fork> = [next_fork(network, names, front, Fork {}, edit budget)]
-  proof has_hope_if_it_can_finish(network, entry, limit, forks[0])
+  var forks: List<Fork> = [@next_fork(front, Fork {})]
+  proof has_hope_if_it_can_finish(@network, entry, limit, forks[0])
   var seen = Set<Frozen<List<Size>>>()
   while edit forks.last() is some(fork) {
-    invariant front.is_at_rest() and identical(front.network, network) and front.entry == entry
+    invariant front.is_at_rest() and identical(front.network, @network) and front.entry == entry
     invariant lie_behind(forks, front)
-      and every open in forks { open.is_sound(network, entry, limit) }
+      and every open in forks { open.is_sound(@network, entry, limit) }
 
     // If there's a way to finish, an untried choice leads to one, and no `seen` entry hides it.
-    invariant keep_hope(network, entry, limit, forks)
-      and (not has_way or has_hope_from(network, entry, limit, forks, 0))
-    invariant every choices in seen { is_accounted_for(network, entry, limit, forks, choices) }
+    invariant keep_hope(@network, entry, limit, forks)
+      and (not has_way or has_hope_from(@network, entry, limit, forks, 0))
+    invariant every choices in seen { is_accounted_for(@network, entry, limit, forks, choices) }
 
     // Every new fork costs steps.
-    decreases (max(budget.steps_left, 0), forks.size, forks.last()?.untried else 0)
+    decreases (max(@budget.steps_left, 0), forks.size, forks.last()?.untried else 0)
 
     if fork.untried == 0 {
-      proof dead_end(network, entry, limit, fork)
+      proof dead_end(@network, entry, limit, fork)
       _ = forks.pop()
       continue
     }
@@ -134,9 +138,7 @@ fn within(
     front.rewind(fork.mark)
     spec at_fork = front
     prove front.crossings == fork.crossings
-    if not try_entering(network, edit front, fork.choices[fork.untried], limit, edit budget) {
-      continue
-    }
+    if not @try_entering(edit front, fork.choices[fork.untried], limit) { continue }
 
     if front.is_finished() { return front.schedule() }
 
@@ -148,14 +150,14 @@ fn within(
     }
 
     proof next_choices(at_fork, fork.choices, front)
-    next = next_fork(network, names, front, fork, edit budget)
-    proof has_hope_if_it_can_finish(network, entry, limit, next)
+    next = @next_fork(front, fork)
+    proof has_hope_if_it_can_finish(@network, entry, limit, next)
     prove every earlier in forks { earlier.choices != next.choices } by {
-      choices_differ(network, entry, limit, earlier, at_fork.crossings, next)
+      choices_differ(@network, entry, limit, earlier, at_fork.crossings, next)
     }
 
     if seen.add(next.choices) {
-      budget.spend(next.bytes_kept())
+      @budget.spend(next.bytes_kept())
       forks.push(next)
     }
   }
@@ -165,20 +167,14 @@ fn within(
 
 // Advances the front to `node`, if a team of `limit` can do that and carry on. The edge that it's
 // entered by can matter to the size of the team, but not to where the front ends up.
-fn try_entering(
-  network: Network,
-  edit front: Front,
-  node: Size,
-  limit: Int,
-  edit budget: Budget,
-) -> Bool {
-  proved require front.is_at_rest(), identical(front.network, network)
-  proved require node < network.links.size,
+fn Search.try_entering(edit self, edit front: Front, node: Size, limit: Int) -> Bool {
+  proved require front.is_at_rest(), identical(front.network, @network)
+  proved require node < @network.links.size,
     not front.stage().has_reached(node),
     front.stage().is_settled()
   claim never panics except [too_large]
   claim terminates
-  claim budget.steps_left <= old budget.steps_left
+  claim @budget.steps_left <= old @budget.steps_left
   claim if succeeds { front.is_at_rest() and front.continues(old front) }
   claim if succeeds and result { front.team_size() <= limit }
 
@@ -191,14 +187,15 @@ fn try_entering(
   claim if succeeds and is_good { result and front.stage().can_finish(limit) }
 
   mark = front.mark()
-  budget.spend(network.links[node].size)
-  for tried, link in network.links[node] {
+  @budget.spend(@network.links[node].size)
+  for tried, link in @network.links[node] {
     invariant if (old front).can_finish(limit) {
-      every at in 0..tried { not is_good_way_in(stage, network.links[node][at], limit) }
+      every at in 0..tried { not is_good_way_in(stage, @network.links[node][at], limit) }
     }
 
     invariant front.is_at_rest() and front.continues(old front) and front.mark() == mark
-    invariant front.crossings == old front.crossings and budget.steps_left <= old budget.steps_left
+    invariant front.crossings == old front.crossings
+      and @budget.steps_left <= old @budget.steps_left
 
     proof counts_agree(front)
     if not front.has_reached(link.to) { continue }
@@ -209,7 +206,7 @@ fn try_entering(
 
     links_seen = front.links_seen
     front.advance(way_in)
-    for _ in 0..budget.steps_per_look { budget.spend(front.links_seen - links_seen) }
+    @budget.spend_on_front(front.links_seen - links_seen)
     proof counts_agree(front)
     proof next_crossing_takes(front.stage(), limit)
     proof any_way_in_will_do(stage, node, link, limit)
@@ -221,21 +218,13 @@ fn try_entering(
 }
 
 // Returns the fork that the front has come to since it was at `previous`.
-fn next_fork(
-  network: Network,
-  names: [Size],
-  front: Front,
-  previous: Fork,
-  edit budget: Budget,
-) -> Fork {
-  proved require front.is_at_rest(),
-    identical(front.network, network),
-    names.size == network.links.size
+fn Search.next_fork(edit self, front: Front, previous: Fork) -> Fork {
+  proved require front.is_at_rest(), identical(front.network, @network)
   proved require previous.mark.node_count <= front.reached.size
-  proved require every node in previous.choices { node < network.links.size }
+  proved require every node in previous.choices { node < @network.links.size }
   claim never panics
   claim terminates
-  claim budget.steps_left <= old budget.steps_left
+  claim @budget.steps_left <= old @budget.steps_left
   claim if succeeds {
     result.mark == front.mark()
       and result.crossings == front.crossings
@@ -243,11 +232,11 @@ fn next_fork(
   }
 
   claim if succeeds {
-    every node in result.choices { node < network.links.size }
+    every node in result.choices { node < @network.links.size }
   }
 
   claim if succeeds {
-    every node in 0..network.links.size {
+    every node in 0..@network.links.size {
       result.choices.has(node)
         == is_candidate(front, previous.choices, previous.mark.node_count, node)
     }
@@ -257,24 +246,28 @@ fn next_fork(
   var choices = copy previous.choices[..]
   new_nodes = front.reached_since(previous.mark)
   for done, node in new_nodes {
-    invariant every choice in choices { choice < network.links.size }
-    invariant every other in 0..network.links.size {
+    invariant every choice in choices { choice < @network.links.size }
+    invariant every other in 0..@network.links.size {
       choices.has(other)
         == (previous.choices.has(other)
-          or any at in 0..done { network.are_neighbors(new_nodes[at], other) })
+          or any at in 0..done { @network.are_neighbors(new_nodes[at], other) })
     }
 
     spec before = choices
-    for seen, link in network.links[node] {
-      invariant choices == before + network.links[node][..seen].map(earlier => earlier.to)
+    for seen, link in @network.links[node] {
+      invariant choices == before + @network.links[node][..seen].map(earlier => earlier.to)
 
       choices.push(link.to)
     }
   }
 
-  budget.spend(choices.size)
+  @budget.spend(choices.size)
   choices.retain(node => not front.has_reached(node))
-  choices.sort_by_int(node => names[node])
+
+  // Sorting lets `dedup` and `seen` match up the same nodes, and any fixed order would do for that.
+  // But it's also the order in which they're tried, which decides the schedule that's found and the
+  // steps that it takes. Going by the caller's numbers keeps the layout from changing either.
+  choices.sort_by_int(node => @names[node])
   choices.dedup()
   choices.shrink_to_fit()
   Fork {

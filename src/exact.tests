@@ -45,24 +45,33 @@ test "the search finds a schedule for the smallest team, and none for one fewer"
   network = Network(node_count, edges)
   team_size = smallest_by_every_order(edges, node_count)
 
-  var budget = Budget { steps_left: Int.max_value() }
-  expect within(network, as_numbered(network), 0, team_size, edit budget)?.team_size == team_size
-  expect within(network, as_numbered(network), 0, team_size - 1, edit budget) is none
+  names = as_numbered(network)
+  var search = Search { network, names, budget: Budget { steps_left: Int.max_value() } }
+  expect search.within(0, team_size)?.team_size == team_size
+  expect search.within(0, team_size - 1) is none
 
   // The search only looks at the size of the team that it has to beat.
   wasteful = Schedule { ..greedy.schedule(network, network.reachable_nodes(0)), team_size: 99 }
-  outcome = improve(network, as_numbered(network), wasteful, Int.max_value())
+  outcome = improve(network, names, wasteful, Int.max_value())
   expect outcome.is_smallest and outcome.best.team_size == team_size
 }
 
 test "dead ends aren't tried in every combination" {
   complete = [(0, 1), (0, 2), (0, 3), (1, 2), (1, 3), (2, 3)]
   network = Network(44, complete + List.filled_by(40, at => (Int(at % 4), at + 4)))
-  var budget = Budget { steps_left: 1_000_000 }
-  expect within(network, as_numbered(network), 0, 3, edit budget) is none
+  names = as_numbered(network)
+  var search = Search { network, names, budget: Budget { steps_left: 1_000_000 } }
+  expect search.within(0, 3) is none
 }
 
 test "a look counts as more steps only on a large network, and never as more than three" {
-  expect [0, 199_999, 200_000, 400_000, 1 << 40].map(edges => steps_per_look(edges))
+  expect [0, 199_999, 200_000, 400_000, 1 << 40].map(edges => Budget(0, edges).steps_per_look)
     == [1, 1, 2, 3, 3]
+}
+
+test "the front's looks are paid for in full, or not at all" {
+  var budget = Budget(10, reachable_edges: 400_000)
+  budget.spend_on_front(2)
+  expect budget.spend_on_front(each(2, Int.max_value())) fails OutOfSteps {}
+  expect budget.steps_left == 4
 }
