@@ -1,9 +1,9 @@
 // Chooses who goes to clear an edge, and how they get to it.
 import ./detours { Detours }
 import ./dispatch { first_search_links, search_links_per_step }
-import ./front { Crossing, Schedule }
+import ./front { Schedule }
 import ./limits { add_counts }
-import ./network { Network }
+import ./network { Network, Step }
 import ./spares { Spares, Stay }
 import ./times { EdgeTime }
 import ./trails { Trails }
@@ -20,7 +20,7 @@ const allowance_per_crossing = 32
 const allowance_by_time = 100_000
 
 // A way for a member to come to a node.
-internal data Trip { origin: Stay, route: List<Crossing>, arrival: Int }
+internal data Trip { origin: Stay, route: List<Step>, arrival: Int }
 
 // An edge that's waiting at `node` from `ready` on, and the time that it takes to clear.
 internal data Job { node: Size, ready: Int, clearing: Int }
@@ -179,7 +179,7 @@ fn Crew.trip_from(self, origin: Stay, job: Job) -> Trip {
   @trip(origin, @trails.between(origin.node, job.node))
 }
 
-fn Crew.trip(self, origin: Stay, take route: List<Crossing>) -> Trip {
+fn Crew.trip(self, origin: Stay, take route: List<Step>) -> Trip {
   Trip { origin, arrival: @trails.openings.arrival(route, origin.since), route }
 }
 

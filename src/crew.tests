@@ -1,4 +1,5 @@
 import /tests/samples { usual }
+import ./front { Crossing }
 
 // Node 0 leads along a line to node 100, which has the dead ends 101 to 399.
 fn broom() -> Network {

@@ -1,19 +1,19 @@
 // Finds ways round the slow edges of a route.
-import ./front { Crossing }
-import ./network { Network }
+import ./network { Network, Step }
 import ./openings { Openings }
 
 // One search looks at no more than this many links.
 const max_links = 1000
 
 // When a search gets to a node, and the step that it comes by.
-type Arrival { time: Int, step: Crossing }
+type Arrival { time: Int, step: Step }
 
 fn is_sooner(a: Arrival, b: Arrival) -> Bool { (a.time, a.step.edge) < (b.time, b.step.edge) }
 
 internal type Detours {
   network: read Network,
   // The soonest arrival at each node that the latest search has found, and which nodes have one.
+  // Its start has none.
   arrivals: List<Arrival?>,
   found: List<Size> = [],
 }
@@ -27,16 +27,16 @@ internal fn Detours.new(network: Network) -> Detours {
 // takes.
 internal fn Detours.quicker(
   edit self,
-  route: [Crossing],
+  route: [Step],
   since: Int,
   openings: Openings,
-) -> List<Crossing>? {
-  var steps_to = Map<Size, Size>(), steps = List<Crossing>(), has_way_round = false
+) -> List<Step>? {
+  var steps_to = Map<Size, Size>(), steps = List<Step>(), has_way_round = false
   var now = since, done = 0
   for at, step in route {
     if at < done { continue }
 
-    var way: List<Crossing>? = none
+    var way: List<Step>? = none
     end = openings.soonest_walk(step.edge, now).1
     if openings.might_beat(step.to, now, end) {
       if steps_to.is_empty() {
@@ -69,33 +69,37 @@ fn Detours.search(
   deadline: Int,
   openings: Openings,
   is_goal: fn(Size) -> Bool,
-) -> List<Crossing>? {
+) -> List<Step>? {
   for node in @found { @arrivals[node] = none }
   @found.clear()
 
-  var waiting = Heap<Arrival>(), links_left = max_links
-  @offer(Arrival { time: now, step: Crossing { edge: 0, from: start, to: start } }, edit waiting)
-  while waiting.pop(is_sooner) is some(arrival) {
+  var waiting = Heap<Arrival>(), links_left = max_links, node = start, reached_at = now
+  loop {
     decreases (links_left, waiting.size)
-
-    node = arrival.step.to
-    if @arrivals[node] != arrival { continue }
-    if is_goal(node) { return @way_to(node, start) }
 
     // A junction that's too large is passed over, since there may be a way that avoids it.
     links = @network.links[node]
-    if links.size > links_left { continue }
-    links_left -= links.size
-    for link in links {
-      if not openings.has(link.edge) { continue }
-      time = openings.soonest_walk(link.edge, arrival.time).1
-      if time < deadline {
-        @offer(
-          Arrival { time, step: Crossing { edge: link.edge, from: node, to: link.to } },
-          edit waiting,
-        )
+    if links.size <= links_left {
+      links_left -= links.size
+      for link in links {
+        if link.to == start or not openings.has(link.edge) { continue }
+        time = openings.soonest_walk(link.edge, reached_at).1
+        step = Step { edge: link.edge, from: node, to: link.to }
+        if time < deadline { @offer(Arrival { time, step }, edit waiting) }
       }
     }
+
+    next = try @soonest(edit waiting)
+    if is_goal(next.step.to) { return @way_to(next.step.to, start) }
+    node = next.step.to
+    reached_at = next.time
+  }
+}
+
+// Takes the soonest arrival that a sooner one at the same node hasn't replaced.
+fn Detours.soonest(self, edit waiting: Heap<Arrival>) -> Arrival? {
+  while waiting.pop(is_sooner) is some(arrival) {
+    if @arrivals[arrival.step.to] == arrival { return arrival }
   }
 
   none
@@ -113,8 +117,8 @@ fn Detours.offer(edit self, arrival: Arrival, edit waiting: Heap<Arrival>) {
   waiting.push(arrival, is_sooner)
 }
 
-fn Detours.way_to(self, goal: Size, start: Size) -> List<Crossing> {
-  var steps = List<Crossing>(), node = goal
+fn Detours.way_to(self, goal: Size, start: Size) -> List<Step> {
+  var steps = List<Step>(), node = goal
   for _ in @found {
     if node == start { break }
     step = (@arrivals[node] else panic("each step starts at a node that was found")).step
@@ -126,8 +130,8 @@ fn Detours.way_to(self, goal: Size, start: Size) -> List<Crossing> {
 }
 
 // A way round may begin by going back the way that the member came.
-fn without_loops(steps: [Crossing]) -> List<Crossing> {
-  var last_from = Map<Size, Size>(), kept = List<Crossing>()
+fn without_loops(steps: [Step]) -> List<Step> {
+  var last_from = Map<Size, Size>(), kept = List<Step>()
   for at, step in steps { last_from[step.from] = at }
   for at, step in steps {
     if at == last_from.get(step.from) and (kept.last()?.to else steps[0].from) == step.from {

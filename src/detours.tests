@@ -1,4 +1,5 @@
 import /tests/samples
+import ./front { Crossing }
 import ./times { EdgeTime }
 
 // Everyone sets out long after a ring has been cleared. Its `slow` edges take a long time to walk.
@@ -14,7 +15,7 @@ fn way_round(size: Size, slow: [Size], length: Size) -> List<Size>? {
   var openings = Openings(size, times), detours = Detours(network)
   for crossing in ring { _ = openings.add(crossing, 0) }
 
-  route = try detours.quicker(ring[..length], 10_000, openings)
+  route = try detours.quicker(ring[..length].map(crossing => crossing.as_step()), 10_000, openings)
   [route[0].from] + route.map(step => step.to)
 }
 

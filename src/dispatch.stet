@@ -4,13 +4,13 @@ part proofs/dispatch
 import ./ends { one_edge_changes }
 import ./front { Crossing, Schedule }
 import ./limits { too_large }
-import ./network { Network, has_ends }
+import ./network { Network, Step, has_ends }
 import ./plan { Move, Plan }
 import ./routes { Routes, links_added }
 import ./rules { is_clean_sweep, is_legal, is_walked, leaks_at, position_after }
 import ./stage {
-  Stage, crossing_changes, every_reachable_edge_is_clear, is_along_edge, is_workable,
-  one_more_crossing, stage_after,
+  Stage, crossing_changes, every_reachable_edge_is_clear, is_workable, one_more_crossing,
+  stage_after,
 }
 
 // The search for a nearby spare member may look at this many links, and then at this many for each
@@ -68,7 +68,7 @@ fn route_for_spare(
   edit routes: Routes,
   goal: Size,
   stage: ProofOnly<Stage>,
-) -> List<Crossing> {
+) -> List<Step> {
   proved require posts.guard(stage), posts.list_spares(-1), are_open(routes, stage)
   proved require goal < posts.members.size, stage.has_reached(goal), posts.spares_at(goal) <= 0
   proved require any node in 0..posts.members.size { posts.spares_at(node) > 0 }
@@ -129,7 +129,7 @@ fn Posts.latest_spare(edit self) -> Size {
 }
 
 // Sends a spare member along the whole of a route.
-fn Posts.walk_route(edit self, route: [Crossing], edit plan: Plan, stage: ProofOnly<Stage>) {
+fn Posts.walk_route(edit self, route: [Step], edit plan: Plan, stage: ProofOnly<Stage>) {
   proved require @hold(stage, plan), @list_spares(-1), is_clear_route(stage, route)
   proved require route.size > 0, @spares_at(route[0].from) > 0
   claim never panics
@@ -156,7 +156,7 @@ fn Posts.clear(edit self, crossing: Crossing, edit plan: Plan, stage: ProofOnly<
   claim @hold(stage.with_clear(crossing.edge), plan) and @list_spares(-1)
 
   proof crossing_changes(stage, crossing)
-  @walk(crossing, edit plan, stage)
+  @walk(crossing.as_step(), edit plan, stage)
   for node in [crossing.from, crossing.to] {
     @dirty_ends[node] -= 1
     if @has_spare(node) { @recent_nodes.push(node) }
@@ -164,8 +164,8 @@ fn Posts.clear(edit self, crossing: Crossing, edit plan: Plan, stage: ProofOnly<
 }
 
 // Sends the latest member to have come to the start of a step along it.
-fn Posts.walk(edit self, step: Crossing, edit plan: Plan, stage: ProofOnly<Stage>) {
-  proved require is_under_way(@members, stage, plan), is_along_edge(stage.network, step)
+fn Posts.walk(edit self, step: Step, edit plan: Plan, stage: ProofOnly<Stage>) {
+  proved require is_under_way(@members, stage, plan), stage.network.has_step(step)
   proved require @members[step.from].size
     > Int(stage.dirty_ends(step.from) > Int(not stage.is_clear[step.edge]))
   claim never panics

@@ -12,7 +12,7 @@
 part proofs/front
 
 import ./limits { add_counts, too_large }
-import ./network { Network }
+import ./network { Network, Step }
 import ./stage {
   Stage, busy_ends_take_two_more, can_cross_all, crossing_changes, first_crossings,
   free_edge_only_helps, free_edge_settles_alike, guards_are_counted, is_along_edge, is_workable,
@@ -21,6 +21,8 @@ import ./stage {
 
 // The first walk along an edge, which clears it.
 pub data Crossing { edge: Size, from: Size, to: Size }
+
+internal fn Crossing.as_step(self) -> Step { Step { edge: @edge, from: @from, to: @to } }
 
 // An order in which to clear every reachable edge, and the team that it takes.
 pub data Schedule { entry: Size, team_size: Size, crossings: List<Crossing> }

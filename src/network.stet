@@ -11,6 +11,9 @@ pub fn Edge.joins(self, from: Int, to: Int) -> Bool {
 // An edge as it's seen from one of its ends.
 internal data Link { edge: Size, to: Size }
 
+// A walk along an edge from one end to the other. A route is a list of these, over clear edges.
+internal data Step { edge: Size, from: Size, to: Size }
+
 pub type Network {
   pub readonly edges: List<Edge>,
   // The edges at each node. A loop is there twice, once for each of its ends.
@@ -171,6 +174,13 @@ pub spec fn touches(edge: Edge, node: Int) -> Bool { edge.a == node or edge.b ==
 
 pub spec fn has_ends(edge: Edge, one: Int, other: Int) -> Bool {
   (edge.a == one and edge.b == other) or (edge.b == one and edge.a == other)
+}
+
+internal spec fn Network.has_step(self, step: Step) -> Bool {
+  step.edge < @edges.size
+    and step.from < @links.size
+    and step.to < @links.size
+    and has_ends(@edges[step.edge], step.from, step.to)
 }
 
 // Whether these nodes start at the entry, and each is joined to the one before it.

@@ -1,6 +1,7 @@
 // When a timetable clears each edge, and how soon a member can get along one.
 import ./front { Crossing }
 import ./limits { add_counts }
+import ./network { Step }
 import ./times { EdgeTime, max_edge_time }
 import ./timetable { TimedMove }
 
@@ -51,7 +52,7 @@ internal fn Openings.soonest_walk(self, edge: Size, now: Int) -> (Int, Int) {
 }
 
 // When a member who can set out at `since` gets to the end of a route.
-internal fn Openings.arrival(self, route: [Crossing], since: Int) -> Int {
+internal fn Openings.arrival(self, route: [Step], since: Int) -> Int {
   var now = since
   for step in route { now = @soonest_walk(step.edge, now).1 }
   now
@@ -61,7 +62,7 @@ internal fn Openings.arrival(self, route: [Crossing], since: Int) -> Int {
 internal fn Openings.add_walk(
   self,
   member: Int,
-  route: [Crossing],
+  route: [Step],
   since: Int,
   edit moves: List<TimedMove>,
 ) {

@@ -2,7 +2,7 @@
 // early though it was handed out late, so only now is every way round known.
 import ./detours { Detours }
 import ./front { Crossing }
-import ./network { Network }
+import ./network { Network, Step }
 import ./openings { Openings }
 import ./times { EdgeTime }
 import ./timetable { TimedMove }
@@ -38,7 +38,9 @@ fn rerouted(network: Network, times: [EdgeTime], moves: [TimedMove]) -> List<Tim
   for move in moves {
     is_first = not openings.has(move.edge)
     is_clearing.push(is_first)
-    if is_first { _ = openings.add(step_of(move), move.start) }
+    if is_first {
+      _ = openings.add(Crossing { edge: move.edge, from: move.from, to: move.to }, move.start)
+    }
   }
 
   var detours = Detours(network), written = List<TimedMove>(), first = 0
@@ -62,14 +64,11 @@ fn rerouted(network: Network, times: [EdgeTime], moves: [TimedMove]) -> List<Tim
 
 fn quicker_walk(walk: [TimedMove], openings: Openings, edit detours: Detours) -> List<TimedMove>? {
   TimedMove { member, start, .. } = try walk.first()
-  route = try detours.quicker(walk.map(step_of), start, openings)
+  steps = walk.map(move => Step { edge: move.edge, from: move.from, to: move.to })
+  route = try detours.quicker(steps, start, openings)
   var moves = List<TimedMove>()
   openings.add_walk(member, route, start, edit moves)
   moves
-}
-
-fn step_of(move: TimedMove) -> Crossing {
-  Crossing { edge: move.edge, from: move.from, to: move.to }
 }
 
 // Cuts out each stretch of time in which nobody is moving. The moves are in order of start.

@@ -3,7 +3,7 @@ part proofs/routes
 
 import ./front { Crossing }
 import ./limits { add_counts, too_large }
-import ./network { Link }
+import ./network { Link, Step }
 
 // The tree is left alone until its routes have cost this many steps, besides what a new one would.
 const first_patience = 100_000
@@ -170,7 +170,7 @@ internal fn Routes.from_nearest(
   goal: Size,
   max_links: Int,
   is_start: fn(Size) -> Bool,
-) -> List<Crossing>? {
+) -> List<Step>? {
   proved require @is_valid(), goal < @clear_links.size, max_links <= 1 << 56
   claim terminates
   claim @is_valid() and @clear_links == old @clear_links
@@ -211,19 +211,19 @@ internal fn Routes.from_nearest(
 }
 
 // The route from the last find to the first.
-fn route_back(finds: [Find], clear_links: ProofOnly<List<List<Link>>>) -> List<Crossing> {
+fn route_back(finds: [Find], clear_links: ProofOnly<List<List<Link>>>) -> List<Step> {
   proved require finds.size > 1, lead_back(clear_links, finds, finds[0].node)
   claim never panics
   claim terminates
   claim result.size > 0 and is_route(clear_links, result, finds[finds.size - 1].node, finds[0].node)
 
-  var route = List<Crossing>(), at = finds.size - 1
+  var route = List<Step>(), at = finds.size - 1
   while at > 0 {
     invariant is_route(clear_links, route, finds[finds.size - 1].node, finds[at].node)
     decreases at
 
     find = finds[at]
-    route.push(Crossing { edge: find.edge, from: find.node, to: finds[find.earlier].node })
+    route.push(Step { edge: find.edge, from: find.node, to: finds[find.earlier].node })
     at = find.earlier
   }
 
@@ -232,13 +232,13 @@ fn route_back(finds: [Find], clear_links: ProofOnly<List<List<Link>>>) -> List<C
 
 // Returns a route between two reached nodes. It may not be the shortest, but finding it takes no
 // longer than walking it.
-internal fn Routes.along_tree(self, start: Size, goal: Size) -> List<Crossing> {
+internal fn Routes.along_tree(self, start: Size, goal: Size) -> List<Step> {
   proved require @is_valid(), start == goal or (@is_linked(start) and @is_linked(goal))
   claim never panics
   claim terminates
   claim is_route(@clear_links, result, start, goal)
 
-  var up = List<Crossing>(), down = List<Crossing>(), from = start, to = goal
+  var up = List<Step>(), down = List<Step>(), from = start, to = goal
   while from != to {
     invariant from == to or (@is_linked(from) and @is_linked(to))
     invariant is_route(@clear_links, up, start, from)
@@ -247,11 +247,11 @@ internal fn Routes.along_tree(self, start: Size, goal: Size) -> List<Crossing> {
 
     if @depths[from] >= @depths[to] {
       link = @uplink(from)
-      up.push(Crossing { edge: link.edge, from, to: link.to })
+      up.push(Step { edge: link.edge, from, to: link.to })
       from = link.to
     } else {
       link = @uplink(to)
-      down.push(Crossing { edge: link.edge, from: link.to, to })
+      down.push(Step { edge: link.edge, from: link.to, to })
       to = link.to
     }
   }

@@ -5,7 +5,7 @@ fn cleared(edges: [(Size, Size)]) -> Routes {
   routes
 }
 
-fn nodes_of(route: [Crossing]) -> List<Size> { [route[0].from] + route.map(step => step.to) }
+fn nodes_of(route: [Step]) -> List<Size> { [route[0].from] + route.map(step => step.to) }
 
 test "a route along the tree turns where the two branches meet" {
   routes = cleared([(0, 1), (1, 2), (2, 3), (1, 4), (4, 4)])

@@ -72,10 +72,7 @@ internal spec fn Stage.with_clear(self, edge: Int) -> Stage {
 }
 
 internal spec fn is_along_edge(network: Network, crossing: Crossing) -> Bool {
-  crossing.edge < network.edges.size
-    and crossing.from < network.links.size
-    and crossing.to < network.links.size
-    and has_ends(network.edges[crossing.edge], crossing.from, crossing.to)
+  network.has_step(crossing.as_step())
 }
 
 internal spec fn stage_after(network: Network, entry: Int, crossings: [Crossing]) -> Stage {

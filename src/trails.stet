@@ -1,5 +1,6 @@
 // The edges that a timetable has cleared so far, and the routes along them.
 import ./front { Crossing }
+import ./network { Step }
 import ./openings { Openings }
 import ./routes { Routes }
 import ./times { EdgeTime }
@@ -44,14 +45,14 @@ internal fn Trails.from_nearest(
   goal: Size,
   max_links: Size,
   is_start: fn(Size) -> Bool,
-) -> List<Crossing>? {
+) -> List<Step>? {
   require goal < @routes.clear_links.size
 
   @routes.from_nearest(goal, max_links, is_start)
 }
 
 // A route that takes no longer to find than to walk.
-internal fn Trails.between(self, start: Size, goal: Size) -> List<Crossing> {
+internal fn Trails.between(self, start: Size, goal: Size) -> List<Step> {
   require start == goal or (@reaches(start) and @reaches(goal))
 
   @routes.along_tree(start, goal)

@@ -1,7 +1,7 @@
 // Tells which nodes are a few cleared edges apart. A search can't, since a junction on the way may
 // have any number of edges.
 import ./front { Crossing }
-import ./network { Link }
+import ./network { Link, Step }
 
 // The longest route that counts as near.
 internal const max_near_steps = 32
@@ -72,11 +72,11 @@ fn Vicinity.place(self, node: Size) -> Place {
 internal fn Vicinity.districts(self, node: Size) -> [Size; 2] { @place(node).districts }
 
 // The route with the fewest edges from the entry, if that's near.
-internal fn Vicinity.from_entry(self, goal: Size) -> List<Crossing>? {
-  var route = List<Crossing>(), to = goal
+internal fn Vicinity.from_entry(self, goal: Size) -> List<Step>? {
+  var route = List<Step>(), to = goal
   for _ in 0..=max_near_steps {
     link = (try @ways_in[to]).link else return route.reversed()
-    route.push(Crossing { edge: link.edge, from: link.to, to })
+    route.push(Step { edge: link.edge, from: link.to, to })
     to = link.to
   }
 
@@ -84,17 +84,17 @@ internal fn Vicinity.from_entry(self, goal: Size) -> List<Crossing>? {
 }
 
 // The route along the tree, if that's near.
-internal fn Vicinity.between(self, start: Size, goal: Size) -> List<Crossing>? {
-  var up = List<Crossing>(), down = List<Crossing>(), from = start, to = goal
+internal fn Vicinity.between(self, start: Size, goal: Size) -> List<Step>? {
+  var up = List<Step>(), down = List<Step>(), from = start, to = goal
   for _ in 0..=max_near_steps {
     if from == to { return up + down.reversed() }
     if @place(from).depth >= @place(to).depth {
       link = @uplink(from)
-      up.push(Crossing { edge: link.edge, from, to: link.to })
+      up.push(Step { edge: link.edge, from, to: link.to })
       from = link.to
     } else {
       link = @uplink(to)
-      down.push(Crossing { edge: link.edge, from: link.to, to })
+      down.push(Step { edge: link.edge, from: link.to, to })
       to = link.to
     }
   }

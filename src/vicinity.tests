@@ -39,7 +39,7 @@ fn distances(crossings: [Crossing], start: Size) -> List<Int> {
   steps
 }
 
-fn expect_leads(crossings: [Crossing], route: [Crossing], start: Size, goal: Size) {
+fn expect_leads(crossings: [Crossing], route: [Step], start: Size, goal: Size) {
   var node = start
   for step in route {
     Crossing { from, to, .. } = crossings[step.edge]

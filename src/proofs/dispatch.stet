@@ -84,9 +84,9 @@ spec fn are_open(routes: Routes, stage: Stage) -> Bool {
     }
 }
 
-spec fn is_clear_route(stage: Stage, route: [Crossing]) -> Bool {
+spec fn is_clear_route(stage: Stage, route: [Step]) -> Bool {
   (every at in 1..route.size { route[at].from == route[at - 1].to }) and every step in route {
-    is_along_edge(stage.network, step) and stage.is_clear.get(step.edge) == true
+    stage.network.has_step(step) and stage.is_clear.get(step.edge) == true
   }
 }
 

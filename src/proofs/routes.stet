@@ -8,12 +8,7 @@ spec fn has_link(clear_links: [List<Link>], from: Int, edge: Int, to: Int) -> Bo
 }
 
 // These steps follow clear links from `start` to `goal`.
-internal spec fn is_route(
-  clear_links: [List<Link>],
-  steps: [Crossing],
-  start: Int,
-  goal: Int,
-) -> Bool {
+internal spec fn is_route(clear_links: [List<Link>], steps: [Step], start: Int, goal: Int) -> Bool {
   if steps.is_empty() { return start == goal }
 
   steps[0].from == start
