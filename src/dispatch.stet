@@ -37,7 +37,7 @@ pub fn assign_moves(network: Network, schedule: Schedule) -> Plan {
   claim is_clean_sweep(network.edges, result)
 
   proof entry_has_its_guard(network, schedule)
-  var posts = Posts(network, schedule), routes = Routes(network.node_count())
+  var posts = Posts(network, schedule), routes = Routes(network.node_count(), schedule.entry)
   var plan = Plan { entry: schedule.entry, team_size: schedule.team_size, moves: [] }
   for done, crossing in schedule.crossings {
     spec stage = stage_after(network, schedule.entry, schedule.crossings[..done])

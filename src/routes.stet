@@ -4,6 +4,7 @@ part proofs/routes
 import ./front { Crossing }
 import ./limits { add_counts, too_large }
 import ./network { Link, Step }
+import ./tree { Tree, is_chain }
 
 // The tree is left alone until its routes have cost this many steps, besides what a new one would.
 const first_patience = 100_000
@@ -14,10 +15,8 @@ const max_shortcuts = 8
 
 internal type Routes {
   internal readonly clear_links: List<List<Link>>,
-  // A tree of clear edges, whose root is at first the entry. Each other reached node has a link to
-  // one of smaller depth.
-  uplinks: List<Link?>,
-  depths: List<Size>,
+  // It has every node that has been reached, and its root is at first the entry.
+  tree: Tree,
   // How many more shortcuts each node may pass on to its neighbors. The first tree passes on none.
   shortcuts_left: List<u8>,
   // The steps that have been charged since the tree was last grown, and how many may be.
@@ -31,40 +30,43 @@ internal type Routes {
 // A node that a search has found, and the edge that leads back from it to an earlier find.
 type Find { node: Size, edge: Size, earlier: Size }
 
-internal fn Routes.new(node_count: Size) -> Routes {
-  claim result.is_valid() and result.clear_links.size == node_count and result.is_empty()
+internal fn Routes.new(node_count: Size, entry: Size) -> Routes {
+  require entry < node_count
+  claim result.is_valid() and result.clear_links.size == node_count and result.has_reached(entry)
+  claim every links in result.clear_links { links.is_empty() }
 
   Routes {
     clear_links: List.filled(node_count, List<Link>()),
-    uplinks: List.filled(node_count, none),
-    depths: List.filled(node_count, 0),
+    tree: Tree(node_count, entry),
     shortcuts_left: List.filled(node_count, 0),
     patience: first_patience + node_count,
     found_in: List.filled(node_count, 0),
   }
 }
 
-// Opens an edge that has just been cleared. The first one has to start at the entry.
+internal fn Routes.has_reached(self, node: Size) -> Bool { @tree.has(node) }
+
+// Opens an edge that has just been cleared.
 internal fn Routes.add(edit self, crossing: Crossing) {
-  proved require @is_valid(), crossing.from < @clear_links.size, crossing.to < @clear_links.size
-  proved require @is_linked(crossing.from) or @is_empty()
+  proved require @is_valid(), @has_reached(crossing.from), crossing.to < @clear_links.size
   claim never panics except [too_large]
   claim @is_valid() and @clear_links.size == old @clear_links.size
   claim every node, links in @clear_links {
     links == (old @clear_links)[node] + links_added(crossing, node)
+      and @has_reached(node) == ((old self).has_reached(node) or node == crossing.to)
   }
 
   Crossing { edge, from, to } = crossing
   if from == to { return }
 
   var risen: Size? = none
-  if @clear_links[to].is_empty() {
-    @hang(to, Link { edge, to: from })
-  } else if @depths[from] + 1 < @depths[to] {
-    @hang(to, Link { edge, to: from })
+  if not @has_reached(to) {
+    @tree.hang(to, Link { edge, to: from })
+  } else if @tree.depths[from] + 1 < @tree.depths[to] {
+    @tree.hang(to, Link { edge, to: from })
     risen = to
-  } else if @depths[to] + 1 < @depths[from] {
-    @hang(from, Link { edge, to })
+  } else if @tree.depths[to] + 1 < @tree.depths[from] {
+    @tree.hang(from, Link { edge, to })
     risen = from
   }
 
@@ -74,37 +76,27 @@ internal fn Routes.add(edit self, crossing: Crossing) {
   if risen is some(node) { @pass_on_shortcut(node) }
 }
 
-// Until it's passed on, the nodes below keep their depths. Those may now be too large, but they
-// still fall on the way up.
-fn Routes.hang(edit self, node: Size, uplink: Link) {
-  @uplinks[node] = uplink
-  @depths[node] = deeper(@depths[uplink.to], 1)
-}
-
-inline fn deeper(depth: Size, more: Int) -> Size {
-  Size.of(depth + more) else too_large(:count(depth + more))
-}
-
 // Hangs nodes from one whose depth has fallen, wherever that makes theirs fall too.
 fn Routes.pass_on_shortcut(edit self, first: Size) {
-  proved require @is_valid(), first < @clear_links.size
+  proved require @is_valid(), @has_reached(first)
   claim never panics except [too_large]
   claim terminates
-  claim @is_valid() and @clear_links == old @clear_links
+  claim @is_valid() and @has_same_ground(old self)
 
   if @shortcuts_left[first] == 0 { return }
   var risen = Deque<Size>()
   risen.push_back(first)
   while risen.pop_front() is some(node) {
-    invariant @is_valid() and every waiting in risen.items() { waiting < @clear_links.size }
+    invariant @is_valid() and @has_same_ground(old self)
+    invariant every waiting in risen.items() { @has_reached(waiting) }
     decreases (@shortcuts_left.sum(), risen.size)
 
     if @shortcuts_left[node] == 0 { continue }
     @shortcuts_left[node] -= 1
     for at in 0..@clear_links[node].size {
       link = @clear_links[node][at]
-      if @depths[node] + 1 < @depths[link.to] {
-        @hang(link.to, Link { edge: link.edge, to: node })
+      if @tree.depths[node] + 1 < @tree.depths[link.to] {
+        @tree.hang(link.to, Link { edge: link.edge, to: node })
         risen.push_back(link.to)
       }
     }
@@ -118,49 +110,14 @@ internal fn Routes.charge(edit self, steps: Int, goal: Size) {
   proved require @is_valid(), goal < @clear_links.size
   claim never panics except [too_large]
   claim terminates
-  claim @is_valid() and @clear_links == old @clear_links
+  claim @is_valid() and @has_same_ground(old self)
 
   @charged = add_counts(@charged, steps)
-  if @charged <= @patience or @depths[goal] == 0 { return }
+  if @charged <= @patience or @tree.depths[goal] == 0 { return }
   @charged = 0
-  @move_root(goal)
+  @tree.move_root(goal)
   @shortcuts_left.fill(max_shortcuts)
   @pass_on_shortcut(goal)
-}
-
-// Turns the tree to hang from `goal`, and leaves every other node deeper than it has to be.
-fn Routes.move_root(edit self, goal: Size) {
-  proved require @is_valid(), goal < @clear_links.size, @depths[goal] > 0
-  claim never panics except [too_large]
-  claim terminates
-  claim @is_valid() and @clear_links == old @clear_links
-
-  var root = goal
-  while @depths[root] > 0 {
-    decreases @depths[root]
-
-    root = @uplink(root).to
-  }
-
-  route = @along_tree(root, goal)
-  for node in 0..@depths.size {
-    invariant @depths.size == old @depths.size and every other, before in old @depths {
-      @depths[other] == before + if other < node and before > 0 { route.size + 1 } else { 0 }
-    }
-
-    if @depths[node] > 0 { @depths[node] = deeper(@depths[node], route.size + 1) }
-  }
-
-  for done, step in route {
-    spec top = if done == 0 { root } else { route[done - 1].to }
-
-    invariant @is_valid() and @is_linked(top) and @depths[top] == 0
-    invariant every depth in @depths { depth == 0 or depth > route.size + 1 - done }
-
-    @uplinks[step.from] = Link { edge: step.edge, to: step.to }
-    @depths[step.from] = deeper(route.size - done, 1)
-    @depths[step.to] = 0
-  }
 }
 
 // Returns the shortest route to `goal` from another node that passes `is_start`, or none if no such
@@ -173,7 +130,7 @@ internal fn Routes.from_nearest(
 ) -> List<Step>? {
   proved require @is_valid(), goal < @clear_links.size, max_links <= 1 << 56
   claim terminates
-  claim @is_valid() and @clear_links == old @clear_links
+  claim @is_valid() and @has_same_ground(old self)
   claim if result is some(route) {
     route.size > 0
       and is_route(@clear_links, route, route[0].from, goal)
@@ -233,32 +190,10 @@ fn route_back(finds: [Find], clear_links: ProofOnly<List<List<Link>>>) -> List<S
 // Returns a route between two reached nodes. It may not be the shortest, but finding it takes no
 // longer than walking it.
 internal fn Routes.along_tree(self, start: Size, goal: Size) -> List<Step> {
-  proved require @is_valid(), start == goal or (@is_linked(start) and @is_linked(goal))
+  proved require @is_valid(), @has_reached(start), @has_reached(goal)
   claim never panics
   claim terminates
   claim is_route(@clear_links, result, start, goal)
 
-  var up = List<Step>(), down = List<Step>(), from = start, to = goal
-  while from != to {
-    invariant from == to or (@is_linked(from) and @is_linked(to))
-    invariant is_route(@clear_links, up, start, from)
-      and is_route(@clear_links, down.reversed(), to, goal)
-    decreases (@depths.get(from) else 0) + (@depths.get(to) else 0)
-
-    if @depths[from] >= @depths[to] {
-      link = @uplink(from)
-      up.push(Step { edge: link.edge, from, to: link.to })
-      from = link.to
-    } else {
-      link = @uplink(to)
-      down.push(Step { edge: link.edge, from: link.to, to })
-      to = link.to
-    }
-  }
-
-  up + down.reversed()
-}
-
-fn Routes.uplink(self, node: Size) -> Link {
-  @uplinks[node] else panic("the deeper of two reached nodes isn't the root")
+  @tree.route(start, goal) else panic("a route with no limit is always found")
 }

@@ -1,6 +1,6 @@
 // Clears edges 0, 1, 2 and so on, each from its first node to its second.
 fn cleared(edges: [(Size, Size)]) -> Routes {
-  var routes = Routes(8)
+  var routes = Routes(8, entry: 0)
   for edge, (from, to) in edges { routes.add(Crossing { edge, from, to }) }
   routes
 }

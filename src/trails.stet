@@ -10,31 +10,25 @@ internal type Trails {
   internal readonly openings: Openings,
   routes: Routes,
   internal readonly vicinity: Vicinity,
-  // Whether the routes have no links yet. A loop doesn't give them one.
-  is_empty: Bool = true,
 }
-  claim @routes.is_valid() and (not @is_empty or @routes.is_empty())
+  claim @routes.is_valid()
 
 internal fn Trails.new(node_count: Size, times: [EdgeTime], entry: Size) -> Trails {
   Trails {
     openings: Openings(node_count, times),
-    routes: Routes(node_count),
+    routes: Routes(node_count, entry),
     vicinity: Vicinity(node_count, entry),
   }
 }
 
 internal fn Trails.has(self, edge: Size) -> Bool { @openings.has(edge) }
 
-fn Trails.reaches(self, node: Size) -> Bool { @routes.clear_links[node].size > 0 }
-
 // Adds a crossing that begins at `start`, and returns when it ends.
 internal fn Trails.add(edit self, crossing: Crossing, start: Int) -> Int {
-  require crossing.from < @routes.clear_links.size, crossing.to < @routes.clear_links.size
-  require @is_empty or @reaches(crossing.from)
+  require @routes.has_reached(crossing.from), crossing.to < @routes.clear_links.size
 
   @routes.add(crossing)
   @vicinity.add(crossing, @routes.clear_links)
-  if crossing.from != crossing.to { @is_empty = false }
   @openings.add(crossing, start)
 }
 
@@ -53,7 +47,7 @@ internal fn Trails.from_nearest(
 
 // A route that takes no longer to find than to walk.
 internal fn Trails.between(self, start: Size, goal: Size) -> List<Step> {
-  require start == goal or (@reaches(start) and @reaches(goal))
+  require @routes.has_reached(start), @routes.has_reached(goal)
 
   @routes.along_tree(start, goal)
 }

@@ -2,6 +2,7 @@
 // have any number of edges.
 import ./front { Crossing }
 import ./network { Link, Step }
+import ./tree { Tree }
 
 // The longest route that counts as near.
 internal const max_near_steps = 32
@@ -11,35 +12,38 @@ internal const max_near_steps = 32
 // share one, and any two in the same one are near.
 const district_levels = 8
 
-// A node's place in the tree of the edges by which the nodes were first reached.
-type Place { uplink: Link?, depth: Int, districts: [Size; 2] }
-
 // The first link of the route with the fewest edges to the entry, and how many it has.
 type WayIn { link: Link?, steps: Size }
 
 internal type Vicinity {
-  places: List<Place?>,
+  // The edges by which the nodes were first reached, with the entry as its root.
+  tree: Tree,
+  // The two districts of each node that's in the tree.
+  node_districts: List<[Size; 2]>,
   // Only the nodes that are near the entry have one.
   ways_in: List<WayIn?>,
 }
 
 internal fn Vicinity.new(node_count: Size, entry: Size) -> Vicinity {
-  var places = List<Place?>.filled(node_count, none)
   var ways_in = List<WayIn?>.filled(node_count, none)
-  places[entry] = Place { uplink: none, depth: 0, districts: [entry, entry] }
   ways_in[entry] = WayIn { link: none, steps: 0 }
-  Vicinity { places, ways_in }
+  Vicinity {
+    tree: Tree(node_count, entry),
+    node_districts: List.filled(node_count, [entry, entry]),
+    ways_in,
+  }
 }
 
 // Adds an edge that has just been cleared. `clear_links` has to have it already.
 internal fn Vicinity.add(edit self, crossing: Crossing, clear_links: [List<Link>]) {
   Crossing { edge, from, to } = crossing
-  if @places[to] is none {
-    Place { depth, districts, .. } = @place(from)
-    @places[to] = Place {
-      uplink: Link { edge, to: from },
-      depth: depth + 1,
-      districts: if (depth + 1) % district_levels == 0 { [to, districts[0]] } else { districts },
+  if not @tree.has(to) {
+    @tree.hang(to, Link { edge, to: from })
+    above = @node_districts[from]
+    @node_districts[to] = if @tree.depths[to] % district_levels == 0 {
+      [to, above[0]]
+    } else {
+      above
     }
   }
 
@@ -65,11 +69,11 @@ fn Vicinity.offer_way_in(edit self, node: Size, link: Link, edit nearer: Deque<S
   nearer.push_back(node)
 }
 
-fn Vicinity.place(self, node: Size) -> Place {
-  @places[node] else panic("the node has been reached")
-}
+internal fn Vicinity.districts(self, node: Size) -> [Size; 2] {
+  require @tree.has(node)
 
-internal fn Vicinity.districts(self, node: Size) -> [Size; 2] { @place(node).districts }
+  @node_districts[node]
+}
 
 // The route with the fewest edges from the entry, if that's near.
 internal fn Vicinity.from_entry(self, goal: Size) -> List<Step>? {
@@ -85,25 +89,7 @@ internal fn Vicinity.from_entry(self, goal: Size) -> List<Step>? {
 
 // The route along the tree, if that's near.
 internal fn Vicinity.between(self, start: Size, goal: Size) -> List<Step>? {
-  var up = List<Step>(), down = List<Step>(), from = start, to = goal
-  for _ in 0..=max_near_steps {
-    if from == to { return up + down.reversed() }
-    if @place(from).depth >= @place(to).depth {
-      link = @uplink(from)
-      up.push(Step { edge: link.edge, from, to: link.to })
-      from = link.to
-    } else {
-      link = @uplink(to)
-      down.push(Step { edge: link.edge, from: link.to, to })
-      to = link.to
-    }
-  }
-
-  none
-}
-
-fn Vicinity.uplink(self, node: Size) -> Link {
-  @place(node).uplink else panic("the deeper of two nodes isn't the entry")
+  @tree.route(start, goal, max_near_steps)
 }
 
 // How many more times the ways in could get shorter. This is for the proofs, and is never compiled.

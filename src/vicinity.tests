@@ -15,7 +15,7 @@ fn draw_crossings(shortcuts: Size, seed: u64) -> List<Crossing> {
 }
 
 fn cleared(crossings: [Crossing]) -> Vicinity {
-  var routes = Routes(node_count), vicinity = Vicinity(node_count, 0)
+  var routes = Routes(node_count, 0), vicinity = Vicinity(node_count, 0)
   for crossing in crossings {
     routes.add(crossing)
     vicinity.add(crossing, routes.clear_links)

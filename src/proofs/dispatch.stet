@@ -68,7 +68,7 @@ spec fn are_all_at(members: [List<Int>], entry: Int, start: Int, end: Int) -> Bo
   }
 }
 
-// The routes use only clear edges, and link every node that has been reached, once any is linked.
+// The routes use only clear edges, and have every node that has been reached.
 spec fn are_open(routes: Routes, stage: Stage) -> Bool {
   routes.is_valid()
     and routes.clear_links.size == stage.network.links.size
@@ -77,10 +77,7 @@ spec fn are_open(routes: Routes, stage: Stage) -> Bool {
         stage.is_clear.get(link.edge) == true
           and link.edge < stage.network.edges.size
           and has_ends(stage.network.edges[link.edge], node, link.to)
-      })
-        and (not stage.has_reached(node)
-          or links.size > 0
-          or (node == stage.entry and routes.is_empty()))
+      }) and (not stage.has_reached(node) or routes.has_reached(node))
     }
 }
 
@@ -109,6 +106,7 @@ proof fn one_more_is_open(before: Routes, stage: Stage, crossing: Crossing, afte
   require after.is_valid(), after.clear_links.size == before.clear_links.size
   require every node, links in after.clear_links {
     links == before.clear_links[node] + links_added(crossing, node)
+      and after.has_reached(node) == (before.has_reached(node) or node == crossing.to)
   }
 
   claim are_open(after, stage.with_clear(crossing.edge))

@@ -9,29 +9,22 @@ spec fn has_link(clear_links: [List<Link>], from: Int, edge: Int, to: Int) -> Bo
 
 // These steps follow clear links from `start` to `goal`.
 internal spec fn is_route(clear_links: [List<Link>], steps: [Step], start: Int, goal: Int) -> Bool {
-  if steps.is_empty() { return start == goal }
-
-  steps[0].from == start
-    and steps[steps.size - 1].to == goal
-    and (every at in 1..steps.size { steps[at].from == steps[at - 1].to })
+  is_chain(steps, start, goal)
     and every step in steps { has_link(clear_links, step.from, step.edge, step.to) }
 }
 
-internal spec fn Routes.is_linked(self, node: Int) -> Bool {
-  0 <= node < @clear_links.size and @clear_links[node].size > 0
-}
-
-internal spec fn Routes.is_empty(self) -> Bool {
-  every links in @clear_links { links.size == 0 }
+// The same edges are clear, and the same nodes have been reached.
+internal spec fn Routes.has_same_ground(self, other: Routes) -> Bool {
+  @clear_links == other.clear_links
+    and every node in 0..@clear_links.size { @has_reached(node) == other.has_reached(node) }
 }
 
 internal spec fn Routes.is_valid(self) -> Bool {
-  @uplinks.size == @clear_links.size
-    and @depths.size == @clear_links.size
+  @tree.depths.size == @clear_links.size
     and @shortcuts_left.size == @clear_links.size
     and @found_in.size == @clear_links.size
     and goes_both_ways(@clear_links)
-    and is_one_tree(@clear_links, @uplinks, @depths)
+    and spans(@tree, @clear_links)
 }
 
 spec fn goes_both_ways(clear_links: [List<Link>]) -> Bool {
@@ -40,21 +33,13 @@ spec fn goes_both_ways(clear_links: [List<Link>]) -> Bool {
   }
 }
 
-// Going up from any linked node comes to the same one, whose depth is 0.
-spec fn is_one_tree(clear_links: [List<Link>], uplinks: [Link?], depths: [Size]) -> Bool {
-  uplinks.size == clear_links.size
-    and depths.size == clear_links.size
-    and every node, depth in depths {
-      if depth > 0 {
-        uplinks[node] is some(link)
-          and has_link(clear_links, node, link.edge, link.to)
-          and depths[link.to] < depth
-      } else {
-        clear_links[node].size == 0 or every other in 0..depths.size {
-          other == node or depths[other] > 0 or clear_links[other].size == 0
-        }
-      }
-    }
+// The tree is made of clear links, and has every node that they lead to.
+spec fn spans(tree: Tree, clear_links: [List<Link>]) -> Bool {
+  every node, links in clear_links {
+    (links.is_empty() or tree.has(node))
+      and (tree.depths[node] == 0
+        or (tree.uplinks[node] is some(link) and has_link(clear_links, node, link.edge, link.to)))
+  }
 }
 
 // A loop is no use in a route, so it's left out.
