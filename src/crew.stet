@@ -1,12 +1,15 @@
 // Chooses who goes to clear an edge, and how they get to it.
 import ./detours { Detours }
 import ./dispatch { first_search_links, search_links_per_step }
-import ./front { Schedule }
+import ./front { Crossing, Schedule }
 import ./limits { add_counts }
 import ./network { Network, Step }
+import ./openings { Openings }
+import ./routes { Routes }
 import ./spares { Spares, Stay }
 import ./times { EdgeTime }
-import ./trails { Trails }
+import ./timetable { TimedMove }
+import ./vicinity { Vicinity }
 
 // When someone can do a job, but late, others are tried from further away. Their routes may have
 // this many steps in all, and this many more for each crossing. Otherwise a huge team would send a
@@ -20,10 +23,10 @@ const allowance_per_crossing = 32
 const allowance_by_time = 100_000
 
 // A way for a member to come to a node.
-internal data Trip { origin: Stay, route: List<Step>, arrival: Int }
+type Trip { origin: Stay, route: List<Step>, arrival: Int }
 
 // An edge that's waiting at `node` from `ready` on, and the time that it takes to clear.
-internal data Job { node: Size, ready: Int, clearing: Int }
+type Job { node: Size, ready: Int, clearing: Int }
 
 // On a tie, this keeps the trip that was found first, which is the nearer.
 fn sooner(take best: Trip, take other: Trip) -> Trip {
@@ -31,9 +34,12 @@ fn sooner(take best: Trip, take other: Trip) -> Trip {
 }
 
 internal type Crew {
-  internal trails: Trails,
-  spares: Spares,
+  // The edges that someone has been sent to clear: when they open, and the ways along them.
+  openings: Openings,
+  routes: Routes,
+  vicinity: Vicinity,
   detours: Detours,
+  spares: Spares,
   entry: Size,
   team_size: Size,
   // The clearing time of all the jobs together.
@@ -46,6 +52,7 @@ internal type Crew {
   // limited for each crossing.
   internal readonly needed_steps: Int = 0,
 }
+  claim @routes.is_valid()
 
 internal fn Crew.new(
   network: Network,
@@ -56,9 +63,11 @@ internal fn Crew.new(
   from network, times
 
   Crew {
-    trails: Trails(network.node_count(), times, schedule.entry),
-    spares: Spares(network.node_count()),
+    openings: Openings(network.node_count(), times),
+    routes: Routes(network.node_count(), schedule.entry),
+    vicinity: Vicinity(network.node_count(), schedule.entry),
     detours: Detours(network),
+    spares: Spares(network.node_count()),
     entry: schedule.entry,
     team_size,
     total_clearing: schedule.crossings.sum(crossing => times[crossing.edge].clearing),
@@ -66,14 +75,45 @@ internal fn Crew.new(
 }
 
 internal fn Crew.release(edit self, stay: Stay) {
-  @spares.add(stay, @trails.vicinity.districts(stay.node))
+  @spares.add(stay, @vicinity.districts(stay.node))
 }
 
-// Takes whoever is found that can start a job soonest, and returns their trip. If the node's guard
-// could do the job, `slide` says when.
-internal fn Crew.send(edit self, job: Job, take slide: Trip?) -> Trip {
-  guard = slide?.origin
-  trip = @hurried(job, slide else @any_trip(job))
+// Whether someone has been sent to clear this edge.
+internal fn Crew.has_taken(self, edge: Size) -> Bool { @openings.has(edge) }
+
+// Sends someone to make a crossing, no sooner than `ready`. That may be the node's `guard`, if it's
+// their last edge. Adds the member's moves, and returns the one that clears the edge.
+internal fn Crew.send(
+  edit self,
+  crossing: Crossing,
+  ready: Int,
+  guard: Stay?,
+  edit moves: List<TimedMove>,
+) -> TimedMove {
+  Crossing { edge, from, to } = crossing
+  trip = @choose(Job { node: from, ready, clearing: @openings.times[edge].clearing }, guard)
+  member = trip.origin.member
+  @openings.add_walk(member, trip.route, trip.origin.since, edit moves)
+
+  start = max(trip.arrival, ready)
+  move = TimedMove { member, edge, from, to, start, end: @open(crossing, start) }
+  moves.push(move)
+  move
+}
+
+// Lets later routes use a crossing that begins at `start`, and returns when it ends.
+fn Crew.open(edit self, crossing: Crossing, start: Int) -> Int {
+  require @routes.has_reached(crossing.from), crossing.to < @routes.clear_links.size
+
+  @routes.add(crossing)
+  @vicinity.add(crossing, @routes.clear_links)
+  @openings.add(crossing, start)
+}
+
+// Takes whoever is found that can start a job soonest, and returns their trip.
+fn Crew.choose(edit self, job: Job, guard: Stay?) -> Trip {
+  first = if guard is some(stay) { @trip(stay, []) } else { @any_trip(job) }
+  trip = @hurried(job, first)
   if trip.origin.member == @next_member {
     @next_member = add_counts(@next_member, 1)
   } else if guard != trip.origin {
@@ -86,11 +126,13 @@ internal fn Crew.send(edit self, job: Job, take slide: Trip?) -> Trip {
 // A schedule's team has a spare member for every crossing that isn't a slide. So if nobody who has
 // been called out is spare, there's a newcomer.
 fn Crew.any_trip(edit self, job: Job) -> Trip {
+  require job.node < @routes.clear_links.size
+
   if @spares.first_at(job.node) is some(stay) { return @trip(stay, []) }
   if @nearest_trip(job, first_search_links, Int.max_value()) is some(trip) { return trip }
   known = @trip_from(@spares.most_recent() else @newcomer(), job)
   @needed_steps = add_counts(@needed_steps, known.route.size)
-  @trails.charge(known.route.size, job.node)
+  @routes.charge(known.route.size, job.node)
   @shortened(job, known)
 }
 
@@ -128,19 +170,18 @@ fn Crew.or_from_nearby(edit self, job: Job, take first: Trip) -> Trip {
   if first.arrival <= job.ready { return first }
 
   late = first.arrival
-  var stays =
-    @trails.vicinity.districts(job.node).filter_map(district => @spares.first_in(district))
+  var stays = @vicinity.districts(job.node).filter_map(district => @spares.first_in(district))
   if @spares.first() is some(stay) { stays.push_unique(stay) }
 
   var best = first
   for stay in stays {
-    route = @trails.vicinity.between(stay.node, job.node) else continue
+    route = @vicinity.between(stay.node, job.node) else continue
     best = sooner(best, @trip(stay, route))
   }
 
   if best.arrival > job.ready
       and @next_member < @team_size
-      and @trails.vicinity.from_entry(job.node) is some(route) {
+      and @vicinity.from_entry(job.node) is some(route) {
     best = sooner(best, @trip(@newcomer(), route))
   }
 
@@ -164,9 +205,10 @@ fn Crew.shortened(edit self, job: Job, take known: Trip) -> Trip {
 }
 
 fn Crew.nearest_trip(edit self, job: Job, max_links: Size, free_before: Int) -> Trip? {
+  require job.node < @routes.clear_links.size
   claim if result is some(trip) { trip.origin.since < free_before }
 
-  route = try @trails.from_nearest(job.node, max_links, node => {
+  route = try @routes.from_nearest(job.node, max_links, node => {
     @spares.first_at(node) is some(stay) and stay.since < free_before
   })
 
@@ -176,17 +218,21 @@ fn Crew.nearest_trip(edit self, job: Job, max_links: Size, free_before: Int) -> 
 fn Crew.newcomer(self) -> Stay { Stay { member: @next_member, node: @entry, since: 0 } }
 
 fn Crew.trip_from(self, origin: Stay, job: Job) -> Trip {
-  @trip(origin, @trails.between(origin.node, job.node))
+  require @routes.has_reached(origin.node), @routes.has_reached(job.node)
+
+  @trip(origin, @routes.along_tree(origin.node, job.node))
 }
 
 fn Crew.trip(self, origin: Stay, take route: List<Step>) -> Trip {
-  Trip { origin, arrival: @trails.openings.arrival(route, origin.since), route }
+  Trip { origin, arrival: @openings.arrival(route, origin.since), route }
 }
 
 // Only this trip is searched for ways round, since doing that for all who are tried takes too long.
 fn Crew.quickened(edit self, take trip: Trip) -> Trip {
-  @trip(
-    trip.origin,
-    @detours.quicker(trip.route, trip.origin.since, @trails.openings) else return trip,
-  )
+  @trip(trip.origin, @detours.quicker(trip.route, trip.origin.since, @openings) else return trip)
+}
+
+// This is for the proofs, and is never compiled.
+internal spec fn Crew.edges_left(self) -> Int {
+  @openings.clearing_starts.count(start => start is none)
 }

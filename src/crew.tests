@@ -1,5 +1,4 @@
 import /tests/samples { usual }
-import ./front { Crossing }
 
 // Node 0 leads along a line to node 100, which has the dead ends 101 to 399.
 fn broom() -> Network {
@@ -10,7 +9,7 @@ fn broom() -> Network {
 fn without_allowance(network: Network, times: [EdgeTime], team_size: Size) -> Crew {
   crossings = List.filled_by(399, edge => Crossing { edge, from: min(edge, 100), to: edge + 1 })
   var crew = Crew(network, times, Schedule { entry: 0, team_size, crossings }, team_size)
-  for crossing in crossings { _ = crew.trails.add(crossing, 0) }
+  for crossing in crossings { _ = crew.open(crossing, 0) }
 
   crew.allowance = -1_000_000_000
   crew
@@ -18,8 +17,8 @@ fn without_allowance(network: Network, times: [EdgeTime], team_size: Size) -> Cr
 
 // Sends someone to a job whose guard could only start it very late.
 fn Crew.member_sent_to(edit self, node: Size) -> Int {
-  slide = Trip { origin: Stay { member: 0, node, since: 100 }, route: [], arrival: 1_000_000 }
-  @send(Job { node, ready: 100, clearing: 10 }, slide).origin.member
+  guard = Stay { member: 0, node, since: 1_000_000 }
+  @choose(Job { node, ready: 100, clearing: 10 }, guard).origin.member
 }
 
 test "with no allowance, a member still comes from the entry if that's within 32 edges" {

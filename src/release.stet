@@ -12,34 +12,34 @@ internal fn releases(network: Network, sweep: Timetable) -> List<Stay> {
   claim terminates
   claim are_after(sweep, sweep.moves.size, result)
 
-  var stays = last_stops(sweep)
+  stops = last_stops(sweep)
   needed_until = guards_needed_until(network, sweep)
 
   // The first to stop at a node is there whenever any of them is, so the others can all go.
-  var guards: List<Stay?> = List.filled(network.node_count(), none)
-  for stay in stays {
-    if guards[stay.node] is some(guard) and guard.since < stay.since { continue }
-    guards[stay.node] = stay
+  var guards: List<Size?> = List.filled(network.node_count(), none)
+  for member, stop in stops {
+    if guards[stop.node] is some(guard) and stops[guard].arrival < stop.arrival { continue }
+    guards[stop.node] = member
   }
 
-  for edit stay in stays {
-    if guards[stay.node] == stay { stay.since = max(stay.since, needed_until[stay.node]) }
-  }
-
-  stays
+  List.filled_by(stops.size, member => {
+    Stop { node, arrival } = stops[member]
+    since = if guards[node] == member { max(arrival, needed_until[node]) } else { arrival }
+    Stay { member, node, since }
+  })
 }
 
-fn last_stops(sweep: Timetable) -> List<Stay> {
-  var stays = List<Stay>()
-  for move in sweep.moves {
-    while stays.size <= move.member {
-      stays.push(Stay { member: stays.size, node: sweep.entry, since: 0 })
-    }
+// Where and when a member's last move ends.
+type Stop { node: Size, arrival: Int }
 
-    stays[move.member] = Stay { member: move.member, node: move.to, since: move.end }
+fn last_stops(sweep: Timetable) -> List<Stop> {
+  var stops = List<Stop>()
+  for move in sweep.moves {
+    stops.grow_to(move.member + 1, Stop { node: sweep.entry, arrival: 0 })
+    stops[move.member] = Stop { node: move.to, arrival: move.end }
   }
 
-  stays
+  stops
 }
 
 // A member stands at a node between two of their moves.

@@ -3,16 +3,19 @@
 // The crossings are handed out one by one, as they are for a plan, so the schedule's team always
 // has someone for the next. But each member keeps their own clock, and waits only for what they
 // depend on. So a crossing that's handed out late can start early.
-import ./crew { Crew, Job, Trip }
+import ./crew { Crew }
 import ./front { Crossing, Schedule }
 import ./network { Network }
 import ./spares { Stay }
 import ./times { EdgeTime }
 import ./timetable { TimedMove }
 
+// A member who got to a node at `arrival`, and can't leave while it's threatened.
+type Guard { member: Int, arrival: Int }
+
 type Post {
   // The first member to arrive, until the node's last crossing has been handed out.
-  guard: Stay? = none,
+  guard: Guard? = none,
   // How many ends of edges here haven't been handed out.
   dirty_ends: Int,
   // When the edges that have been handed out stop threatening the node.
@@ -52,7 +55,7 @@ pub fn timed_moves(
     slides: Heap(),
   }
 
-  roster.arrive(Stay { member: 0, node: schedule.entry, since: 0 })
+  roster.arrive(0, schedule.entry, arrival: 0)
   roster.relieve_guard(schedule.entry)
   var plan_moves: Size? = none
   for crossing in schedule.crossings {
@@ -62,7 +65,7 @@ pub fn timed_moves(
     }
 
     roster.make_slides()
-    if not roster.crew.trails.has(crossing.edge) { roster.clear(roster.from_earlier_end(crossing)) }
+    if not roster.crew.has_taken(crossing.edge) { roster.clear(roster.from_earlier_end(crossing)) }
   }
 
   take roster.moves
@@ -72,10 +75,10 @@ pub fn timed_moves(
 // the guards at the two ends of a line meet partway, where the schedule has one walk all of it.
 fn Roster.make_slides(edit self) {
   while @slides.pop(is_sooner) is some(slide) {
-    decreases (@crew.trails.openings.clearing_starts.count(start => start is none), @slides.size)
+    decreases (@crew.edges_left(), @slides.size)
 
     if @posts[slide.node].dirty_ends != 1 { continue }
-    link = @network.links[slide.node].first_where(link => not @crew.trails.has(link.edge))
+    link = @network.links[slide.node].first_where(link => not @crew.has_taken(link.edge))
       else panic("a node with a contaminated end has a contaminated edge")
 
     @clear(Crossing { edge: link.edge, from: slide.node, to: link.to })
@@ -84,35 +87,28 @@ fn Roster.make_slides(edit self) {
 
 fn Roster.from_earlier_end(self, crossing: Crossing) -> Crossing {
   Crossing { edge, from, to } = crossing
-  is_backward = @posts[to].guard is some(far) and far.since < @guard_at(from).since
+  is_backward = @posts[to].guard is some(far) and far.arrival < @guard_at(from).arrival
   if is_backward { Crossing { edge, from: to, to: from } } else { crossing }
 }
 
-fn Roster.guard_at(self, node: Size) -> Stay {
+fn Roster.guard_at(self, node: Size) -> Guard {
   @posts[node].guard else panic("a crossing starts at a guarded node")
 }
 
 fn Roster.clear(edit self, crossing: Crossing) {
-  guard = @guard_at(crossing.from)
-  post = @posts[crossing.from]
-  slide: Trip? = if post.dirty_ends == 1 {
-    Trip { origin: guard, route: [], arrival: post.threatened_until }
+  Crossing { from, to, .. } = crossing
+  guard = @guard_at(from)
+  post = @posts[from]
+  slider: Stay? = if post.dirty_ends == 1 {
+    Stay { member: guard.member, node: from, since: post.threatened_until }
   } else {
     none
   }
 
-  clearing = @crew.trails.openings.times[crossing.edge].clearing
-  trip = @crew.send(Job { node: crossing.from, ready: guard.since, clearing }, slide)
-  member = trip.origin.member
-  if member == guard.member { @posts[crossing.from].guard = none }
-
-  @crew.trails.openings.add_walk(member, trip.route, trip.origin.since, edit @moves)
-  start = max(trip.arrival, guard.since)
-  end = @crew.trails.add(crossing, start)
-  Crossing { edge, from, to } = crossing
-  @moves.push(TimedMove { member, edge, from, to, start, end })
-  @arrive(Stay { member, node: crossing.to, since: end })
-  for (node, until) in [(crossing.from, start), (crossing.to, end)] {
+  TimedMove { member, start, end, .. } = @crew.send(crossing, guard.arrival, slider, edit @moves)
+  if member == guard.member { @posts[from].guard = none }
+  @arrive(member, to, end)
+  for (node, until) in [(from, start), (to, end)] {
     @posts[node].dirty_ends -= 1
     @posts[node].threatened_until = max(@posts[node].threatened_until, until)
     @relieve_guard(node)
@@ -121,15 +117,15 @@ fn Roster.clear(edit self, crossing: Crossing) {
 
 // Whoever gets to a node first is its guard, even if they were sent later. So anyone else who comes
 // or goes finds it guarded, for as long as it's threatened.
-fn Roster.arrive(edit self, stay: Stay) {
-  edit post = @posts[stay.node]
+fn Roster.arrive(edit self, member: Int, node: Size, arrival: Int) {
+  edit post = @posts[node]
   match post.guard {
-    some(guard) if guard.since <= stay.since => @crew.release(stay)
+    some(guard) if guard.arrival <= arrival => @crew.release(Stay { member, node, since: arrival })
     some(guard) => {
-      @crew.release(guard)
-      post.guard = stay
+      @crew.release(Stay { member: guard.member, node, since: guard.arrival })
+      post.guard = Guard { member, arrival }
     }
-    none => post.guard = stay
+    none => post.guard = Guard { member, arrival }
   }
 }
 
@@ -141,6 +137,6 @@ fn Roster.relieve_guard(edit self, node: Size) {
   }
 
   if post.dirty_ends == 0 and post.guard.take() is some(guard) {
-    @crew.release(Stay { ..guard, since: post.threatened_until })
+    @crew.release(Stay { member: guard.member, node, since: post.threatened_until })
   }
 }
