@@ -1,26 +1,23 @@
-// Chooses who goes to clear an edge, and how they get to it.
+// Chooses who goes to clear an edge, and how they get to it. `choose` has the steps.
+//
+// Long routes are what can make that slow, so three budgets count their steps:
+// - The `Ration` pays for routes that might get a job started sooner. Once it's spent, only the
+//   members who are near are tried.
+// - `forced_steps` counts the routes that had to be tried, because nobody was near. Those can't be
+//   rationed. If they grow too many, timed_sweep.stet gives up working at once.
+// - `Routes` is charged for those same forced routes, and grows its tree again once they've cost as
+//   much as that would. That usually shortens the later ones, so that it never comes to giving up.
 import ./detours { Detours }
-import ./dispatch { first_search_links, search_links_per_step }
 import ./front { Crossing, Schedule }
 import ./limits { add_counts }
 import ./network { Network, Step }
 import ./openings { Openings }
-import ./routes { Routes }
+import ./ration { Ration }
+import ./routes { Routes, first_search_links, search_links_per_step }
 import ./spares { Spares, Stay }
 import ./times { EdgeTime }
 import ./timetable { TimedMove }
 import ./vicinity { Vicinity }
-
-// When someone can do a job, but late, others are tried from further away. Their routes may have
-// this many steps in all, and this many more for each crossing. Otherwise a huge team would send a
-// member from the entry for every little gain, and the moves would grow with the square of the
-// network. These numbers affect the finish, but never whether a timetable is found.
-const first_allowance = 900_000
-const allowance_per_crossing = 32
-
-// This many more are shared out by clearing time, so that quick edges can't use up what slow ones
-// will need.
-const allowance_by_time = 100_000
 
 // A way for a member to come to a node.
 type Trip { origin: Stay, route: List<Step>, arrival: Int }
@@ -42,15 +39,12 @@ internal type Crew {
   spares: Spares,
   entry: Size,
   team_size: Size,
-  // The clearing time of all the jobs together.
-  total_clearing: Int,
   // The members from this one on haven't left the entry, and nothing is kept about them. Member 0
   // starts as its guard.
   next_member: Int = 1,
-  allowance: Int = first_allowance,
-  // The steps of the routes that were tried when nobody was near. All other work is rationed, or
-  // limited for each crossing.
-  internal readonly needed_steps: Int = 0,
+  ration: Ration,
+  // All of the crew's other work is rationed, or limited for each crossing.
+  internal readonly forced_steps: Int = 0,
 }
   claim @routes.is_valid()
 
@@ -70,7 +64,7 @@ internal fn Crew.new(
     spares: Spares(network.node_count()),
     entry: schedule.entry,
     team_size,
-    total_clearing: schedule.crossings.sum(crossing => times[crossing.edge].clearing),
+    ration: Ration(schedule.crossings.sum(crossing => times[crossing.edge].clearing)),
   }
 }
 
@@ -112,32 +106,36 @@ fn Crew.open(edit self, crossing: Crossing, start: Int) -> Int {
 
 // Takes whoever is found that can start a job soonest, and returns their trip.
 fn Crew.choose(edit self, job: Job, guard: Stay?) -> Trip {
-  first = if guard is some(stay) { @trip(stay, []) } else { @any_trip(job) }
-  trip = @hurried(job, first)
-  if trip.origin.member == @next_member {
+  first = if guard is some(stay) { @trip(stay, []) } else { @find_anyone(job) }
+  best = @find_someone_sooner(job, first)
+  if best.origin.member == @next_member {
     @next_member = add_counts(@next_member, 1)
-  } else if guard != trip.origin {
-    @spares.remove_first_at(trip.origin.node)
+  } else if best.origin != guard {
+    @spares.remove_first_at(best.origin.node)
   }
 
-  @quickened(trip)
+  // Only this trip is searched for ways round, since doing that for all who are tried takes too
+  // long.
+  round = @detours.quicker(best.route, best.origin.since, @openings) else return best
+  @trip(best.origin, round)
 }
 
-// A schedule's team has a spare member for every crossing that isn't a slide. So if nobody who has
-// been called out is spare, there's a newcomer.
-fn Crew.any_trip(edit self, job: Job) -> Trip {
+// Finds a member who can do the job, however late. A schedule's team has a spare member for every
+// crossing that isn't a slide. So if nobody who has been called out is spare, there's a newcomer.
+fn Crew.find_anyone(edit self, job: Job) -> Trip {
   require job.node < @routes.clear_links.size
 
   if @spares.first_at(job.node) is some(stay) { return @trip(stay, []) }
   if @nearest_trip(job, first_search_links, Int.max_value()) is some(trip) { return trip }
-  known = @trip_from(@spares.most_recent() else @newcomer(), job)
-  @needed_steps = add_counts(@needed_steps, known.route.size)
-  @routes.charge(known.route.size, job.node)
-  @shortened(job, known)
+  forced = @trip_along_tree(@spares.most_recent() else @newcomer(), job)
+  @forced_steps = add_counts(@forced_steps, forced.route.size)
+  @routes.charge(forced.route.size, job.node)
+  @or_nearer_member(job, forced)
 }
 
-// Looks further and further afield, until someone can be there when the job is ready.
-fn Crew.hurried(edit self, job: Job, take first: Trip) -> Trip {
+// Tries others, until someone can be there when the job is ready: those who turn up in a short
+// search, then those far away while the ration lasts, and then the rest of those who are near.
+fn Crew.find_someone_sooner(edit self, job: Job, take first: Trip) -> Trip {
   var best = first
   if @spares.first_at(job.node) is some(stay) { best = sooner(best, @trip(stay, [])) }
 
@@ -151,22 +149,29 @@ fn Crew.hurried(edit self, job: Job, take first: Trip) -> Trip {
     best = sooner(best, trip)
   }
 
-  share = allowance_by_time * job.clearing / @total_clearing
-  @allowance = add_counts(@allowance, allowance_per_crossing + share)
+  @ration.top_up(job.clearing)
 
   // This may be someone who was just tried. That route favored the newest edges, which may still be
   // being cleared, so the older way is worth a try too.
   if @spares.first() is some(stay) and stay.since <= free_before {
-    best = @or_from_afar(job, best, stay)
+    best = @or_on_the_ration(job, best, stay)
   }
 
-  if @next_member < @team_size { best = @or_from_afar(job, best, @newcomer()) }
-  @or_from_nearby(job, best)
+  if @next_member < @team_size { best = @or_on_the_ration(job, best, @newcomer()) }
+  @or_from_vicinity(job, best)
 }
 
-// Tries those who are near, whom the allowance never holds back. Their steps still count against
-// it, but they're no more than the crossing has added.
-fn Crew.or_from_nearby(edit self, job: Job, take first: Trip) -> Trip {
+// Tries one member, however far away they are, unless the ration is spent.
+fn Crew.or_on_the_ration(edit self, job: Job, take best: Trip, origin: Stay) -> Trip {
+  if best.arrival <= job.ready or @ration.is_spent() { return best }
+  far = @trip_along_tree(origin, job)
+  @ration.spend(far.route.size)
+  sooner(best, @or_nearer_member(job, far))
+}
+
+// Tries those who are near, whom the ration never holds back. Their steps still count against it,
+// but they're no more than the job has added.
+fn Crew.or_from_vicinity(edit self, job: Job, take first: Trip) -> Trip {
   if first.arrival <= job.ready { return first }
 
   late = first.arrival
@@ -185,23 +190,16 @@ fn Crew.or_from_nearby(edit self, job: Job, take first: Trip) -> Trip {
     best = sooner(best, @trip(@newcomer(), route))
   }
 
-  if best.arrival < late { @allowance -= best.route.size }
+  if best.arrival < late { @ration.spend(best.route.size) }
   best
 }
 
-fn Crew.or_from_afar(edit self, job: Job, take best: Trip, origin: Stay) -> Trip {
-  if best.arrival <= job.ready or @allowance <= 0 { return best }
-  known = @trip_from(origin, job)
-  @allowance -= known.route.size
-  sooner(best, @shortened(job, known))
-}
-
-// Searches in proportion to a known trip's length, for a nearer one that starts the job no later.
-fn Crew.shortened(edit self, job: Job, take known: Trip) -> Trip {
-  max_links = search_links_per_step * known.route.size
-  free_before = add_counts(max(known.origin.since, job.ready), 1)
-  nearer = @nearest_trip(job, max_links, free_before) else return known
-  if nearer.arrival <= max(known.arrival, job.ready) { nearer } else { known }
+// Searches in proportion to a far trip's length, for a nearer one that starts the job no later.
+fn Crew.or_nearer_member(edit self, job: Job, take far: Trip) -> Trip {
+  max_links = search_links_per_step * far.route.size
+  free_before = add_counts(max(far.origin.since, job.ready), 1)
+  nearer = @nearest_trip(job, max_links, free_before) else return far
+  if nearer.arrival <= max(far.arrival, job.ready) { nearer } else { far }
 }
 
 fn Crew.nearest_trip(edit self, job: Job, max_links: Size, free_before: Int) -> Trip? {
@@ -217,7 +215,7 @@ fn Crew.nearest_trip(edit self, job: Job, max_links: Size, free_before: Int) -> 
 
 fn Crew.newcomer(self) -> Stay { Stay { member: @next_member, node: @entry, since: 0 } }
 
-fn Crew.trip_from(self, origin: Stay, job: Job) -> Trip {
+fn Crew.trip_along_tree(self, origin: Stay, job: Job) -> Trip {
   require @routes.has_reached(origin.node), @routes.has_reached(job.node)
 
   @trip(origin, @routes.along_tree(origin.node, job.node))
@@ -225,11 +223,6 @@ fn Crew.trip_from(self, origin: Stay, job: Job) -> Trip {
 
 fn Crew.trip(self, origin: Stay, take route: List<Step>) -> Trip {
   Trip { origin, arrival: @openings.arrival(route, origin.since), route }
-}
-
-// Only this trip is searched for ways round, since doing that for all who are tried takes too long.
-fn Crew.quickened(edit self, take trip: Trip) -> Trip {
-  @trip(trip.origin, @detours.quicker(trip.route, trip.origin.since, @openings) else return trip)
 }
 
 // This is for the proofs, and is never compiled.

@@ -5,13 +5,13 @@ fn broom() -> Network {
   Network(400, List.filled_by(399, edge => (min(Int(edge), 100), edge + 1)))
 }
 
-// All of the broom is clear by time 10, and the allowance is far overdrawn.
-fn without_allowance(network: Network, times: [EdgeTime], team_size: Size) -> Crew {
+// All of the broom is clear by time 10, and the ration is far overdrawn.
+fn with_spent_ration(network: Network, times: [EdgeTime], team_size: Size) -> Crew {
   crossings = List.filled_by(399, edge => Crossing { edge, from: min(edge, 100), to: edge + 1 })
   var crew = Crew(network, times, Schedule { entry: 0, team_size, crossings }, team_size)
   for crossing in crossings { _ = crew.open(crossing, 0) }
 
-  crew.allowance = -1_000_000_000
+  crew.ration.spend(1_000_000_000)
   crew
 }
 
@@ -21,15 +21,15 @@ fn Crew.member_sent_to(edit self, node: Size) -> Int {
   @choose(Job { node, ready: 100, clearing: 10 }, guard).origin.member
 }
 
-test "with no allowance, a member still comes from the entry if that's within 32 edges" {
+test "with the ration spent, a member still comes from the entry if that's within 32 edges" {
   (network, times) = (broom(), List.filled(399, usual))
-  var crew = without_allowance(network, times, team_size: 9)
+  var crew = with_spent_ration(network, times, team_size: 9)
   expect crew.member_sent_to(32) == 1 and crew.member_sent_to(33) == 0
 }
 
-test "with no allowance, a member still comes from the far side of a large junction" {
+test "with the ration spent, a member still comes from the far side of a large junction" {
   (network, times) = (broom(), List.filled(399, usual))
-  var crew = without_allowance(network, times, team_size: 3)
+  var crew = with_spent_ration(network, times, team_size: 3)
   crew.next_member = 3
   crew.release(Stay { member: 1, node: 1, since: 10 })
   crew.release(Stay { member: 2, node: 101, since: 20 })

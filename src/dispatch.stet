@@ -6,18 +6,12 @@ import ./front { Crossing, Schedule }
 import ./limits { too_large }
 import ./network { Network, Step, has_ends }
 import ./plan { Move, Plan }
-import ./routes { Routes, links_added }
+import ./routes { Routes, first_search_links, links_added, search_links_per_step }
 import ./rules { is_clean_sweep, is_legal, is_walked, leaks_at, position_after }
 import ./stage {
   Stage, crossing_changes, every_reachable_edge_is_clear, is_workable, one_more_crossing,
   stage_after,
 }
-
-// The search for a nearby spare member may look at this many links, and then at this many for each
-// step of a route that's already known. That keeps the time in proportion to the routes' lengths.
-// These numbers affect how far the members walk, but never the size of the team.
-internal const first_search_links = 64
-internal const search_links_per_step = 16
 
 // Who is standing where, and who of them is free to leave.
 type Posts {

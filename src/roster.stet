@@ -36,7 +36,7 @@ type Roster {
 }
 
 // How many steps of routes the crew may need, for a network and plan of this many edges and moves.
-fn max_needed_steps(size: Int) -> Int { 1_000_000 + 8 * size }
+fn max_forced_steps(size: Int) -> Int { 1_000_000 + 8 * size }
 
 // The moves come in the order that they were handed out. Returns none if fetching the members takes
 // far more work than the plan does. `count_plan_moves` is only called if that's in doubt. The team
@@ -59,7 +59,7 @@ pub fn timed_moves(
   roster.relieve_guard(schedule.entry)
   var plan_moves: Size? = none
   for crossing in schedule.crossings {
-    if roster.crew.needed_steps > max_needed_steps(schedule.crossings.size + (plan_moves else 0)) {
+    if roster.crew.forced_steps > max_forced_steps(schedule.crossings.size + (plan_moves else 0)) {
       if plan_moves is not none { return none }
       plan_moves = count_plan_moves()
     }

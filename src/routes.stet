@@ -6,8 +6,14 @@ import ./limits { add_counts, too_large }
 import ./network { Link, Step }
 import ./tree { Tree, is_chain }
 
+// The search for a nearby spare member may look at this many links, and then at this many for each
+// step of a route that's already known. That keeps the time in proportion to the routes' lengths.
+// These numbers affect how far the members walk, but never the size of the team.
+internal const first_search_links = 64
+internal const search_links_per_step = 16
+
 // The tree is left alone until its routes have cost this many steps, besides what a new one would.
-const first_patience = 100_000
+const first_max_charged = 100_000
 
 // Between regrowths, a node passes on this many shortcuts, which keeps that work in proportion to
 // its links.
@@ -21,7 +27,7 @@ internal type Routes {
   shortcuts_left: List<u8>,
   // The steps that have been charged since the tree was last grown, and how many may be.
   charged: Int = 0,
-  patience: Int,
+  max_charged: Int,
   // The latest search that found each node, which saves resetting a flag for every node each time.
   found_in: List<Int>,
   search_count: Int = 0,
@@ -39,7 +45,7 @@ internal fn Routes.new(node_count: Size, entry: Size) -> Routes {
     clear_links: List.filled(node_count, List<Link>()),
     tree: Tree(node_count, entry),
     shortcuts_left: List.filled(node_count, 0),
-    patience: first_patience + node_count,
+    max_charged: first_max_charged + node_count,
     found_in: List.filled(node_count, 0),
   }
 }
@@ -72,7 +78,7 @@ internal fn Routes.add(edit self, crossing: Crossing) {
 
   @clear_links[from].push(Link { edge, to })
   @clear_links[to].push(Link { edge, to: from })
-  @patience = add_counts(@patience, 1)
+  @max_charged = add_counts(@max_charged, 1)
   if risen is some(node) { @pass_on_shortcut(node) }
 }
 
@@ -113,7 +119,7 @@ internal fn Routes.charge(edit self, steps: Int, goal: Size) {
   claim @is_valid() and @has_same_ground(old self)
 
   @charged = add_counts(@charged, steps)
-  if @charged <= @patience or @tree.depths[goal] == 0 { return }
+  if @charged <= @max_charged or @tree.depths[goal] == 0 { return }
   @charged = 0
   @tree.move_root(goal)
   @shortcuts_left.fill(max_shortcuts)

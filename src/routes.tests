@@ -36,7 +36,7 @@ test "a tree whose routes have cost too much is grown again from the work" {
   var routes = horseshoe()
   routes.charge(1000, 3)
   expect nodes_of(routes.along_tree(6, 3)) == [6, 5, 4, 0, 1, 2, 3]
-  routes.charge(first_patience, 3)
+  routes.charge(first_max_charged, 3)
   expect nodes_of(routes.along_tree(6, 3)) == [6, 3]
   expect nodes_of(routes.along_tree(4, 3)) == [4, 5, 6, 3]
   expect nodes_of(routes.along_tree(0, 3)) == [0, 1, 2, 3]
@@ -44,7 +44,7 @@ test "a tree whose routes have cost too much is grown again from the work" {
 
 test "a tree that has been grown again passes a shortcut on" {
   var routes = cleared([(0, 1), (1, 2), (2, 3), (3, 4), (4, 5), (5, 6), (6, 7)])
-  routes.charge(2 * first_patience, 1)
+  routes.charge(2 * first_max_charged, 1)
   routes.add(Crossing { edge: 7, from: 7, to: 1 })
   expect nodes_of(routes.along_tree(5, 1)) == [5, 6, 7, 1]
 }
