@@ -3,24 +3,22 @@
 
 pub module
 
-import ./src/dispatch
 import ./src/exact { Outcome }
 import ./src/front { Schedule }
 import ./src/greedy
-import ./src/in_turn { clearing_of, no_plan_is_quicker, time_in_turn }
+import ./src/in_turn { time_in_turn }
 import ./src/layout { Layout }
 import ./src/limits { too_large }
 import ./src/network as networks { can_reach, is_rising }
 import ./src/plan as plans
 import ./src/replay as replays
 import ./src/report as reports
-import ./src/rerouting { with_ways_round }
-import ./src/roster
 import ./src/rules { is_clean_sweep, is_legal, is_walked, leaks_at, no_fewer_will_do }
 import ./src/stage { is_workable, no_plan_beats_the_orders }
 import ./src/timed_replay
 import ./src/timed_report
 import ./src/timed_rules { ends_at_entry, is_clean_timetable, is_true_report, keeps_moves }
+import ./src/timed_sweep { timed_sweep }
 import ./src/times as edge_times { are_valid }
 import ./src/timetable as timetables
 import ./src/walk_back { with_walk_back }
@@ -188,8 +186,7 @@ fn checked_plan(network: Network, entry: Int, layout: Layout, schedule: Schedule
   claim result.entry == entry and is_clean_sweep(network.edges, result)
   claim result.team_size == schedule.team_size
 
-  proposed =
-    layout.named_plan(dispatch.assign_moves(layout.network, schedule), proof_only(network.edges))
+  proposed = layout.plan_for(schedule, proof_only(network.edges))
   report = replay(network, proposed) catch e { panic("a planner lost its entry: {e}") }
   if not report.is_clean() { panic("a planner made a bad plan: {report}") }
   proposed
@@ -274,8 +271,11 @@ pub fn plan_timetable(
     }
   }
 
-  sweep =
-    checked_timetable(network, times, timed_sweep(network, times, entry, team_size, max_steps))
+  edge_times.check_times(network, times)
+  layout = Layout(network, entry)
+  schedule = best_schedule(network, entry, layout, max_steps)
+  team = team_for(schedule, team_size)
+  sweep = checked_timetable(network, times, timed_sweep(network, times, layout, schedule, team))
   if walk_back {
     checked_timetable(network, times, with_walk_back(network, times, sweep))
   } else {
@@ -304,53 +304,11 @@ pub proof fn walk_back_keeps_the_sweep(
   }
 }
 
-// The sweep alone, before it's checked.
-fn timed_sweep(
-  network: Network,
-  times: [EdgeTime],
-  entry: Int,
-  team_size: Size?,
-  max_steps: Int,
-) -> Timetable fails WrongTimeCount | BadTime | NoSuchNode | TeamTooSmall {
-  claim if succeeds and plan(network, entry, max_steps) returns untimed {
-    result.finish() <= time_in_turn(times, untimed, untimed.moves.size)
-  }
-
-  edge_times.check_times(network, times)
-  layout = Layout(network, entry)
-  schedule = best_schedule(network, entry, layout, max_steps)
-  team = team_size else schedule.team_size
-  if team < schedule.team_size {
-    fail TeamTooSmall { team_size: team, needed: schedule.team_size }
-  }
-
-  at_once = roster.timed_moves(network, times, layout.named_schedule(schedule), team, () => {
-    checked_plan(network, entry, layout, schedule).moves.size
-  })
-
-  is_given_up = at_once is none
-  var proposed = Timetable { entry, team_size: team, moves: at_once else [] }
-
-  // Any plan has to clear each edge in turn. If that alone takes as long, its moves aren't needed.
-  reachable = network.reachable_edges(entry)
-  prove every other: Plan {
-    if other.entry == entry and is_clean_sweep(network.edges, other) {
-      reachable.sum(edge => clearing_of(times, edge))
-        <= time_in_turn(times, other, other.moves.size)
-    }
-  } by {
-    no_plan_is_quicker(times, other, reachable)
-  }
-
-  if is_given_up or proposed.finish() > in_turn.clearing_time(reachable, times) {
-    untimed = checked_plan(network, entry, layout, schedule)
-    if is_given_up or in_turn.finish(untimed, times) < proposed.finish() {
-      proposed.moves = in_turn.timed_moves(untimed, times)
-    }
-  }
-
-  proposed.moves = with_ways_round(network, times, take proposed.moves)
-  proposed
+// The team that was asked for, or else the schedule's own.
+fn team_for(schedule: Schedule, asked_for: Size?) -> Size fails TeamTooSmall {
+  team_size = asked_for else schedule.team_size
+  if team_size < schedule.team_size { fail TeamTooSmall { team_size, needed: schedule.team_size } }
+  team_size
 }
 
 // Unlike a plan, a timetable isn't proved to pass. So this is what keeps a bad one from going out.

@@ -5,7 +5,9 @@
 // The edges keep their numbers, so the copy gets the same plan as the network would.
 part proofs/layout
 
+import ./dispatch
 import ./front { Crossing, Schedule }
+import ./limits { too_large }
 import ./network {
   Edge, Network, NoSuchNode, are_inverse, can_reach, distinct_numbers_are_few, has_ends, is_path,
   is_renumbered, touches,
@@ -13,6 +15,7 @@ import ./network {
 import ./orders
 import ./plan { Move, Plan }
 import ./rules { is_clean_sweep, is_legal, is_walked, leaks_at, no_fewer_will_do, position_after }
+import ./stage { is_workable }
 
 pub type Layout {
   pub readonly network: Network,
@@ -48,8 +51,23 @@ pub fn Layout.new(network: Network, entry: Int) -> Layout fails NoSuchNode {
   Layout { nodes: renumbered.reachable_nodes(places[entry]), network: renumbered, names, places }
 }
 
+// The entry, by the caller's number.
+pub fn Layout.entry(self) -> Size { @names[@nodes[0]] }
+
+// Carries out a schedule for the copy, and returns the plan in the caller's numbers.
+pub fn Layout.plan_for(self, schedule: Schedule, edges: ProofOnly<List<Edge>>) -> Plan {
+  proved require is_workable(@network, schedule), schedule.entry == @nodes[0]
+  proved require is_renumbered(edges, @network.edges, @places)
+  claim never panics except [too_large]
+  claim terminates
+  claim result.entry == @entry() and result.team_size == schedule.team_size
+  claim is_clean_sweep(edges, result)
+
+  @named_plan(dispatch.assign_moves(@network, schedule), edges)
+}
+
 // Puts a plan for the copy into the caller's numbers.
-pub fn Layout.named_plan(self, take plan: Plan, edges: ProofOnly<List<Edge>>) -> Plan {
+fn Layout.named_plan(self, take plan: Plan, edges: ProofOnly<List<Edge>>) -> Plan {
   proved require plan.entry == @nodes[0], is_clean_sweep(@network.edges, plan)
   proved require is_renumbered(edges, @network.edges, @places)
   claim never panics

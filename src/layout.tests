@@ -1,5 +1,4 @@
 import /tests/samples
-import ./dispatch
 import ./exact
 import ./greedy
 

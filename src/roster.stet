@@ -4,6 +4,7 @@
 // has someone for the next. But each member keeps their own clock, and waits only for what they
 // depend on. So a crossing that's handed out late can start early.
 import ./crew { Crew }
+import ./draft { Draft }
 import ./front { Crossing, Schedule }
 import ./network { Network }
 import ./spares { Stay }
@@ -27,48 +28,58 @@ type Slide { time: Int, node: Size }
 
 fn is_sooner(a: Slide, b: Slide) -> Bool { (a.time, a.node) < (b.time, b.node) }
 
-type Roster {
+internal type Roster {
   network: read Network,
+  // The schedule's crossings, and how many of them have been handed out.
+  crossings: List<Crossing>,
+  done: Size = 0,
   crew: Crew,
   posts: List<Post>,
   slides: Heap<Slide>,
   moves: List<TimedMove> = [],
 }
 
-// How many steps of routes the crew may need, for a network and plan of this many edges and moves.
-fn max_forced_steps(size: Int) -> Int { 1_000_000 + 8 * size }
-
-// The moves come in the order that they were handed out. Returns none if fetching the members takes
-// far more work than the plan does. `count_plan_moves` is only called if that's in doubt. The team
-// mustn't be smaller than the schedule's.
-pub fn timed_moves(
+// The team mustn't be smaller than the schedule's.
+internal fn Roster.new(
   network: Network,
   times: [EdgeTime],
-  schedule: Schedule,
+  take schedule: Schedule,
   team_size: Size,
-  count_plan_moves: fn() -> Size,
-) -> List<TimedMove>? {
+) -> Roster {
+  from network, times
+
+  entry = schedule.entry
   var roster = Roster {
     network,
     crew: Crew(network, times, schedule, team_size),
+    crossings: take schedule.crossings,
     posts: network.links.map(links => Post { dirty_ends: links.size }),
     slides: Heap(),
   }
 
-  roster.arrive(0, schedule.entry, arrival: 0)
-  roster.relieve_guard(schedule.entry)
-  var plan_moves: Size? = none
-  for crossing in schedule.crossings {
-    if roster.crew.forced_steps > max_forced_steps(schedule.crossings.size + (plan_moves else 0)) {
-      if plan_moves is not none { return none }
-      plan_moves = count_plan_moves()
-    }
+  roster.arrive(0, entry, arrival: 0)
+  roster.relieve_guard(entry)
+  roster
+}
 
-    roster.make_slides()
-    if not roster.crew.has_taken(crossing.edge) { roster.clear(roster.from_earlier_end(crossing)) }
+// Hands out crossings, and stops after one that leaves the crew with more than `max_forced_steps`.
+// A later call carries on from there.
+internal fn Roster.work(edit self, max_forced_steps: Int) {
+  for at in @done..@crossings.size {
+    crossing = @crossings[at]
+    @make_slides()
+    if not @crew.has_taken(crossing.edge) { @clear(@from_earlier_end(crossing)) }
+    @done = at + 1
+    if @crew.forced_steps > max_forced_steps { return }
   }
+}
 
-  take roster.moves
+internal fn Roster.is_finished(self) -> Bool { @done == @crossings.size }
+
+internal fn Roster.into_draft(take self) -> Draft {
+  require @is_finished()
+
+  Draft { moves: take @moves }
 }
 
 // In any order, the slides clear the same edges as the schedule's do. Taking the soonest first has

@@ -16,8 +16,10 @@ pub fn Timetable.finish(self) -> Int {
     any move in @moves { move.end == result }
   }
 
-  @moves.max_by(move => move.end)?.end else 0
+  latest_end(@moves)
 }
+
+internal fn latest_end(moves: [TimedMove]) -> Int { moves.max_by(move => move.end)?.end else 0 }
 
 TimedMove is Shown {
   fn text(self) -> Text {
