@@ -79,7 +79,7 @@ fn Detours.search(
 
     // A junction that's too large is passed over, since there may be a way that avoids it.
     links = @network.links[node]
-    if links.size <= links_left {
+    if 0 < links.size <= links_left {
       links_left -= links.size
       for link in links {
         if link.to == start or not openings.has(link.edge) { continue }
@@ -89,20 +89,14 @@ fn Detours.search(
       }
     }
 
-    next = try @soonest(edit waiting)
+    // An arrival is skipped if a sooner one at the same node has replaced it.
+    var next = try waiting.pop(is_sooner)
+    while @arrivals[next.step.to] != next { next = try waiting.pop(is_sooner) }
+
     if is_goal(next.step.to) { return @way_to(next.step.to, start) }
     node = next.step.to
     reached_at = next.time
   }
-}
-
-// Takes the soonest arrival that a sooner one at the same node hasn't replaced.
-fn Detours.soonest(self, edit waiting: Heap<Arrival>) -> Arrival? {
-  while waiting.pop(is_sooner) is some(arrival) {
-    if @arrivals[arrival.step.to] == arrival { return arrival }
-  }
-
-  none
 }
 
 fn Detours.offer(edit self, arrival: Arrival, edit waiting: Heap<Arrival>) {

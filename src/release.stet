@@ -33,8 +33,12 @@ internal fn releases(network: Network, sweep: Timetable) -> List<Stay> {
 type Stop { node: Size, arrival: Int }
 
 fn last_stops(sweep: Timetable) -> List<Stop> {
+  claim are_last_stops(sweep, sweep.moves.size, result)
+
   var stops = List<Stop>()
-  for move in sweep.moves {
+  for done, move in sweep.moves {
+    invariant are_last_stops(sweep, done, stops)
+
     stops.grow_to(move.member + 1, Stop { node: sweep.entry, arrival: 0 })
     stops[move.member] = Stop { node: move.to, arrival: move.end }
   }
@@ -99,6 +103,19 @@ spec fn are_after(sweep: Timetable, done: Int, stays: [Stay]) -> Bool {
     arrival = arrival_time(sweep, done, member)
     if 0 <= member < stays.size {
       stays[member].node == node and stays[member].since >= arrival
+    } else {
+      node == sweep.entry and arrival == 0
+    }
+  }
+}
+
+// Each stop is where and when the first `done` moves leave a member.
+spec fn are_last_stops(sweep: Timetable, done: Int, stops: [Stop]) -> Bool {
+  every member: Int {
+    node = destination(sweep, done, member)
+    arrival = arrival_time(sweep, done, member)
+    if 0 <= member < stops.size {
+      stops[member].node == node and stops[member].arrival == arrival
     } else {
       node == sweep.entry and arrival == 0
     }
