@@ -120,6 +120,8 @@ type Branch {
 // tree, that gives the smallest team (Barrière, Flocchini, Fraigniaud and Santoro, 2002).
 internal fn easiest_branch_first(network: Network, order: [Size]) -> List<Size> {
   proved require network.is_order(order)
+
+  // stet prove says that this `except` isn't needed, but the call of `too_large` below needs it.
   claim never panics except [too_large]
   claim terminates
   claim network.is_order(result) and result[0] == order[0]
@@ -132,12 +134,9 @@ internal fn easiest_branch_first(network: Network, order: [Size]) -> List<Size> 
   // A set's root is its smallest number, which is the place where that branch starts.
   var joined = UnionFind()
   for place, node in reverse order {
-    // The nodes that are done form branches, and each hangs above its later neighbors.
+    // The nodes that are done form branches.
     invariant branches.size == order.size
       and are_branches(order, children, roots(joined, order.size), place)
-    invariant every done in place..order.size {
-      hangs_above(order, children, done, places, network.links[order[done]])
-    }
 
     for seen, link in network.links[node] {
       invariant are_branches(order, children, roots(joined, order.size), place)

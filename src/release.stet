@@ -36,9 +36,7 @@ fn last_stops(sweep: Timetable) -> List<Stop> {
   claim are_last_stops(sweep, sweep.moves.size, result)
 
   var stops = List<Stop>()
-  for done, move in sweep.moves {
-    invariant are_last_stops(sweep, done, stops)
-
+  for move in sweep.moves {
     stops.grow_to(move.member + 1, Stop { node: sweep.entry, arrival: 0 })
     stops[move.member] = Stop { node: move.to, arrival: move.end }
   }

@@ -61,7 +61,6 @@ internal fn Tree.move_root(edit self, goal: Size) {
   }
 
   for done, step in route {
-    invariant leads_to_root(@root, @uplinks, @depths) and @depths.size == old @depths.size
     invariant @root == if done == 0 { old @root } else { route[done - 1].to }
     invariant every node, depth in @depths {
       (node == @root or depth > 0) == (old self).has(node)

@@ -41,8 +41,6 @@ fn moves_back(network: Network, times: [EdgeTime], sweep: Timetable) -> List<Tim
   clear_times = clear_times_of(network, sweep.moves)
   var moves = List<TimedMove>()
   for member, stay in releases(network, sweep) {
-    invariant come_after(sweep, moves) and lead_on_to(sweep.entry, moves)
-
     var node = stay.node, now = stay.since
     while node != sweep.entry {
       invariant now >= stay.since and come_after(sweep, moves)

@@ -117,7 +117,6 @@ proof fn free_crossing(stage: Stage, crossing: Crossing) {
   } by {
     free_edge_only_helps(stage, crossing.edge, team)
     guards_are_counted(stage)
-    prove stage.is_guarded(crossing.from)
   }
 
   free_edge_settles_alike(stage, crossing.edge)

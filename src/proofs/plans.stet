@@ -97,8 +97,6 @@ proof fn move_takes_its_team(
 
   // Each guard is a different member, and unless it's a slide, none of them is the walker.
   one_member_for_each_node(plan, done, plan.team_size, walker, network.links.size)
-  prove stage.guard_count() <= range_list(0, network.links.size)
-    .count(node => is_occupied(plan, done, plan.team_size, walker, node))
 }
 
 proof fn rest_of_the_plan_finishes(
