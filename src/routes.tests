@@ -1,5 +1,9 @@
 // Clears edges 0, 1, 2 and so on, each from its first node to its second.
 fn cleared(edges: [(Size, Size)]) -> Routes {
+  require every at, ends in edges {
+    ends.1 < 8 and (ends.0 == 0 or edges[..at].any(earlier => earlier.1 == ends.0))
+  }
+
   var routes = Routes(8, entry: 0)
   for edge, (from, to) in edges { routes.add(Crossing { edge, from, to }) }
   routes

@@ -15,6 +15,11 @@ fn draw_crossings(shortcuts: Size, seed: u64) -> List<Crossing> {
 }
 
 fn cleared(crossings: [Crossing]) -> Vicinity {
+  require every at, crossing in crossings {
+    crossing.to < node_count
+      and (crossing.from == 0 or crossings[..at].any(earlier => earlier.to == crossing.from))
+  }
+
   var routes = Routes(node_count, 0), vicinity = Vicinity(node_count, 0)
   for crossing in crossings {
     routes.add(crossing)
